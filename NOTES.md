@@ -1,0 +1,24 @@
+# Notes
+
+## Open questions about the spec
+- **How do a donor's weights act?** They divide that donor's money among reviewers, and each step
+  follows one reviewer's curves. The curves are never averaged, so a reviewer gains no influence by
+  drawing larger numbers.
+- **Which applicant loses out when several are below their minimums?** The one with the smallest
+  fraction of its minimum, one at a time, since its money may lift the others. This is a greedy
+  rule, and doesn't search for the best set of applicants to fund.
+- **How long does "sealed" last?** For good: closing doesn't open the curves or the weights, even
+  to the committee. But the grants and the tests of removing a reviewer are worked out from them,
+  so they give hints, and in a round with one reviewer the grants are that reviewer's opinion.
+- **When may the committee test removing a reviewer?** Only after closing, and it changes no grant.
+  Earlier, it could be used to probe the curves while they can still be answered.
+
+## Rules that must always hold
+1. Grants plus unspent money equal the funds supplied, to the cent, for the round and for each donor.
+2. A reviewer never directs money to an applicant they have a conflict with.
+3. An applicant gets at least its workable minimum, or nothing.
+4. Released money is allocated again: a donor's money isn't left unspent while a reviewer they trust
+   sees value in an applicant that's still in the running.
+5. A donor's money goes only where a reviewer they trust sees the most remaining value.
+6. Nobody else can read or write my curves or my weights.
+7. Once a round is closed, nothing that went into it changes, and neither do its grants.
