@@ -1,0 +1,58 @@
+// The choices in one step: how large it is, whose judgment it follows, and where it goes.
+// Reviewers and applicants are known by their positions in the lists.
+import ./curves { Curve, Worth }
+import ./money { Cents }
+
+// How far a donor trusts a reviewer, compared with the others. 0 is not at all.
+pub type Weight = Int where 0 <= it <= 1_000_000
+
+// What one reviewer thinks of one applicant.
+pub data Opinion { curve: Curve?, has_conflict: Bool }
+
+// How one applicant stands so far.
+pub data Standing { received: Cents = 0, is_dropped: Bool = false }
+
+// A step is a dollar, or as many whole dollars as it takes to spend `funds` in 10,000 steps.
+pub fn step_for(funds: Int) -> Int { 100 * max(funds.ceil_div(100 * 10_000), 1) }
+
+// What the applicant's next dollar is worth, or none if this reviewer can't or wouldn't send it.
+fn Opinion.worth(self, standing: Standing) -> Worth? {
+  if @has_conflict or standing.is_dropped { return none }
+  (try @curve).worth_at(standing.received)
+}
+
+// The applicant in which a reviewer sees the most remaining value. A tie goes to the one that has
+// received less, and then to the earlier one.
+pub fn favorite(opinions: [Opinion], standings: [Standing]) -> Size? {
+  var best: (Size, Worth)? = none
+  for applicant, standing in standings {
+    worth = opinions[applicant].worth(standing) else continue
+    if best is some((leader, to_beat)) {
+      wins_tie = standing.received < standings[leader].received
+      if to_beat.exceeds(worth) or not (worth.exceeds(to_beat) or wins_tie) { continue }
+    }
+
+    best = (applicant, worth)
+  }
+
+  best?.0
+}
+
+// The reviewer who directs a donor's next step: the one who has directed the least of that donor's
+// money for their weight, leaving out any who are done. Counting half of the coming step is the
+// Sainte-Laguë method, which favors neither large weights nor small ones.
+pub fn next_reviewer(weights: [Weight], directed: [Cents], is_done: [Bool], step: Int) -> Size? {
+  var best: Size? = none
+  for reviewer, weight in weights {
+    if weight == 0 or is_done[reviewer] { continue }
+    if best is some(leader)
+        and (2 * directed[reviewer] + step) * weights[leader]
+          >= (2 * directed[leader] + step) * weight {
+      continue
+    }
+
+    best = reviewer
+  }
+
+  best
+}
