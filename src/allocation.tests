@@ -1,0 +1,71 @@
+import ./drawing { conflicted, flat, line, silent }
+
+fn donor(funds: Cents, take weights: List<Weight>) -> Donor { Donor { funds, weights } }
+
+fn run(
+  take minimums: List<Cents>,
+  take opinions: List<List<Opinion>>,
+  take donors: List<Donor>,
+) -> Allocation {
+  allocate(Contest { minimums, opinions, donors })
+}
+
+fn Allocation.grants(self) -> List<Cents> { @standings.map(standing => standing.received) }
+
+test "money is spread until each applicant's next dollar is worth the same" {
+  opinions = [line(100, 0, 1_000_000), line(50, 0, 1_000_000)]
+  allocation = run([0, 0], [opinions], [donor(800_000, [1])])
+  expect allocation.grants() == [600_000, 200_000] and allocation.unspent == [0]
+}
+
+test "donors take turns, and the last step is whatever is left" {
+  allocation = run([0], [[flat(1, 9_000)]], [donor(350, [1]), donor(101, [1])])
+  expect allocation.gifts.map(gift => (gift.donor, gift.cents))
+    == [(0, 100), (1, 100), (0, 100), (1, 1), (0, 100), (0, 50)]
+}
+
+test "a step stops where the value does, and the rest is unspent" {
+  allocation = run([0], [[flat(1, 251)]], [donor(1_000, [1]), donor(1_000, [1])])
+  expect allocation.grants() == [251] and allocation.unspent == [849, 900]
+}
+
+test "weights divide a donor's money, however large a reviewer's numbers are" {
+  (loud, quiet) = (flat(1_000_000, 900_000), flat(1, 900_000))
+  allocation = run([0, 0], [[loud, silent], [silent, quiet]], [donor(40_000, [1, 3])])
+  expect allocation.grants() == [10_000, 30_000]
+}
+
+test "a reviewer counts what other reviewers have already sent" {
+  pantry = flat(9, 1_000)
+  allocation = run(
+    [0, 0],
+    [[pantry, flat(1, 9_000)], [pantry, silent]],
+    [donor(2_000, [1, 0]), donor(500, [0, 1])],
+  )
+  expect allocation.grants() == [1_000, 1_500]
+}
+
+test "a reviewer who sees no more value passes their share on, but only to those who are trusted" {
+  opinions = [
+    [flat(1, 200), silent, silent],
+    [silent, flat(1, 700), silent],
+    [silent, silent, flat(1, 900)],
+  ]
+  allocation = run([0, 0, 0], opinions.map(row => copy row[..]), [donor(1_000, [9, 1, 0])])
+  expect allocation.grants() == [200, 700, 0] and allocation.unspent == [100]
+}
+
+test "a conflict stops one reviewer, and not the others" {
+  allocation = run(
+    [0, 0],
+    [[conflicted(flat(9, 9_000)), flat(1, 9_000)], [flat(9, 9_000), flat(1, 9_000)]],
+    [donor(1_000, [4, 1])],
+  )
+  expect allocation.grants() == [200, 800]
+}
+
+test "with nobody to give, to judge or to receive, nothing is granted" {
+  expect run([0], [[flat(1, 100)]], []).grants() == [0]
+  expect run([0], [], [donor(500, [])]).unspent == [500]
+  expect run([], [[]], [donor(500, [1])]).unspent == [500]
+}
