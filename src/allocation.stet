@@ -24,7 +24,15 @@ pub data Allocation {
 
 pub fn allocate(contest: Contest) -> Allocation {
   var ledger = Ledger(contest)
-  ledger.hand_out()
+  dropped = ledger.settle()
+
+  // One that was dropped early may be affordable with what later ones released. So each gets a
+  // second try at the money that nobody else can use, starting with the one that lasted longest.
+  for applicant in reverse dropped {
+    ledger.standings[applicant].is_dropped = false
+    _ = ledger.settle()
+  }
+
   Ledger { step, gifts, unspent, standings, .. } = take ledger
   Allocation { step, gifts, unspent, standings }
 }
@@ -49,6 +57,18 @@ fn Ledger.new(take contest: Contest) -> Ledger {
     standings: List.filled(contest.minimums.size, Standing {}),
     directed: List.filled(contest.donors.size, List<Cents>.filled(contest.opinions.size, 0)),
     contest,
+  }
+}
+
+// Hands out money until nobody is left with less than a workable grant, and returns the applicants
+// that it dropped, in order. It drops one at a time, since that one's money may lift the others.
+fn Ledger.settle(edit self) -> List<Size> {
+  var dropped = List<Size>()
+  loop {
+    @hand_out()
+    applicant = choices.furthest_short(@contest.minimums, @standings) else return dropped
+    @drop(applicant)
+    dropped.push(applicant)
   }
 }
 
@@ -89,4 +109,17 @@ fn Ledger.record(edit self, gift: Gift) {
   @standings[gift.applicant].received += gift.cents
   @directed[gift.donor][gift.reviewer] += gift.cents
   @gifts.push(gift)
+}
+
+// Returns an applicant's money to the donors that it came from, and to its reviewers' shares.
+fn Ledger.drop(edit self, applicant: Size) {
+  for gift in @gifts {
+    if gift.applicant == applicant {
+      @unspent[gift.donor] += gift.cents
+      @directed[gift.donor][gift.reviewer] -= gift.cents
+    }
+  }
+
+  @gifts.retain(gift => gift.applicant != applicant)
+  @standings[applicant] = Standing { received: 0, is_dropped: true }
 }

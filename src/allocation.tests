@@ -69,3 +69,37 @@ test "with nobody to give, to judge or to receive, nothing is granted" {
   expect run([0], [], [donor(500, [])]).unspent == [500]
   expect run([], [[]], [donor(500, [1])]).unspent == [500]
 }
+
+test "a grant of exactly the minimum stands, and one cent less doesn't" {
+  expect run([1_050], [[flat(1, 9_000)]], [donor(1_050, [1])]).grants() == [1_050]
+  expect run([1_050], [[flat(1, 9_000)]], [donor(1_049, [1])]).unspent == [1_049]
+}
+
+test "one applicant's released money can lift another to its minimum" {
+  allocation = run([900, 800], [[flat(1, 9_000), flat(1, 9_000)]], [donor(1_000, [1])])
+  expect allocation.grants() == [0, 1_000]
+}
+
+test "released money goes back to its own donor, and follows that donor's trust" {
+  allocation = run(
+    [5_000, 0, 0],
+    [[flat(9, 9_000), flat(1, 9_000), silent], [flat(9, 9_000), silent, flat(1, 200)]],
+    [donor(1_000, [1, 0]), donor(700, [0, 1])],
+  )
+  expect allocation.grants() == [0, 1_000, 200] and allocation.unspent == [0, 500]
+}
+
+test "a reviewer directs their released money again" {
+  allocation = run(
+    [5_000, 0, 0],
+    [[flat(9, 9_000), flat(1, 9_000), silent], [silent, silent, flat(1, 9_000)]],
+    [donor(1_000, [1, 1])],
+  )
+  expect allocation.grants() == [0, 500, 500]
+}
+
+test "an applicant that was dropped early gets money that would otherwise be unspent" {
+  // The first has 10% of its minimum and goes first. The second can never reach its own.
+  allocation = run([10_000, 100_000], [[flat(1, 20_000), flat(2, 14_000)]], [donor(15_000, [1])])
+  expect allocation.grants() == [15_000, 0]
+}

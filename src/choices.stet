@@ -1,5 +1,5 @@
-// The choices in one step: how large it is, whose judgment it follows, and where it goes.
-// Reviewers and applicants are known by their positions in the lists.
+// The choices that an allocation makes: how large a step is, whose judgment it follows, where it
+// goes, and who is dropped. Reviewers and applicants are known by their positions in the lists.
 import ./curves { Curve, Worth }
 import ./money { Cents }
 
@@ -55,4 +55,21 @@ pub fn next_reviewer(weights: [Weight], directed: [Cents], is_done: [Bool], step
   }
 
   best
+}
+
+// Of the applicants that have some money but less than their minimum, the one with the smallest
+// fraction of it. In a tie, it's the later one.
+pub fn furthest_short(minimums: [Cents], standings: [Standing]) -> Size? {
+  var worst: Size? = none
+  for applicant, standing in standings {
+    if not (0 < standing.received < minimums[applicant]) { continue }
+    if worst is some(other)
+      and i128(standing.received) * minimums[other] > i128(standings[other].received) * minimums[applicant] {
+      continue
+    }
+
+    worst = applicant
+  }
+
+  worst
 }

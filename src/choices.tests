@@ -37,3 +37,9 @@ test "a reviewer who isn't trusted, or is done, directs nothing" {
   expect next_reviewer([0, 1], [0, 900], [false, false], 100) == 1
   expect next_reviewer([0, 1], [0, 0], [false, true], 100) is none
 }
+
+test "the furthest short has the smallest fraction of its minimum" {
+  expect furthest_short([10_000, 500, 900], having([9_000, 100, 0])) == 1
+  expect furthest_short([200, 400], having([100, 200])) == 1
+  expect furthest_short([200, 400], having([200, 0])) is none
+}
