@@ -64,7 +64,8 @@ pub fn furthest_short(minimums: [Cents], standings: [Standing]) -> Size? {
   for applicant, standing in standings {
     if not (0 < standing.received < minimums[applicant]) { continue }
     if worst is some(other)
-      and i128(standing.received) * minimums[other] > i128(standings[other].received) * minimums[applicant] {
+        and i128(standing.received) * minimums[other]
+          > i128(standings[other].received) * minimums[applicant] {
       continue
     }
 

@@ -1,0 +1,145 @@
+// Compares the allocation with a slow, plain one that's written from README.md's steps. The model
+// keeps only the list of gifts, works everything else out from it, and calls none of the real code.
+import random
+import ./allocation { Contest, Donor, Gift }
+import ./choices { Opinion, Weight }
+import ./curves { Curve, Point, Points, Value }
+import ./money { Cents }
+
+data Model { contest: Contest, gifts: List<Gift> = [], out: Set<Size> = Set() }
+
+fn Model.total(self, counts: fn(Gift) -> Bool) -> Int {
+  @gifts.filter(counts).sum(gift => Int(gift.cents))
+}
+
+fn Model.received(self, applicant: Size) -> Int { @total(gift => gift.applicant == applicant) }
+
+// The numbers here are small enough that equal fractions give equal floats, and no others do.
+fn height(points: [Point], cents: Int) -> F64 {
+  for i in 1..points.size {
+    (a, b) = (points[i - 1], points[i])
+    if a.cents <= cents < b.cents {
+      width = b.cents - a.cents
+      return F64(a.value * width - (a.value - b.value) * (cents - a.cents)) / F64(width)
+    }
+  }
+
+  0.0
+}
+
+fn Model.value(self, reviewer: Size, applicant: Size, cents: Int) -> F64 {
+  opinion = @contest.opinions[reviewer][applicant]
+  if opinion.has_conflict or @out.has(applicant) { return 0.0 }
+  height((opinion.curve else return 0.0).points, cents)
+}
+
+fn Model.pick(self, reviewer: Size) -> Size? {
+  positions(@contest.minimums.size)
+    .filter(applicant => @value(reviewer, applicant, @received(applicant)) > 0.0)
+    .min_by(applicant => (-@value(reviewer, applicant, @received(applicant)), @received(applicant)))
+}
+
+fn Model.turn(self, donor: Size) -> Gift? {
+  Donor { funds, weights } = @contest.donors[donor]
+  left = funds - @total(gift => gift.donor == donor)
+  if left == 0 { return none }
+
+  reviewer = try positions(weights.size)
+    .filter(each => weights[each] > 0 and @pick(each) is not none)
+    .min_by(each => {
+      F64(@total(gift => gift.donor == donor and gift.reviewer == each) + 50) / F64(weights[each])
+    })
+
+  applicant = try @pick(reviewer)
+  had = @received(applicant)
+  var cents = 0
+  while cents < min(100, left) and @value(reviewer, applicant, had + cents) > 0.0 { cents += 1 }
+  Gift { donor, reviewer, applicant, cents }
+}
+
+fn Model.go_round(edit self) {
+  loop {
+    count = @gifts.size
+    for donor in positions(@contest.donors.size) {
+      if @turn(donor) is some(gift) { @gifts.push(gift) }
+    }
+
+    if @gifts.size == count { return }
+  }
+}
+
+fn Model.drop_one(edit self) -> Size? {
+  applicant = try positions(@contest.minimums.size)
+    .reversed()
+    .filter(each => 0 < @received(each) < @contest.minimums[each])
+    .min_by(each => F64(@received(each)) / F64(@contest.minimums[each]))
+  @out.add(applicant)
+  @gifts.retain(gift => gift.applicant != applicant)
+  applicant
+}
+
+fn modeled(contest: Contest) -> Model {
+  var model = Model { contest }, dropped = List<Size>()
+  model.go_round()
+  while model.drop_one() is some(applicant) {
+    dropped.push(applicant)
+    model.go_round()
+  }
+
+  for applicant in reverse dropped {
+    _ = model.out.swap_remove(applicant)
+    model.go_round()
+    _ = model.drop_one()
+  }
+
+  model
+}
+
+fn positions(count: Size) -> List<Size> { List.filled_by(count, i => Size(i)) }
+
+// Half of the amounts are whole dollars, so that ties and exact minimums are common.
+fn any_cents(edit rng: random.Rng, dollars: Int) -> Cents {
+  100 * rng.below(dollars) + if rng.below(2) == 0 { 0 } else { rng.below(100) }
+}
+
+fn any_opinion(edit rng: random.Rng) -> Opinion {
+  var points: List<Point> = [Point { cents: 0, value: rng.below(8) }]
+  for i in 0..1 + rng.below(3) {
+    cents = points[i].cents + max(any_cents(edit rng, 6), 1)
+    points.push(Point { cents, value: rng.below(points[i].value + 1) })
+  }
+
+  curve = Curve(Points.of(points) else panic("the points fall"))
+  Opinion { curve: if rng.below(6) == 0 { none } else { curve }, has_conflict: rng.below(5) == 0 }
+}
+
+fn any_contest(edit rng: random.Rng) -> Contest {
+  (applicants, reviewers) = (1 + rng.below(5), 1 + rng.below(3))
+  Contest {
+    minimums: List.filled_by(applicants, _ => any_cents(edit rng, 8)),
+    opinions: List.filled_by(
+      reviewers,
+      _ => List.filled_by(applicants, _ => any_opinion(edit rng)),
+    ),
+    donors: List.filled_by(1 + rng.below(3), _ => Donor {
+      funds: any_cents(edit rng, 12),
+      weights: List.filled_by(reviewers, _ => Weight(rng.below(4))),
+    }),
+  }
+}
+
+test "every step agrees with the plain model" {
+  var rng = random.new(1), with_drops = 0
+  for _ in 0..2_000 {
+    contest = any_contest(edit rng)
+    (real, model) = (allocation.allocate(contest), modeled(contest))
+    expect real.gifts == model.gifts
+    for applicant, standing in real.standings {
+      expect standing.is_dropped == model.out.has(applicant)
+    }
+
+    if not model.out.is_empty() and not model.gifts.is_empty() { with_drops += 1 }
+  }
+
+  expect with_drops > 500  // The contests really do reach the minimums.
+}
