@@ -1,8 +1,9 @@
 // Signing up, logging in and logging out.
+import error
 import server/http { Anyone, NoLimit, Request, Response, SignedIn }
 import server/members
 import server/verbs { Verbs }
-import ./state { database }
+import ./state { database, Person }
 
 pub fn add_routes(edit router: http.Router<Text>) {
   router.write("POST /logout", log_out)
@@ -25,4 +26,10 @@ fn log_in(_: Anyone<NoLimit>, request: Request) -> Response {
 
 fn log_out(caller: SignedIn<Text>, request: Request) -> Response {
   members.log_out(request, caller, database)
+}
+
+// Accounts are never renamed or removed, so a name always leads to the same person.
+pub fn named(everyone: members.Members, name: Str) -> Person {
+  member = everyone.by_name(name) else fail error.not_found("nobody has that name")
+  Person { id: member.id, name: member.name }
 }

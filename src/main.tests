@@ -1,4 +1,6 @@
 // These tests run the real server on a simulated network, disk and clock.
+import json
+import tasks
 import server/scenarios { TestClient, anonymous, as_user, kill, start }
 
 fn with_server(scenario: fn()) { scenarios.run(main, scenario) }
@@ -23,5 +25,58 @@ test "a round needs a signed-in founder and a title" with scenarios {
   with_server(() => {
     expect anonymous().post("/rounds", `{"title":"Spring"}`).status() == 401
     expect sign_up("chair").post("/rounds", `{"title":" "}`).status() == 400
+  })
+}
+
+// A round, as its first committee member sees it.
+data Round { path: Text, chair: TestClient }
+
+fn found_round(chair: Str = "chair") -> Round {
+  client = sign_up(chair)
+  id = client.post("/rounds", `{"title":"Spring"}`).text_at("id")
+  Round { path: "/rounds/{id}", chair: client }
+}
+
+fn Round.set_roles(self, name: Str, roles: [Str]) -> Int {
+  body = json.object().put("roles", roles.map(role => "{role}")).finish()
+  @chair.put("{@path}/people/{name}", body).status()
+}
+
+// Signs someone up, and seats them.
+fn Round.add(self, name: Str, role: Str) -> TestClient {
+  client = sign_up(name)
+  expect @set_roles(name, [role]) == 204
+  client
+}
+
+test "the committee seats people, who then find the round" with scenarios {
+  with_server(() => {
+    round = found_round()
+    rita = sign_up("rita")
+    expect rita.get(round.path).status() == 404 and rita.get("/rounds").int_at("rounds.size") == 0
+
+    expect round.set_roles("RITA", ["donor", "reviewer", "donor"]) == 204
+    expect rita.get("/rounds").json_at("rounds.0.roles") == `["reviewer","donor"]`
+    shown = rita.get(round.path)
+    expect shown.json_at("committee") == `["chair"]` and shown.json_at("reviewers") == `["rita"]`
+
+    expect rita.put("{round.path}/people/rita", `{"roles":["committee"]}`).status() == 403
+    expect round.set_roles("nobody", ["donor"]) == 404
+    expect round.set_roles("rita", []) == 400 and round.set_roles("rita", ["boss"]) == 400
+
+    expect round.chair.delete("{round.path}/people/rita").status() == 204
+    expect rita.get(round.path).status() == 404
+  })
+}
+
+test "when the last two on a committee resign at once, one has to stay" with scenarios {
+  with_server(() => {
+    round = found_round()
+    both = [round.chair, round.add("vice", "committee")]
+    statuses = simulate(only: [], () => {
+      tasks.map_index(2, i => both[i].delete("{round.path}/people/{both[i].name}").status())
+    })
+
+    expect statuses.sorted() == [204, 409]
   })
 }

@@ -1,18 +1,96 @@
-// The routes for funding rounds.
+// The routes for funding rounds, and for who takes part in them.
 import json { Json }
 import server/http { Created, Reply, Request, Response, SignedIn }
 import server/verbs { Verbs }
-import ./state { database, Name, Round }
+import ./access
+import ./accounts
+import ./state { database, Name, Role, Round, Seat, State }
 
-pub fn add_routes(edit router: http.Router<Text>) { router.write("POST /rounds", create) }
+pub fn add_routes(edit router: http.Router<Text>) {
+  router.write("POST /rounds", create)
+  router.read("GET /rounds", list)
+  router.read("GET /rounds/:round", show)
+  router.write("PUT /rounds/:round/people/:name", seat)
+  router.write("DELETE /rounds/:round/people/:name", unseat)
+}
+
+data RoundReply is Json {
+  id: Text,
+  title: Text,
+  committee: List<Text>,
+  reviewers: List<Text>,
+  donors: List<Text>,
+}
+
+fn describe(state: State, id: Str) -> RoundReply {
+  RoundReply {
+    id,
+    title: state.round(id).title,
+    committee: state.people(id, :committee).map(person => person.name),
+    reviewers: state.people(id, :reviewer).map(person => person.name),
+    donors: state.people(id, :donor).map(person => person.name),
+  }
+}
 
 data NewRound is Json { title: Name }
-data RoundReply is Json { id: Text, title: Text }
 
 fn create(caller: SignedIn<Text>, request: Request, new: NewRound) -> Response {
   database.write(request, caller, (state, tx) => {
     id = tx.new_id()
+    founder = tx.members.get(tx.user_id) else panic("a signed-in caller is a member")
     state.rounds.insert(id, Round { title: new.title, founder: tx.user_id })
-    Created(RoundReply { id, title: new.title }).respond()
+    state.seats.insert((id, tx.user_id), Seat { name: founder.name, roles: [:committee] })
+    Created(describe(state, id)).respond()
+  })
+}
+
+data Wanted is http.Query { from: Text = "" }
+data ListedRound { id: Text, title: Text, roles: List<Role> }
+data RoundsReply { rounds: List<ListedRound>, next: Text? }
+RoundsReply is Json { writes_null = true }
+
+fn list(caller: SignedIn<Text>, request: Request, wanted: Wanted) -> RoundsReply {
+  database.read(request, state => {
+    seats = state.seats.all_with_key(it => it.member, caller.id).reversed()
+    page = seats.page(wanted.from, 100, ((id, _), place) => {
+      ListedRound { id, title: state.round(id).title, roles: place.roles }
+    })
+
+    RoundsReply { rounds: page.items, next: page.next }
+  })
+}
+
+fn show(caller: SignedIn<Text>, request: Request, round: Str) -> RoundReply {
+  database.read(request, state => describe(state, access.viewer_for(state, caller, round).round))
+}
+
+type Roles = List<Role> where not it.is_empty(), "must have a role"
+data NewSeat is Json { roles: Roles }
+
+fn seat(caller: SignedIn<Text>, request: Request, round: Str, name: Str, new: NewSeat) -> Response {
+  set_roles(caller, request, round, name, Role.all.filter(role => new.roles.has(role)))
+}
+
+fn unseat(caller: SignedIn<Text>, request: Request, round: Str, name: Str) -> Response {
+  set_roles(caller, request, round, name, [])
+}
+
+fn set_roles(
+  caller: SignedIn<Text>,
+  request: Request,
+  round: Str,
+  name: Str,
+  roles: List<Role>,
+) -> Response {
+  database.write(request, caller, (state, tx) => {
+    access.writer_for(state, tx, round).must_be(:committee)
+    person = accounts.named(tx.members, name)
+    if roles.is_empty() {
+      state.seats.remove((round, person.id))
+    } else {
+      state.seats.put((round, person.id), Seat { name: person.name, roles })
+    }
+
+    http.empty(204)
   })
 }

@@ -1,6 +1,8 @@
-// The stored data, and the rules that every change to it has to pass.
+// The stored data. A key starts with its round's id, and people are known by their member ids.
+import json { Json }
 import server/saved_state { Tx }
 import server/store
+import ./rules
 
 pub type Name = Text
   where 1 <= it.char_count() <= 200 and not it.is_blank(),
@@ -14,25 +16,56 @@ pub RoundIndexes is store.Indexes<Text, Round> {
   fn add_keys(edit self, _id: Text, round: Round) { @founder.add(round.founder) }
 }
 
-pub type State {
-  pub rounds: store.Table<Text, Round, store.InMemory, RoundIndexes> = store.Table(),
+pub type Role = committee | reviewer | donor
+pub Role is Json
+
+// A member's place in a round.
+pub data Seat { name: Text, roles: List<Role> }
+
+pub data SeatIndexes { member: store.Index<Text> }
+
+pub SeatIndexes is store.Indexes<(Text, Text), Seat> {
+  fn add_keys(edit self, key: (Text, Text), _seat: Seat) { @member.add(key.1) }
+}
+
+pub data State {
+  rounds: store.Table<Text, Round, store.InMemory, RoundIndexes> = store.Table(),
+
+  // by round and member
+  seats: store.Table<(Text, Text), Seat, store.InMemory, SeatIndexes> = store.Table(),
 }
 
 pub State is store.Tables
-
-pub const database = saved_state.Database<State>.new()
 
 pub State is saved_state.Stored {
   keeps_members = true
 
   fn rules(before: State, after: State, edit tx: Tx) {
-    // A new table won't compile until it's listed here.
-    State { rounds } = after
+    // A new table won't compile until it's listed here. Give it its rules in rules.stet.
+    State { rounds: _, seats: _ } = after
 
-    tx.guard_rule(
-      "a member founds at most 1,000 rounds",
-      rounds.count_by(it => it.founder, tx.user_id) <= 1_000,
-      message: "You have founded too many rounds.",
-    )
+    rules.check(before, after, edit tx)
   }
+}
+
+pub const database = saved_state.Database<State>.new()
+
+// Rounds are never removed, so any id that a seat has led to is here.
+pub fn State.round(self, id: Str) -> Round { @rounds.get(id) else panic("a seat's round exists") }
+
+pub fn State.has_role(self, round: Str, member: Str, role: Role) -> Bool {
+  @seats.get((round, member)) is some(seat) and seat.roles.has(role)
+}
+
+pub data Person { id: Text, name: Text }
+
+// Everyone who has a role in a round, in order of their names.
+pub fn State.people(self, round: Str, role: Role) -> List<Person> {
+  var people = List<Person>()
+  for row in @seats.all().under(round) {
+    seat = row.value()
+    if seat.roles.has(role) { people.push(Person { id: row.key().1, name: seat.name }) }
+  }
+
+  people.sorted_by(person => person.name.lower_ascii())
 }

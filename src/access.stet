@@ -1,0 +1,26 @@
+// Who may do what. Every route of a round starts by getting a Viewer here.
+import error
+import server/http
+import server/saved_state { Tx }
+import ./state { Role, State }
+
+// Someone with a seat in a round.
+pub check Viewer { pub readonly round: Text, pub readonly id: Text, roles: List<Role> }
+
+// To anyone without a seat, a round doesn't exist.
+fn seated(state: State, round: Str, id: Str) -> Viewer {
+  Viewer { round, id, roles: error.found(state.seats.get((round, id))).roles }
+}
+
+pub fn viewer_for(state: State, caller: http.SignedIn<Text>, round: Str) -> Viewer {
+  seated(state, round, caller.id)
+}
+
+// The same inside a change, for whoever is making it.
+pub fn writer_for(state: State, tx: Tx, round: Str) -> Viewer { seated(state, round, tx.user_id) }
+
+pub fn Viewer.must_be(self, role: Role) {
+  if not @roles.has(role) {
+    fail error.forbidden("your role doesn't allow this", code: "wrong_role")
+  }
+}

@@ -1,0 +1,43 @@
+// The rules that every change to the stored data has to pass, whichever route makes it. If one is
+// broken, nothing is saved. A rule with a message is the refusal that the client gets, as a 409.
+// The others are for the day that a route forgets its own check, and give a 500.
+import server/saved_state { Tx }
+import ./state { Role, State }
+
+pub fn check(before: State, after: State, edit tx: Tx) {
+  check_authors(before, after, edit tx)
+  check_sizes(before, after, edit tx)
+}
+
+fn check_authors(before: State, after: State, edit tx: Tx) {
+  by_committee = after.seats.all_changes(before.seats, ((round, _), _, _) => {
+    before.has_role(round, tx.user_id, :committee) or not before.rounds.has(round)
+  })
+
+  tx.guard_rule("only the committee seats people", by_committee)
+}
+
+// These limits bound what one member can store, and how long an allocation takes.
+fn check_sizes(before: State, after: State, edit tx: Tx) {
+  tx.guard_rule(
+    "a member founds at most 1,000 rounds",
+    after.rounds.count_by(it => it.founder, tx.user_id) <= 1_000,
+    message: "You have founded too many rounds.",
+  )
+
+  tx.guard_rule(
+    "a round has at most 50 people in each role",
+    after.seats.all_changes(before.seats, ((round, _), _, _) => {
+      Role.all.all(role => after.people(round, role).size <= 50)
+    }),
+    message: "A round can have at most 50 people in each role.",
+  )
+
+  tx.guard_rule(
+    "a round has a committee",
+    after.seats.all_changes(before.seats, ((round, _), _, _) => {
+      not after.people(round, :committee).is_empty()
+    }),
+    message: "A round has to keep someone on its committee.",
+  )
+}

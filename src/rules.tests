@@ -1,0 +1,43 @@
+// These tests break each rule on purpose. The routes never break most of them, so nothing else
+// would notice if one were weakened.
+import ./state { Round, Seat }
+
+fn State.seat(edit self, member: Str, role: Role) {
+  @seats.put(("spring", member), Seat { name: member, roles: [role] })
+}
+
+fn open_round() -> State {
+  var state = State {}
+  state.rounds.insert("spring", Round { title: "Spring", founder: "chair" })
+  state.seat("chair", :committee)
+  state.seat("rita", :reviewer)
+  state.seat("dan", :donor)
+  state
+}
+
+// Whether the rules let `member` make this change.
+fn State.allows(self, member: Str, change: fn(edit State)) -> Bool {
+  var after = copy self, tx = saved_state.fake_tx(member, Moment.epoch())
+  change(edit after)
+  saved_state.run_rules(self, after, edit tx)
+  tx.broken_rule is none
+}
+
+test "only the committee seats people" {
+  expect open_round().allows("chair", state => state.seat("rita", :committee))
+  expect not open_round().allows("rita", state => state.seat("rita", :committee))
+  expect not open_round().allows("rita", state => state.seats.remove(("spring", "dan")))
+}
+
+test "a round has at most 50 people in each role" {
+  role = each(Role.all)
+  expect open_round().allows("chair", state => for i in 1..50 { state.seat("{i}", role) })
+  expect not open_round().allows("chair", state => for i in 1..51 { state.seat("{i}", role) })
+}
+
+test "a member founds at most 1,000 rounds" {
+  round = Round { title: "Another", founder: "chair" }
+  expect open_round().allows("chair", state => for i in 1..1_000 { state.rounds.put("{i}", round) })
+  expect not open_round()
+    .allows("chair", state => for i in 0..1_000 { state.rounds.put("{i}", round) })
+}
