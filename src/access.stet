@@ -24,3 +24,15 @@ pub fn Viewer.must_be(self, role: Role) {
     fail error.forbidden("your role doesn't allow this", code: "wrong_role")
   }
 }
+
+// A reviewer may declare their own conflicts, and the committee may declare anyone's.
+pub fn Viewer.must_be_able_to_declare_conflict(self, reviewer: Str) {
+  if reviewer != @id { @must_be(:committee) }
+}
+
+pub fn Viewer.must_be_able_to_lift_conflict(self, reviewer: Str) {
+  @must_be(:committee)
+  if reviewer == @id {
+    fail error.forbidden("someone else has to lift your conflict", code: "own_conflict")
+  }
+}

@@ -80,3 +80,52 @@ test "when the last two on a committee resign at once, one has to stay" with sce
     expect statuses.sorted() == [204, 409]
   })
 }
+
+// Enters an applicant, and returns its path.
+fn Round.enter(self, name: Str, minimum: Int = 0) -> Text {
+  body = json.object().put("name", name).put("minimum_cents", minimum).finish()
+  id = @chair.post("{@path}/applicants", body).text_at("id")
+  "{@path}/applicants/{id}"
+}
+
+test "the committee enters, revises and withdraws applicants" with scenarios {
+  with_server(() => {
+    round = found_round()
+    rita = round.add("rita", "reviewer")
+    (pantry, clinic) = (round.enter("Pantry"), round.enter("Clinic", 700))
+    revised = `{"name":"Food pantry","minimum_cents":500}`
+    expect rita.put(pantry, revised).status() == 403 and rita.delete(clinic).status() == 403
+    expect round.chair.put(pantry, `{"name":"Pantry","minimum_cents":-1}`).status() == 400
+    expect round.chair.put(pantry, revised).status() == 204
+
+    listed = rita.get("{round.path}/applicants")
+    expect listed.text_at("applicants.0.name") == "Food pantry"
+    expect listed.int_at("applicants.0.minimum_cents") == 500
+    expect listed.text_at("applicants.1.name") == "Clinic"
+
+    expect round.chair.delete(clinic).status() == 204
+    expect round.chair.put(clinic, revised).status() == 404
+    expect rita.get("{round.path}/applicants").int_at("applicants.size") == 1
+  })
+}
+
+test "a reviewer can declare their own conflict, but can't get rid of it" with scenarios {
+  with_server(() => {
+    round = found_round()
+    (rita, raj) = (round.add("rita", "reviewer"), round.add("raj", "reviewer"))
+    pantry = round.enter("Pantry")
+    conflict = "{pantry}/conflicts/rita"
+    expect raj.put(conflict, "").status() == 403
+    expect round.chair.put("{pantry}/conflicts/chair", "").status() == 404
+    expect rita.put(conflict, "").status() == 204 and rita.delete(conflict).status() == 403
+
+    // Neither giving up the role nor joining the committee helps.
+    expect round.set_roles("rita", ["committee"]) == 204
+    expect round.set_roles("rita", ["committee", "reviewer"]) == 204
+    expect rita.delete(conflict).text_at("error") == "own_conflict"
+    expect raj.get("{round.path}/applicants").json_at("applicants.0.conflicts") == `["rita"]`
+
+    expect round.chair.delete(conflict).status() == 204
+    expect raj.get("{round.path}/applicants").json_at("applicants.0.conflicts") == "[]"
+  })
+}

@@ -15,6 +15,22 @@ fn check_authors(before: State, after: State, edit tx: Tx) {
   })
 
   tx.guard_rule("only the committee seats people", by_committee)
+
+  tx.guard_rule(
+    "only the committee enters applicants",
+    after.applicants.all_changes(before.applicants, ((round, _), _, _) => {
+      before.has_role(round, tx.user_id, :committee)
+    }),
+  )
+
+  tx.guard_rule(
+    "only someone else on the committee lifts a reviewer's conflict",
+    after.conflicts.all_changes(before.conflicts, ((round, applicant, reviewer), _, conflict) => {
+      conflict is not none
+        or not after.applicants.has((round, applicant))
+        or (reviewer != tx.user_id and before.has_role(round, tx.user_id, :committee))
+    }),
+  )
 }
 
 // These limits bound what one member can store, and how long an allocation takes.
@@ -39,5 +55,21 @@ fn check_sizes(before: State, after: State, edit tx: Tx) {
       not after.people(round, :committee).is_empty()
     }),
     message: "A round has to keep someone on its committee.",
+  )
+
+  tx.guard_rule(
+    "a round has at most 200 applicants",
+    after.applicants.all_changes(before.applicants, ((round, _), _, _) => {
+      after.applicants.count_under(round) <= 200
+    }),
+    message: "A round can have at most 200 applicants.",
+  )
+
+  tx.guard_rule(
+    "an applicant has at most 200 conflicts",
+    after.conflicts.all_changes(before.conflicts, ((round, applicant, _), _, _) => {
+      after.conflicts.count_under((round, applicant)) <= 200
+    }),
+    message: "An applicant can have at most 200 conflicts.",
   )
 }

@@ -1,9 +1,17 @@
 // These tests break each rule on purpose. The routes never break most of them, so nothing else
 // would notice if one were weakened.
-import ./state { Round, Seat }
+import ./state { Applicant, Conflict, Round, Seat }
 
 fn State.seat(edit self, member: Str, role: Role) {
   @seats.put(("spring", member), Seat { name: member, roles: [role] })
+}
+
+fn State.enter(edit self, applicant: Str) {
+  @applicants.put(("spring", applicant), Applicant { name: "Pantry", minimum: 500 })
+}
+
+fn State.declare(edit self, applicant: Str, reviewer: Str) {
+  @conflicts.put(("spring", applicant, reviewer), Conflict { reviewer_name: reviewer })
 }
 
 fn open_round() -> State {
@@ -12,6 +20,7 @@ fn open_round() -> State {
   state.seat("chair", :committee)
   state.seat("rita", :reviewer)
   state.seat("dan", :donor)
+  state.enter("pantry")
   state
 }
 
@@ -40,4 +49,24 @@ test "a member founds at most 1,000 rounds" {
   expect open_round().allows("chair", state => for i in 1..1_000 { state.rounds.put("{i}", round) })
   expect not open_round()
     .allows("chair", state => for i in 0..1_000 { state.rounds.put("{i}", round) })
+}
+
+test "only the committee enters applicants, and at most 200" {
+  expect not open_round().allows("rita", state => state.enter("clinic"))
+  expect open_round().allows("chair", state => for i in 1..200 { state.enter("{i}") })
+  expect not open_round().allows("chair", state => for i in 0..200 { state.enter("{i}") })
+}
+
+test "only someone else on the committee lifts a reviewer's conflict" {
+  var before = open_round()
+  for reviewer in ["rita", "chair"] { before.declare("pantry", reviewer) }
+  expect before.allows("chair", state => state.conflicts.remove(("spring", "pantry", "rita")))
+  expect not before.allows("dan", state => state.conflicts.remove(("spring", "pantry", "rita")))
+  expect not before.allows("chair", state => state.conflicts.remove(("spring", "pantry", "chair")))
+}
+
+test "an applicant has at most 200 conflicts" {
+  expect open_round().allows("chair", state => for i in 0..200 { state.declare("pantry", "{i}") })
+  expect not open_round()
+    .allows("chair", state => for i in 0..201 { state.declare("pantry", "{i}") })
 }

@@ -1,7 +1,9 @@
 // The stored data. A key starts with its round's id, and people are known by their member ids.
+import error
 import json { Json }
 import server/saved_state { Tx }
 import server/store
+import ./money { Cents }
 import ./rules
 
 pub type Name = Text
@@ -28,11 +30,23 @@ pub SeatIndexes is store.Indexes<(Text, Text), Seat> {
   fn add_keys(edit self, key: (Text, Text), _seat: Seat) { @member.add(key.1) }
 }
 
+// `minimum` is the least that the applicant could work with.
+pub data Applicant { name: Name, minimum: Cents }
+
+// A conflict outlasts its reviewer's seat, so leaving a round and coming back doesn't clear it.
+pub data Conflict { reviewer_name: Text }
+
 pub data State {
   rounds: store.Table<Text, Round, store.InMemory, RoundIndexes> = store.Table(),
 
   // by round and member
   seats: store.Table<(Text, Text), Seat, store.InMemory, SeatIndexes> = store.Table(),
+
+  // by round and applicant
+  applicants: store.Table<(Text, Text), Applicant> = store.Table(),
+
+  // by round, applicant and reviewer
+  conflicts: store.Table<(Text, Text, Text), Conflict> = store.Table(),
 }
 
 pub State is store.Tables
@@ -42,7 +56,7 @@ pub State is saved_state.Stored {
 
   fn rules(before: State, after: State, edit tx: Tx) {
     // A new table won't compile until it's listed here. Give it its rules in rules.stet.
-    State { rounds: _, seats: _ } = after
+    State { rounds: _, seats: _, applicants: _, conflicts: _ } = after
 
     rules.check(before, after, edit tx)
   }
@@ -68,4 +82,17 @@ pub fn State.people(self, round: Str, role: Role) -> List<Person> {
   }
 
   people.sorted_by(person => person.name.lower_ascii())
+}
+
+// A round's applicants with their ids, in the order that they were entered.
+pub fn State.applicants_in(self, round: Str) -> List<(Text, Applicant)> {
+  @applicants.all().under(round).to_list().map((((_, id), applicant)) => (id, applicant))
+}
+
+pub fn State.must_have_applicant(self, round: Str, applicant: Str) {
+  if not @applicants.has((round, applicant)) { fail error.not_found("there's no such applicant") }
+}
+
+pub fn State.must_have_reviewer(self, round: Str, member: Str) {
+  if not @has_role(round, member, :reviewer) { fail error.not_found("there's no such reviewer") }
 }

@@ -1,0 +1,116 @@
+// The routes for a round's applicants, and for reviewers' conflicts with them.
+import error
+import json { Json }
+import server/http { Created, Reply, Request, Response, SignedIn }
+import server/verbs { Verbs }
+import ./access
+import ./accounts
+import ./money { Cents }
+import ./state { Applicant, Conflict, database, Name, State }
+
+pub fn add_routes(edit router: http.Router<Text>) {
+  router.read("GET /rounds/:round/applicants", list)
+  router.write("POST /rounds/:round/applicants", create)
+  router.write("PUT /rounds/:round/applicants/:applicant", revise)
+  router.write("DELETE /rounds/:round/applicants/:applicant", withdraw)
+  router.write("PUT /rounds/:round/applicants/:applicant/conflicts/:name", declare_conflict)
+  router.write("DELETE /rounds/:round/applicants/:applicant/conflicts/:name", lift_conflict)
+}
+
+data Application is Json { name: Name, minimum_cents: Cents }
+data ApplicantReply is Json { id: Text, name: Text, minimum_cents: Int, conflicts: List<Text> }
+data ApplicantsReply is Json { applicants: List<ApplicantReply> }
+
+fn describe(state: State, round: Str, id: Str, applicant: Applicant) -> ApplicantReply {
+  conflicts =
+    state.conflicts.all().under((round, id)).values().map(conflict => conflict.reviewer_name)
+  ApplicantReply {
+    id,
+    name: applicant.name,
+    minimum_cents: applicant.minimum,
+    conflicts: conflicts.sorted(),
+  }
+}
+
+fn list(caller: SignedIn<Text>, request: Request, round: Str) -> ApplicantsReply {
+  database.read(request, state => {
+    _ = access.viewer_for(state, caller, round)
+    ApplicantsReply {
+      applicants: state.applicants_in(round).map(((id, row)) => describe(state, round, id, row)),
+    }
+  })
+}
+
+fn create(caller: SignedIn<Text>, request: Request, round: Str, new: Application) -> Response {
+  database.write(request, caller, (state, tx) => {
+    access.writer_for(state, tx, round).must_be(:committee)
+    id = tx.new_id()
+    applicant = Applicant { name: new.name, minimum: new.minimum_cents }
+    state.applicants.insert((round, id), applicant)
+    Created(describe(state, round, id, applicant)).respond()
+  })
+}
+
+fn revise(
+  caller: SignedIn<Text>,
+  request: Request,
+  round: Str,
+  applicant: Str,
+  new: Application,
+) -> Response {
+  database.write(request, caller, (state, tx) => {
+    access.writer_for(state, tx, round).must_be(:committee)
+    state.must_have_applicant(round, applicant)
+    state.applicants.put((round, applicant), Applicant {
+      name: new.name,
+      minimum: new.minimum_cents,
+    })
+
+    http.empty(204)
+  })
+}
+
+fn withdraw(caller: SignedIn<Text>, request: Request, round: Str, applicant: Str) -> Response {
+  database.write(request, caller, (state, tx) => {
+    access.writer_for(state, tx, round).must_be(:committee)
+    state.must_have_applicant(round, applicant)
+    state.applicants.remove((round, applicant))
+    _ = state.conflicts.remove_range(:under((round, applicant)))
+    http.empty(204)
+  })
+}
+
+fn declare_conflict(
+  caller: SignedIn<Text>,
+  request: Request,
+  round: Str,
+  applicant: Str,
+  name: Str,
+) -> Response {
+  database.write(request, caller, (state, tx) => {
+    writer = access.writer_for(state, tx, round)
+    reviewer = accounts.named(tx.members, name)
+    writer.must_be_able_to_declare_conflict(reviewer.id)
+    state.must_have_applicant(round, applicant)
+    state.must_have_reviewer(round, reviewer.id)
+    state.conflicts.put((round, applicant, reviewer.id), Conflict { reviewer_name: reviewer.name })
+    http.empty(204)
+  })
+}
+
+fn lift_conflict(
+  caller: SignedIn<Text>,
+  request: Request,
+  round: Str,
+  applicant: Str,
+  name: Str,
+) -> Response {
+  database.write(request, caller, (state, tx) => {
+    writer = access.writer_for(state, tx, round)
+    reviewer = accounts.named(tx.members, name)
+    writer.must_be_able_to_lift_conflict(reviewer.id)
+    _ = error.found(state.conflicts.get((round, applicant, reviewer.id)))
+    state.conflicts.remove((round, applicant, reviewer.id))
+    http.empty(204)
+  })
+}
