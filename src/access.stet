@@ -1,7 +1,9 @@
 // Who may do what. Every route of a round starts by getting a Viewer here.
 import error
 import server/http
+import server/private_rows
 import server/saved_state { Tx }
+import ./curves { Points }
 import ./state { Role, State }
 
 // Someone with a seat in a round.
@@ -35,4 +37,9 @@ pub fn Viewer.must_be_able_to_lift_conflict(self, reviewer: Str) {
   if reviewer == @id {
     fail error.forbidden("someone else has to lift your conflict", code: "own_conflict")
   }
+}
+
+pub fn own_curve(state: State, viewer: Viewer, applicant: Str) -> Points? {
+  sealed = try state.curves.get((viewer.round, viewer.id, applicant))
+  sealed.read(private_rows.read_as(viewer.id))?.points
 }

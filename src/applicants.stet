@@ -76,6 +76,10 @@ fn withdraw(caller: SignedIn<Text>, request: Request, round: Str, applicant: Str
     state.must_have_applicant(round, applicant)
     state.applicants.remove((round, applicant))
     _ = state.conflicts.remove_range(:under((round, applicant)))
+    for reviewer in state.people(round, :reviewer) {
+      state.curves.remove((round, reviewer.id, applicant))
+    }
+
     http.empty(204)
   })
 }

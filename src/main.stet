@@ -7,16 +7,23 @@ import server/auth
 import server/config
 import server/http
 import server/members
+import server/private_rows
 import server/saved_state
+import ./access
 import ./accounts
 import ./applicants
+import ./reviews
 import ./rounds
 import ./state { database }
+
+// Only these functions can open a sealed row, whichever route calls them.
+claim never uses private_rows.read_as except [access.own_curve]
 
 fn add_routes(edit router: http.Router<Text>) {
   accounts.add_routes(edit router)
   rounds.add_routes(edit router)
   applicants.add_routes(edit router)
+  reviews.add_routes(edit router)
   router.health("/healthz", () => true)
 }
 

@@ -1,7 +1,7 @@
 // These tests run the real server on a simulated network, disk and clock.
 import json
 import tasks
-import server/scenarios { TestClient, anonymous, as_user, kill, start }
+import server/scenarios { Reply, TestClient, anonymous, as_user, kill, start }
 
 fn with_server(scenario: fn()) { scenarios.run(main, scenario) }
 
@@ -127,5 +127,53 @@ test "a reviewer can declare their own conflict, but can't get rid of it" with s
 
     expect round.chair.delete(conflict).status() == 204
     expect raj.get("{round.path}/applicants").json_at("applicants.0.conflicts") == "[]"
+  })
+}
+
+// Draws a straight line, from `first` at nothing to `last` at `cents`.
+fn draw(reviewer: TestClient, applicant: Str, first: Int, last: Int, cents: Int) -> Reply {
+  reviewer.put(
+    "{applicant}/curve",
+    "\{\"points\":[\{\"cents\":0,\"value\":{first}},\{\"cents\":{cents},\"value\":{last}}]}",
+  )
+}
+
+test "a reviewer draws, reads and erases their own curves" with scenarios {
+  with_server(() => {
+    round = found_round()
+    (rita, raj) = (round.add("rita", "reviewer"), round.add("raj", "reviewer"))
+    (pantry, curves) = (round.enter("Pantry"), "{round.path}/curves")
+    expect draw(round.chair, pantry, 9, 0, 500).status() == 403
+    expect draw(rita, "{round.path}/applicants/other", 9, 0, 500).status() == 404
+    expect draw(rita, pantry, 1, 2, 500).text_at("message").contains("never rise")
+    expect rita.put("{pantry}/curve", `{"points":[]}`).status() == 400
+
+    expect draw(rita, pantry, 9, 0, 500).status() == 204
+    expect rita.get(curves).json_at("curves.0.points")
+      == `[{"cents":0,"value":9},{"cents":500,"value":0}]`
+    expect raj.get(curves).json_at("curves.0.points") == "null"
+    expect round.chair.get(curves).status() == 403
+
+    expect raj.delete("{pantry}/curve").status() == 404
+    expect rita.delete("{pantry}/curve").status() == 204
+    expect rita.get(curves).json_at("curves.0.points") == "null"
+
+    expect rita.put("{pantry}/conflicts/rita", "").status() == 204
+    expect draw(rita, pantry, 9, 0, 500).text_at("error") == "conflict_of_interest"
+  })
+}
+
+test "curves go when their reviewer or their applicant does" with scenarios {
+  with_server(() => {
+    round = found_round()
+    (rita, pantry) = (round.add("rita", "reviewer"), round.enter("Pantry"))
+    expect draw(rita, pantry, 9, 0, 500).status() == 204
+    expect round.set_roles("rita", ["donor"]) == 204
+      and round.set_roles("rita", ["reviewer"]) == 204
+    expect rita.get("{round.path}/curves").json_at("curves.0.points") == "null"
+
+    expect draw(rita, pantry, 9, 0, 500).status() == 204
+    expect round.chair.delete(pantry).status() == 204
+    expect rita.get("{round.path}/curves").int_at("curves.size") == 0
   })
 }

@@ -91,6 +91,7 @@ fn set_roles(
       state.seats.put((round, person.id), Seat { name: person.name, roles })
     }
 
+    if not roles.has(:reviewer) { _ = state.curves.remove_range(:under((round, person.id))) }
     http.empty(204)
   })
 }

@@ -31,6 +31,19 @@ fn check_authors(before: State, after: State, edit tx: Tx) {
         or (reviewer != tx.user_id and before.has_role(round, tx.user_id, :committee))
     }),
   )
+
+  // Someone else removes a curve only along with its applicant or its reviewer's role.
+  tx.guard_rule(
+    "only its reviewer changes a curve",
+    after.curves.all_changes(before.curves, ((round, reviewer, applicant), _, curve) => {
+      is_in_use =
+        after.has_role(round, reviewer, :reviewer) and after.applicants.has((round, applicant))
+      match curve {
+        some(sealed) => reviewer == tx.user_id and sealed.owner == reviewer and is_in_use
+        none => reviewer == tx.user_id or not is_in_use
+      }
+    }),
+  )
 }
 
 // These limits bound what one member can store, and how long an allocation takes.

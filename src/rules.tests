@@ -1,6 +1,8 @@
 // These tests break each rule on purpose. The routes never break most of them, so nothing else
 // would notice if one were weakened.
-import ./state { Applicant, Conflict, Round, Seat }
+import server/private_rows { Private }
+import ./curves { Point, Points }
+import ./state { Applicant, Conflict, Drawing, Round, Seat }
 
 fn State.seat(edit self, member: Str, role: Role) {
   @seats.put(("spring", member), Seat { name: member, roles: [role] })
@@ -12,6 +14,12 @@ fn State.enter(edit self, applicant: Str) {
 
 fn State.declare(edit self, applicant: Str, reviewer: Str) {
   @conflicts.put(("spring", applicant, reviewer), Conflict { reviewer_name: reviewer })
+}
+
+fn State.draw(edit self, reviewer: Str, owner: Str) {
+  points = Points.of([Point { cents: 0, value: 9 }, Point { cents: 900, value: 0 }])
+  drawing = Drawing { points: points else panic("the points fall") }
+  @curves.put(("spring", reviewer, "pantry"), Private(owner, drawing))
 }
 
 fn open_round() -> State {
@@ -69,4 +77,15 @@ test "an applicant has at most 200 conflicts" {
   expect open_round().allows("chair", state => for i in 0..200 { state.declare("pantry", "{i}") })
   expect not open_round()
     .allows("chair", state => for i in 0..201 { state.declare("pantry", "{i}") })
+}
+
+test "only its reviewer changes a curve" {
+  var before = open_round()
+  expect before.allows("rita", state => state.draw("rita", owner: "rita"))
+  expect not before.allows("chair", state => state.draw("rita", owner: "rita"))
+  expect not before.allows("rita", state => state.draw("rita", owner: "chair"))
+  expect not before.allows("dan", state => state.draw("dan", owner: "dan"))
+
+  before.draw("rita", owner: "rita")
+  expect not before.allows("chair", state => state.curves.remove(("spring", "rita", "pantry")))
 }

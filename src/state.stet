@@ -1,8 +1,10 @@
 // The stored data. A key starts with its round's id, and people are known by their member ids.
 import error
 import json { Json }
+import server/private_rows { Private }
 import server/saved_state { Tx }
 import server/store
+import ./curves { Points }
 import ./money { Cents }
 import ./rules
 
@@ -36,6 +38,9 @@ pub data Applicant { name: Name, minimum: Cents }
 // A conflict outlasts its reviewer's seat, so leaving a round and coming back doesn't clear it.
 pub data Conflict { reviewer_name: Text }
 
+pub data Drawing { points: Points }
+
+// Any module can find, count and save a `Private` row, but only access.stet can look inside one.
 pub data State {
   rounds: store.Table<Text, Round, store.InMemory, RoundIndexes> = store.Table(),
 
@@ -47,6 +52,9 @@ pub data State {
 
   // by round, applicant and reviewer
   conflicts: store.Table<(Text, Text, Text), Conflict> = store.Table(),
+
+  // by round, reviewer and applicant
+  curves: store.Table<(Text, Text, Text), Private<Drawing>> = store.Table(),
 }
 
 pub State is store.Tables
@@ -56,7 +64,7 @@ pub State is saved_state.Stored {
 
   fn rules(before: State, after: State, edit tx: Tx) {
     // A new table won't compile until it's listed here. Give it its rules in rules.stet.
-    State { rounds: _, seats: _, applicants: _, conflicts: _ } = after
+    State { rounds: _, seats: _, applicants: _, conflicts: _, curves: _ } = after
 
     rules.check(before, after, edit tx)
   }
