@@ -4,7 +4,7 @@ import server/http
 import server/private_rows
 import server/saved_state { Tx }
 import ./curves { Points }
-import ./state { Role, State }
+import ./state { Role, State, Trust }
 
 // Someone with a seat in a round.
 pub check Viewer { pub readonly round: Text, pub readonly id: Text, roles: List<Role> }
@@ -42,4 +42,9 @@ pub fn Viewer.must_be_able_to_lift_conflict(self, reviewer: Str) {
 pub fn own_curve(state: State, viewer: Viewer, applicant: Str) -> Points? {
   sealed = try state.curves.get((viewer.round, viewer.id, applicant))
   sealed.read(private_rows.read_as(viewer.id))?.points
+}
+
+pub fn own_trust(state: State, viewer: Viewer) -> Trust {
+  pledge = state.pledges.get((viewer.round, viewer.id)) else return Trust {}
+  pledge.trust.read(private_rows.read_as(viewer.id)) else panic("a pledge belongs to its donor")
 }

@@ -12,18 +12,20 @@ import server/saved_state
 import ./access
 import ./accounts
 import ./applicants
+import ./pledges
 import ./reviews
 import ./rounds
 import ./state { database }
 
 // Only these functions can open a sealed row, whichever route calls them.
-claim never uses private_rows.read_as except [access.own_curve]
+claim never uses private_rows.read_as except [access.own_curve, access.own_trust]
 
 fn add_routes(edit router: http.Router<Text>) {
   accounts.add_routes(edit router)
   rounds.add_routes(edit router)
   applicants.add_routes(edit router)
   reviews.add_routes(edit router)
+  pledges.add_routes(edit router)
   router.health("/healthz", () => true)
 }
 

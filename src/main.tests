@@ -177,3 +177,41 @@ test "curves go when their reviewer or their applicant does" with scenarios {
     expect rita.get("{round.path}/curves").int_at("curves.size") == 0
   })
 }
+
+fn Round.pledge(self, donor: TestClient, cents: Int, weights: Str) -> Reply {
+  donor.put("{@path}/pledge", "\{\"cents\":{cents},\"weights\":{weights}}")
+}
+
+test "a donor pledges funds, and weights the round's reviewers" with scenarios {
+  with_server(() => {
+    round = found_round()
+    (rita, _) = (round.add("rita", "reviewer"), round.add("raj", "reviewer"))
+    (dan, pledge) = (round.add("dan", "donor"), "{round.path}/pledge")
+    expect dan.get(pledge).body == `{"cents":0,"weights":{"raj":0,"rita":0}}`
+
+    expect round.pledge(rita, 900, `{"rita":1}`).status() == 403
+    expect round.pledge(dan, -1, `{"rita":1}`).status() == 400
+    for bad in [`{"chair":1}`, `{"nobody":1}`, `{"rita":-1}`, `{"rita":1,"RITA":2}`] {
+      expect round.pledge(dan, 900, bad).status() == 400
+    }
+
+    expect round.pledge(dan, 900, `{"Rita":3}`).status() == 204
+    expect dan.get(pledge).body == `{"cents":900,"weights":{"raj":0,"rita":3}}`
+    expect round.chair.get(pledge).status() == 403
+
+    expect round.set_roles("dan", ["reviewer"]) == 204 and round.set_roles("dan", ["donor"]) == 204
+    expect dan.get(pledge).int_at("cents") == 0
+  })
+}
+
+test "the committee sees how far everyone has got" with scenarios {
+  with_server(() => {
+    round = found_round()
+    (rita, dan) = (round.add("rita", "reviewer"), round.add("dan", "donor"))
+    expect draw(rita, round.enter("Pantry"), 9, 0, 500).status() == 204
+    expect round.pledge(dan, 900, `{"rita":1}`).status() == 204
+    expect round.chair.get("{round.path}/progress").body
+      == `{"reviewers":[{"name":"rita","curves":1}],"donors":[{"name":"dan","pledged_cents":900}]}`
+    expect rita.get("{round.path}/progress").status() == 403
+  })
+}

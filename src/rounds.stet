@@ -10,6 +10,7 @@ pub fn add_routes(edit router: http.Router<Text>) {
   router.write("POST /rounds", create)
   router.read("GET /rounds", list)
   router.read("GET /rounds/:round", show)
+  router.read("GET /rounds/:round/progress", show_progress)
   router.write("PUT /rounds/:round/people/:name", seat)
   router.write("DELETE /rounds/:round/people/:name", unseat)
 }
@@ -64,6 +65,27 @@ fn show(caller: SignedIn<Text>, request: Request, round: Str) -> RoundReply {
   database.read(request, state => describe(state, access.viewer_for(state, caller, round).round))
 }
 
+data ReviewerProgress { name: Text, curves: Int }
+data DonorProgress { name: Text, pledged_cents: Int }
+data ProgressReply is Json { reviewers: List<ReviewerProgress>, donors: List<DonorProgress> }
+
+// Tells the committee who it's still waiting for, without opening anything that's sealed.
+fn show_progress(caller: SignedIn<Text>, request: Request, round: Str) -> ProgressReply {
+  database.read(request, state => {
+    access.viewer_for(state, caller, round).must_be(:committee)
+    ProgressReply {
+      reviewers: state.people(round, :reviewer).map(person => ReviewerProgress {
+        name: person.name,
+        curves: state.curves.count_under((round, person.id)),
+      }),
+      donors: state.people(round, :donor).map(person => DonorProgress {
+        name: person.name,
+        pledged_cents: state.pledged(round, person.id),
+      }),
+    }
+  })
+}
+
 type Roles = List<Role> where not it.is_empty(), "must have a role"
 data NewSeat is Json { roles: Roles }
 
@@ -92,6 +114,7 @@ fn set_roles(
     }
 
     if not roles.has(:reviewer) { _ = state.curves.remove_range(:under((round, person.id))) }
+    if not roles.has(:donor) { state.pledges.remove((round, person.id)) }
     http.empty(204)
   })
 }

@@ -44,6 +44,17 @@ fn check_authors(before: State, after: State, edit tx: Tx) {
       }
     }),
   )
+
+  tx.guard_rule(
+    "only its donor changes a pledge",
+    after.pledges.all_changes(before.pledges, ((round, donor), _, pledge) => {
+      is_donor = after.has_role(round, donor, :donor)
+      match pledge {
+        some(new) => donor == tx.user_id and new.trust.owner == donor and is_donor
+        none => not is_donor
+      }
+    }),
+  )
 }
 
 // These limits bound what one member can store, and how long an allocation takes.

@@ -2,7 +2,8 @@
 // would notice if one were weakened.
 import server/private_rows { Private }
 import ./curves { Point, Points }
-import ./state { Applicant, Conflict, Drawing, Round, Seat }
+import ./money { Cents }
+import ./state { Applicant, Conflict, Drawing, Pledge, Round, Seat, Trust }
 
 fn State.seat(edit self, member: Str, role: Role) {
   @seats.put(("spring", member), Seat { name: member, roles: [role] })
@@ -20,6 +21,10 @@ fn State.draw(edit self, reviewer: Str, owner: Str) {
   points = Points.of([Point { cents: 0, value: 9 }, Point { cents: 900, value: 0 }])
   drawing = Drawing { points: points else panic("the points fall") }
   @curves.put(("spring", reviewer, "pantry"), Private(owner, drawing))
+}
+
+fn State.pledge(edit self, donor: Str, cents: Cents) {
+  @pledges.put(("spring", donor), Pledge { cents, trust: Private(donor, Trust {}) })
 }
 
 fn open_round() -> State {
@@ -88,4 +93,14 @@ test "only its reviewer changes a curve" {
 
   before.draw("rita", owner: "rita")
   expect not before.allows("chair", state => state.curves.remove(("spring", "rita", "pantry")))
+}
+
+test "only its donor changes a pledge" {
+  var before = open_round()
+  expect before.allows("dan", state => state.pledge("dan", 900))
+  expect not before.allows("chair", state => state.pledge("dan", 900))
+  expect not before.allows("rita", state => state.pledge("rita", 900))
+
+  before.pledge("dan", 900)
+  expect not before.allows("chair", state => state.pledges.remove(("spring", "dan")))
 }

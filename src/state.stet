@@ -4,6 +4,7 @@ import json { Json }
 import server/private_rows { Private }
 import server/saved_state { Tx }
 import server/store
+import ./choices { Weight }
 import ./curves { Points }
 import ./money { Cents }
 import ./rules
@@ -40,6 +41,13 @@ pub data Conflict { reviewer_name: Text }
 
 pub data Drawing { points: Points }
 
+// A donor's weights, by reviewers' ids.
+pub data Trust { weights: Map<Text, Weight> = Map() }
+
+pub fn Trust.in_reviewer(self, id: Str) -> Weight { @weights.get(id) else 0 }
+
+pub data Pledge { cents: Cents, trust: Private<Trust> }
+
 // Any module can find, count and save a `Private` row, but only access.stet can look inside one.
 pub data State {
   rounds: store.Table<Text, Round, store.InMemory, RoundIndexes> = store.Table(),
@@ -55,6 +63,9 @@ pub data State {
 
   // by round, reviewer and applicant
   curves: store.Table<(Text, Text, Text), Private<Drawing>> = store.Table(),
+
+  // by round and donor
+  pledges: store.Table<(Text, Text), Pledge> = store.Table(),
 }
 
 pub State is store.Tables
@@ -64,7 +75,7 @@ pub State is saved_state.Stored {
 
   fn rules(before: State, after: State, edit tx: Tx) {
     // A new table won't compile until it's listed here. Give it its rules in rules.stet.
-    State { rounds: _, seats: _, applicants: _, conflicts: _, curves: _ } = after
+    State { rounds: _, seats: _, applicants: _, conflicts: _, curves: _, pledges: _ } = after
 
     rules.check(before, after, edit tx)
   }
@@ -103,4 +114,9 @@ pub fn State.must_have_applicant(self, round: Str, applicant: Str) {
 
 pub fn State.must_have_reviewer(self, round: Str, member: Str) {
   if not @has_role(round, member, :reviewer) { fail error.not_found("there's no such reviewer") }
+}
+
+// A donor who hasn't pledged has supplied nothing.
+pub fn State.pledged(self, round: Str, donor: Str) -> Cents {
+  @pledges.get((round, donor))?.cents else 0
 }

@@ -1,0 +1,65 @@
+// The routes by which donors supply funds, and privately weight the reviewers they trust.
+import error
+import json { Json }
+import server/http { Request, Response, SignedIn }
+import server/members
+import server/private_rows { Private }
+import server/verbs { Verbs }
+import ./access
+import ./choices { Weight }
+import ./money { Cents }
+import ./state { database, Pledge, State, Trust }
+
+pub fn add_routes(edit router: http.Router<Text>) {
+  router.read("GET /rounds/:round/pledge", show)
+  router.write("PUT /rounds/:round/pledge", pledge)
+}
+
+// `weights` is by reviewers' names.
+data Offer is Json { cents: Cents, weights: Map<Text, Weight> }
+
+// Shows a weight for each of the round's reviewers, as the allocation would count it.
+fn show(caller: SignedIn<Text>, request: Request, round: Str) -> Offer {
+  database.read(request, state => {
+    viewer = access.viewer_for(state, caller, round)
+    viewer.must_be(:donor)
+    trust = access.own_trust(state, viewer)
+    Offer {
+      cents: state.pledged(round, viewer.id),
+      weights: Map.of(
+        state.people(round, :reviewer),
+        person => (person.name, trust.in_reviewer(person.id)),
+      ),
+    }
+  })
+}
+
+fn pledge(caller: SignedIn<Text>, request: Request, round: Str, offer: Offer) -> Response {
+  database.write(request, caller, (state, tx) => {
+    access.writer_for(state, tx, round).must_be(:donor)
+    trust = Private(tx.user_id, trust_in(state, tx.members, round, offer.weights))
+    state.pledges.put((round, tx.user_id), Pledge { cents: offer.cents, trust })
+    http.empty(204)
+  })
+}
+
+// The refusal doesn't name the reviewer, since it's logged and weights are private.
+fn trust_in(
+  state: State,
+  everyone: members.Members,
+  round: Str,
+  by_name: Map<Text, Weight>,
+) -> Trust {
+  var weights = Map<Text, Weight>()
+  for name, weight in by_name {
+    if everyone.by_name(name) is some(member)
+        and state.has_role(round, member.id, :reviewer)
+        and not weights.has(member.id) {
+      weights[member.id] = weight
+    } else {
+      fail error.bad_request("weights may only name this round's reviewers, once each")
+    }
+  }
+
+  Trust { weights }
+}
