@@ -1,9 +1,13 @@
-// Who may do what. Every route of a round starts by getting a Viewer here.
+// Who may do what. Every route of a round starts by getting a Viewer here, and only this module
+// opens the sealed curves and weights.
 import error
 import server/http
 import server/private_rows
 import server/saved_state { Tx }
-import ./curves { Points }
+import ./allocation { Contest, Donor }
+import ./choices { Opinion }
+import ./curves { Curve, Points }
+import ./outcome { Entrant, Outcome }
 import ./state { Role, State, Trust }
 
 // Someone with a seat in a round.
@@ -40,11 +44,47 @@ pub fn Viewer.must_be_able_to_lift_conflict(self, reviewer: Str) {
 }
 
 pub fn own_curve(state: State, viewer: Viewer, applicant: Str) -> Points? {
-  sealed = try state.curves.get((viewer.round, viewer.id, applicant))
-  sealed.read(private_rows.read_as(viewer.id))?.points
+  unseal_curve(state, viewer.round, viewer.id, applicant)
 }
 
 pub fn own_trust(state: State, viewer: Viewer) -> Trust {
-  pledge = state.pledges.get((viewer.round, viewer.id)) else return Trust {}
-  pledge.trust.read(private_rows.read_as(viewer.id)) else panic("a pledge belongs to its donor")
+  unseal_trust(state, viewer.round, viewer.id)
+}
+
+// Allocates a sealed round's money. This opens everyone's curves and weights, and only the outcome
+// leaves it.
+pub fn allocate(state: State, viewer: Viewer) -> Outcome {
+  require viewer.roles.has(:committee) and state.is_sealed(viewer.round)
+
+  round = viewer.round
+  applicants = state.applicants_in(round)
+  reviewers = state.people(round, :reviewer)
+  donors = state.people(round, :donor)
+  contest = Contest {
+    minimums: applicants.map(((_, applicant)) => applicant.minimum),
+    opinions: reviewers.map(reviewer => applicants.map(((applicant, _)) => Opinion {
+      curve: unseal_curve(state, round, reviewer.id, applicant).map(points => Curve(points)),
+      has_conflict: state.conflicts.has((round, applicant, reviewer.id)),
+    })),
+    donors: donors.map(donor => {
+      trust = unseal_trust(state, round, donor.id)
+      Donor {
+        funds: state.pledged(round, donor.id),
+        weights: reviewers.map(reviewer => trust.in_reviewer(reviewer.id)),
+      }
+    }),
+  }
+
+  entrants = applicants.map(((id, applicant)) => Entrant { id, name: applicant.name })
+  outcome.decide(contest, entrants, donors.map(donor => donor.name))
+}
+
+fn unseal_curve(state: State, round: Str, reviewer: Str, applicant: Str) -> Points? {
+  sealed = try state.curves.get((round, reviewer, applicant))
+  (sealed.read(private_rows.read_as(reviewer)) else panic("a curve belongs to its reviewer")).points
+}
+
+fn unseal_trust(state: State, round: Str, donor: Str) -> Trust {
+  pledge = state.pledges.get((round, donor)) else return Trust {}
+  pledge.trust.read(private_rows.read_as(donor)) else panic("a pledge belongs to its donor")
 }

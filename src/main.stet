@@ -13,12 +13,13 @@ import ./access
 import ./accounts
 import ./applicants
 import ./pledges
+import ./results
 import ./reviews
 import ./rounds
 import ./state { database }
 
 // Only these functions can open a sealed row, whichever route calls them.
-claim never uses private_rows.read_as except [access.own_curve, access.own_trust]
+claim never uses private_rows.read_as except [access.own_curve, access.own_trust, access.allocate]
 
 fn add_routes(edit router: http.Router<Text>) {
   accounts.add_routes(edit router)
@@ -26,6 +27,7 @@ fn add_routes(edit router: http.Router<Text>) {
   applicants.add_routes(edit router)
   reviews.add_routes(edit router)
   pledges.add_routes(edit router)
+  results.add_routes(edit router)
   router.health("/healthz", () => true)
 }
 

@@ -1,7 +1,7 @@
 // These tests run the real server on a simulated network, disk and clock.
 import json
 import tasks
-import server/scenarios { Reply, TestClient, anonymous, as_user, kill, start }
+import server/scenarios { Reply, TestClient, anonymous, as_user, kill, power_loss, start }
 
 fn with_server(scenario: fn()) { scenarios.run(main, scenario) }
 
@@ -213,5 +213,101 @@ test "the committee sees how far everyone has got" with scenarios {
     expect round.chair.get("{round.path}/progress").body
       == `{"reviewers":[{"name":"rita","curves":1}],"donors":[{"name":"dan","pledged_cents":900}]}`
     expect rita.get("{round.path}/progress").status() == 403
+  })
+}
+
+fn Round.close(self) -> Reply { @chair.post("{@path}/close", "") }
+
+// A round that's ready to close. Dan trusts Rita three times as much as Raj, and Dee trusts only
+// Raj.
+data Spring {
+  round: Round,
+  rita: TestClient,
+  raj: TestClient,
+  dan: TestClient,
+  dee: TestClient,
+  pantry: Text,
+  clinic: Text,
+}
+
+fn spring(prefix: Str = "") -> Spring {
+  round = found_round("{prefix}chair")
+  (rita, raj) = (round.add("{prefix}rita", "reviewer"), round.add("{prefix}raj", "reviewer"))
+  (dan, dee) = (round.add("{prefix}dan", "donor"), round.add("{prefix}dee", "donor"))
+  (pantry, clinic) = (round.enter("{prefix}Pantry"), round.enter("{prefix}Clinic", 1_000))
+  theater = round.enter("{prefix}Theater", 50_000)
+  replies = [
+    draw(rita, pantry, 9, 0, 90_000),
+    draw(raj, theater, 9, 9, 90_000),
+    draw(raj, clinic, 5, 0, 2_500),
+    round.pledge(dan, 4_000, json.object().put(rita.name, 3).put(raj.name, 1).finish()),
+    round.pledge(dee, 2_001, json.object().put(raj.name, 1).finish()),
+  ]
+  expect replies.all(reply => reply.status() == 204)
+  Spring { round, rita, raj, dan, dee, pantry, clinic }
+}
+
+fn grants_in(results: Reply) -> List<Int> {
+  List.filled_by(results.int_at("grants.size"), i => results.int_at("grants.{i}.cents"))
+}
+
+test "closing gives the committee grants traced to donors, which outlast a power failure"
+    with scenarios {
+  with_server(() => {
+    Spring { round, rita, dan, .. } = spring()
+    results = "{round.path}/results"
+    expect round.chair.get(results).text_at("error") == "not_closed"
+    expect rita.post("{round.path}/close", "").status() == 403
+    expect rita.get(round.path).text_at("status") == "open"
+
+    // The theater can't reach its minimum, so Raj sends its money to the clinic, until that's full.
+    closed = round.close()
+    expect grants_in(closed) == [3_000, 2_500, 0]
+    expect closed.json_at("grants.0.shares") == `[{"donor":"dan","cents":3000}]`
+    expect closed.json_at("grants.1.shares")
+      == `[{"donor":"dan","cents":1000},{"donor":"dee","cents":1500}]`
+    expect closed.json_at("grants.2.is_dropped") == "true"
+    expect closed.json_at("donors.1") == `{"donor":"dee","supplied_cents":2001,"unspent_cents":501}`
+    expect ["supplied", "granted", "unspent"].map(total => closed.int_at("{total}_cents"))
+      == [6_001, 5_500, 501]
+
+    power_loss()
+    start([])
+    expect round.chair.get(results).body == closed.body and round.close().body == closed.body
+    expect rita.get(round.path).text_at("status") == "closed"
+    expect rita.get(results).status() == 403 and dan.get(results).status() == 403
+  })
+}
+
+test "a conflict that's declared after the curve was drawn still counts" with scenarios {
+  with_server(() => {
+    Spring { round, clinic, .. } = spring()
+    expect round.chair.put("{clinic}/conflicts/raj", "").status() == 204
+    expect grants_in(round.close()) == [4_000, 0, 0]
+  })
+}
+
+test "after closing, only the committee's own seats can change" with scenarios {
+  with_server(() => {
+    Spring { round, rita, dan, pantry, clinic, .. } = spring()
+    expect rita.put("{clinic}/conflicts/rita", "").status() == 204
+    expect round.close().status() == 200
+    _ = round.add("vice", "committee")
+
+    application = `{"name":"Late","minimum_cents":0}`
+    for reply in [
+      draw(rita, pantry, 1, 0, 500),
+      rita.delete("{pantry}/curve"),
+      rita.put("{pantry}/conflicts/rita", ""),
+      round.pledge(dan, 1, `{"raj":1}`),
+      round.chair.delete("{clinic}/conflicts/rita"),
+      round.chair.post("{round.path}/applicants", application),
+      round.chair.put(pantry, application),
+      round.chair.delete(pantry),
+      round.chair.delete("{round.path}/people/rita"),
+      round.chair.put("{round.path}/people/vice", `{"roles":["donor"]}`),
+    ] {
+      expect reply.status() == 409 and reply.text_at("message") == "This round is closed."
+    }
   })
 }

@@ -4,7 +4,7 @@ import server/http { Created, Reply, Request, Response, SignedIn }
 import server/verbs { Verbs }
 import ./access
 import ./accounts
-import ./state { database, Name, Role, Round, Seat, State }
+import ./state { database, Name, Role, Round, Seat, State, Status }
 
 pub fn add_routes(edit router: http.Router<Text>) {
   router.write("POST /rounds", create)
@@ -18,6 +18,7 @@ pub fn add_routes(edit router: http.Router<Text>) {
 data RoundReply is Json {
   id: Text,
   title: Text,
+  status: Status,
   committee: List<Text>,
   reviewers: List<Text>,
   donors: List<Text>,
@@ -27,6 +28,7 @@ fn describe(state: State, id: Str) -> RoundReply {
   RoundReply {
     id,
     title: state.round(id).title,
+    status: state.status(id),
     committee: state.people(id, :committee).map(person => person.name),
     reviewers: state.people(id, :reviewer).map(person => person.name),
     donors: state.people(id, :donor).map(person => person.name),
@@ -46,7 +48,7 @@ fn create(caller: SignedIn<Text>, request: Request, new: NewRound) -> Response {
 }
 
 data Wanted is http.Query { from: Text = "" }
-data ListedRound { id: Text, title: Text, roles: List<Role> }
+data ListedRound { id: Text, title: Text, status: Status, roles: List<Role> }
 data RoundsReply { rounds: List<ListedRound>, next: Text? }
 RoundsReply is Json { writes_null = true }
 
@@ -54,7 +56,7 @@ fn list(caller: SignedIn<Text>, request: Request, wanted: Wanted) -> RoundsReply
   database.read(request, state => {
     seats = state.seats.all_with_key(it => it.member, caller.id).reversed()
     page = seats.page(wanted.from, 100, ((id, _), place) => {
-      ListedRound { id, title: state.round(id).title, roles: place.roles }
+      ListedRound { id, title: state.round(id).title, status: state.status(id), roles: place.roles }
     })
 
     RoundsReply { rounds: page.items, next: page.next }

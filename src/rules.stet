@@ -6,6 +6,7 @@ import ./state { Role, State }
 
 pub fn check(before: State, after: State, edit tx: Tx) {
   check_authors(before, after, edit tx)
+  check_closing(before, after, edit tx)
   check_sizes(before, after, edit tx)
 }
 
@@ -54,6 +55,41 @@ fn check_authors(before: State, after: State, edit tx: Tx) {
         none => not is_donor
       }
     }),
+  )
+}
+
+fn check_closing(before: State, after: State, edit tx: Tx) {
+  // The committee can still change, since it has no part in the allocation.
+  same_people = after.seats.all_changes(before.seats, ((round, member), _, _) => {
+    not before.is_sealed(round) or [Role.reviewer, Role.donor].all(role => {
+      after.has_role(round, member, role) == before.has_role(round, member, role)
+    })
+  })
+
+  tx.guard_rule(
+    "nothing that went into a sealed round changes",
+    same_people
+      and after.applicants.all_changes(
+        before.applicants,
+        (key, _, _) => not before.is_sealed(key.0),
+      )
+      and after.conflicts.all_changes(before.conflicts, (key, _, _) => not before.is_sealed(key.0))
+      and after.curves.all_changes(before.curves, (key, _, _) => not before.is_sealed(key.0))
+      and after.pledges.all_changes(before.pledges, (key, _, _) => not before.is_sealed(key.0)),
+    message: "This round is closed.",
+  )
+
+  tx.guard_rule(
+    "a sealed round stays sealed",
+    after.rounds.all_old_rows(before.rounds, round => not round.is_sealed),
+  )
+
+  tx.guard_rule(
+    "an outcome is saved once, after its round is sealed",
+    after.outcomes.all_changes(
+      before.outcomes,
+      (round, earlier, _) => earlier is none and before.is_sealed(round),
+    ),
   )
 }
 

@@ -3,6 +3,7 @@
 import server/private_rows { Private }
 import ./curves { Point, Points }
 import ./money { Cents }
+import ./outcome { Account, Outcome }
 import ./state { Applicant, Conflict, Drawing, Pledge, Round, Seat, Trust }
 
 fn State.seat(edit self, member: Str, role: Role) {
@@ -103,4 +104,31 @@ test "only its donor changes a pledge" {
 
   before.pledge("dan", 900)
   expect not before.allows("chair", state => state.pledges.remove(("spring", "dan")))
+}
+
+fn State.seal(edit self, is_sealed: Bool = true) {
+  expect @rounds.update("spring", round => { round.is_sealed = is_sealed })
+}
+
+test "a sealed round stays sealed, and gets one outcome" {
+  var before = open_round()
+  before.applicants.clear()
+  nothing = Outcome {
+    step_cents: 100,
+    grants: [],
+    donors: [Account { donor: "dan", supplied_cents: 0, unspent_cents: 0 }],
+  }
+
+  expect not before.allows("chair", state => state.outcomes.put("spring", nothing))
+
+  before.seal()
+  expect not before.allows("chair", state => state.seal(false))
+  expect before.allows("chair", state => state.outcomes.put("spring", nothing))
+
+  before.outcomes.put("spring", nothing)
+  expect not before.allows("chair", state => state.outcomes.remove("spring"))
+  expect not before.allows("chair", state => state.outcomes.put("spring", Outcome {
+    ..nothing,
+    step_cents: 200,
+  }))
 }

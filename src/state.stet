@@ -7,13 +7,15 @@ import server/store
 import ./choices { Weight }
 import ./curves { Points }
 import ./money { Cents }
+import ./outcome { Outcome }
 import ./rules
 
 pub type Name = Text
   where 1 <= it.char_count() <= 200 and not it.is_blank(),
     "must be 1 to 200 characters, and not blank"
 
-pub data Round { title: Name, founder: Text }
+// Once a round is sealed, nothing that goes into its allocation can change.
+pub data Round { title: Name, founder: Text, is_sealed: Bool = false }
 
 pub data RoundIndexes { founder: store.Index<Text> }
 
@@ -66,6 +68,9 @@ pub data State {
 
   // by round and donor
   pledges: store.Table<(Text, Text), Pledge> = store.Table(),
+
+  // by round
+  outcomes: store.Table<Text, Outcome> = store.Table(),
 }
 
 pub State is store.Tables
@@ -75,7 +80,8 @@ pub State is saved_state.Stored {
 
   fn rules(before: State, after: State, edit tx: Tx) {
     // A new table won't compile until it's listed here. Give it its rules in rules.stet.
-    State { rounds: _, seats: _, applicants: _, conflicts: _, curves: _, pledges: _ } = after
+    State { rounds: _, seats: _, applicants: _, conflicts: _, curves: _, pledges: _, outcomes: _ } =
+      after
 
     rules.check(before, after, edit tx)
   }
@@ -85,6 +91,17 @@ pub const database = saved_state.Database<State>.new()
 
 // Rounds are never removed, so any id that a seat has led to is here.
 pub fn State.round(self, id: Str) -> Round { @rounds.get(id) else panic("a seat's round exists") }
+
+pub fn State.is_sealed(self, round: Str) -> Bool {
+  @rounds.get(round) is some(row) and row.is_sealed
+}
+
+pub type Status = open | closing | closed
+pub Status is Json
+
+pub fn State.status(self, round: Str) -> Status {
+  if @outcomes.has(round) { :closed } else if @is_sealed(round) { :closing } else { :open }
+}
 
 pub fn State.has_role(self, round: Str, member: Str, role: Role) -> Bool {
   @seats.get((round, member)) is some(seat) and seat.roles.has(role)
