@@ -311,3 +311,28 @@ test "after closing, only the committee's own seats can change" with scenarios {
     }
   })
 }
+
+test "a pledge that races two closings is counted if it's accepted, and only then" with scenarios {
+  with_server(() => {
+    Spring { round, dee, .. } = spring()
+    replies = simulate(only: [], () => tasks.map_index(3, i => {
+      if i == 1 { round.pledge(dee, 700, `{"raj":1}`) } else { round.close() }
+    }))
+
+    expect replies[0].status() == 200 and replies[0].body == replies[2].body
+    expect (replies[1].status(), replies[0].int_at("supplied_cents")) is (204, 4_700) | (409, 6_001)
+  })
+}
+
+// This runs many times, with a crash, a power loss or a failed write at each point in turn.
+test "whatever fails while closing, trying again gives the same grants" with scenarios {
+  with_server(() => {
+    round = spring().round
+    chair = round.chair.with_header("idempotency-key", "k")
+    first = simulate(() => chair.post("{round.path}/close", ""))
+    if first.end is :status(200) { expect chair.get("{round.path}/results").body == first.body }
+
+    expect grants_in(chair.post("{round.path}/close", "")) == [3_000, 2_500, 0]
+    expect grants_in(chair.get("{round.path}/results")) == [3_000, 2_500, 0]
+  })
+}

@@ -26,6 +26,10 @@ pub fn Outcome.granted(self) -> Int { @grants.sum(grant => Int(grant.cents)) }
 
 pub fn Outcome.unspent(self) -> Int { @donors.sum(account => Int(account.unspent_cents)) }
 
+pub fn Outcome.account_of(self, donor: Str) -> Account? {
+  @donors.first_where(account => account.donor == donor)
+}
+
 pub fn Grant.share_of(self, donor: Str) -> Int {
   @shares.sum(share => if share.donor == donor { share.cents } else { 0 })
 }

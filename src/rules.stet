@@ -2,11 +2,13 @@
 // broken, nothing is saved. A rule with a message is the refusal that the client gets, as a 409.
 // The others are for the day that a route forgets its own check, and give a 500.
 import server/saved_state { Tx }
+import ./outcome { Outcome }
 import ./state { Role, State }
 
 pub fn check(before: State, after: State, edit tx: Tx) {
   check_authors(before, after, edit tx)
   check_closing(before, after, edit tx)
+  check_outcomes(before, after, edit tx)
   check_sizes(before, after, edit tx)
 }
 
@@ -91,6 +93,42 @@ fn check_closing(before: State, after: State, edit tx: Tx) {
       (round, earlier, _) => earlier is none and before.is_sealed(round),
     ),
   )
+}
+
+// The allocation knows people only by their positions. These compare what comes out of it with the
+// stored pledges and applicants, by name and by id.
+fn check_outcomes(before: State, after: State, edit tx: Tx) {
+  tx.guard_rule(
+    "grants plus unspent money equal the funds supplied",
+    after.outcomes.all_changes(before.outcomes, (round, _, saved) => {
+      saved is some(outcome) and is_balanced(after, round, outcome)
+    }),
+  )
+
+  tx.guard_rule(
+    "an applicant gets its minimum or nothing",
+    after.outcomes.all_changes(before.outcomes, (round, _, saved) => {
+      saved is some(outcome) and outcome.grants.all(grant => {
+        after.applicants.get((round, grant.applicant)) is some(applicant)
+          and (grant.cents == 0 or grant.cents >= applicant.minimum)
+      })
+    }),
+  )
+}
+
+fn is_balanced(state: State, round: Str, outcome: Outcome) -> Bool {
+  donors = state.people(round, :donor)
+  pledged = donors.sum(donor => Int(state.pledged(round, donor.id)))
+  each_donor_adds_up = donors.all(donor => {
+    outcome.account_of(donor.name) is some(account)
+      and account.supplied_cents == state.pledged(round, donor.id)
+      and outcome.grants.sum(grant => grant.share_of(donor.name)) + account.unspent_cents
+        == account.supplied_cents
+  })
+
+  outcome.granted() + outcome.unspent() == pledged
+    and each_donor_adds_up
+    and outcome.grants.all(grant => grant.shares.sum(share => share.cents) == grant.cents)
 }
 
 // These limits bound what one member can store, and how long an allocation takes.

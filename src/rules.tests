@@ -3,7 +3,7 @@
 import server/private_rows { Private }
 import ./curves { Point, Points }
 import ./money { Cents }
-import ./outcome { Account, Outcome }
+import ./outcome { Account, Grant, Outcome, Share }
 import ./state { Applicant, Conflict, Drawing, Pledge, Round, Seat, Trust }
 
 fn State.seat(edit self, member: Str, role: Role) {
@@ -131,4 +131,43 @@ test "a sealed round stays sealed, and gets one outcome" {
     ..nothing,
     step_cents: 200,
   }))
+}
+
+// Whether this outcome can be saved, where Dan and Dee each pledged 900 and the pantry needs 500.
+fn can_save(granted: Cents, shares: (Int, Int), unspent: (Cents, Cents)) -> Bool {
+  var before = open_round()
+  before.seat("dee", :donor)
+  for donor in ["dan", "dee"] { before.pledge(donor, 900) }
+  before.seal()
+
+  grant = Grant {
+    applicant: "pantry",
+    name: "Pantry",
+    minimum_cents: 500,
+    cents: granted,
+    is_dropped: false,
+    shares: [Share { donor: "dan", cents: shares.0 }, Share { donor: "dee", cents: shares.1 }],
+  }
+
+  donors: List<Account> = [
+    Account { donor: "dan", supplied_cents: 900, unspent_cents: unspent.0 },
+    Account { donor: "dee", supplied_cents: 900, unspent_cents: unspent.1 },
+  ]
+  before.allows("chair", state => state.outcomes.put("spring", Outcome {
+    step_cents: 100,
+    grants: [grant],
+    donors,
+  }))
+}
+
+test "grants plus unspent money equal the funds supplied" {
+  expect can_save(500, shares: (300, 200), unspent: (600, 700))
+  expect not can_save(500, shares: (300, 200), unspent: (600, 699))
+  expect not can_save(501, shares: (300, 200), unspent: (600, 700))
+  expect not can_save(500, shares: (300, 200), unspent: (700, 600))
+}
+
+test "an applicant gets its minimum or nothing" {
+  expect can_save(0, shares: (0, 0), unspent: (900, 900))
+  expect not can_save(499, shares: (300, 199), unspent: (600, 701))
 }
