@@ -11,11 +11,17 @@ import ./outcome { Entrant, Outcome }
 import ./state { Role, State, Trust }
 
 // Someone with a seat in a round.
-pub check Viewer { pub readonly round: Text, pub readonly id: Text, roles: List<Role> }
+pub check Viewer {
+  pub readonly round: Text,
+  pub readonly id: Text,
+  pub readonly name: Text,
+  roles: List<Role>,
+}
 
 // To anyone without a seat, a round doesn't exist.
 fn seated(state: State, round: Str, id: Str) -> Viewer {
-  Viewer { round, id, roles: error.found(state.seats.get((round, id))).roles }
+  seat = error.found(state.seats.get((round, id)))
+  Viewer { round, id, name: seat.name, roles: seat.roles }
 }
 
 pub fn viewer_for(state: State, caller: http.SignedIn<Text>, round: Str) -> Viewer {
@@ -51,14 +57,14 @@ pub fn own_trust(state: State, viewer: Viewer) -> Trust {
   unseal_trust(state, viewer.round, viewer.id)
 }
 
-// Allocates a sealed round's money. This opens everyone's curves and weights, and only the outcome
-// leaves it.
-pub fn allocate(state: State, viewer: Viewer) -> Outcome {
+// Allocates a sealed round's money, as if the reviewer `without` had never taken part. This opens
+// everyone's curves and weights, and only the outcome leaves it.
+pub fn allocate(state: State, viewer: Viewer, without: Str? = none) -> Outcome {
   require viewer.roles.has(:committee) and state.is_sealed(viewer.round)
 
   round = viewer.round
   applicants = state.applicants_in(round)
-  reviewers = state.people(round, :reviewer)
+  reviewers = state.people(round, :reviewer).filter(reviewer => without != some(reviewer.id[..]))
   donors = state.people(round, :donor)
   contest = Contest {
     minimums: applicants.map(((_, applicant)) => applicant.minimum),

@@ -336,3 +336,52 @@ test "whatever fails while closing, trying again gives the same grants" with sce
     expect grants_in(chair.get("{round.path}/results")) == [3_000, 2_500, 0]
   })
 }
+
+test "a donor sees where their own money went" with scenarios {
+  with_server(() => {
+    Spring { round, rita, dee, .. } = spring()
+    statement = "{round.path}/statement"
+    late = round.add("late", "donor")
+    expect dee.get(statement).text_at("error") == "not_closed"
+    expect round.close().status() == 200
+
+    shown = dee.get(statement)
+    expect shown.int_at("supplied_cents") == 2_001 and shown.int_at("unspent_cents") == 501
+    expect shown.int_at("grants.size") == 1 and shown.int_at("grants.0.cents") == 1_500
+    expect shown.text_at("grants.0.name") == "Clinic"
+    expect late.get(statement).body == `{"supplied_cents":0,"unspent_cents":0,"grants":[]}`
+    expect rita.get(statement).status() == 403
+  })
+}
+
+test "the committee tests removing a reviewer, and the real grants stay" with scenarios {
+  with_server(() => {
+    Spring { round, dan, .. } = spring()
+    without = "{round.path}/results/without"
+    expect round.chair.get("{without}/raj").text_at("error") == "not_closed"
+    closed = round.close()
+
+    // All of Dan's money follows Rita, and Dee is left with nobody to trust.
+    trial = round.chair.get("{without}/raj")
+    expect [0, 1, 2].map(i => trial.int_at("grants.{i}.without_cents")) == [4_000, 0, 0]
+    expect [0, 1, 2].map(i => trial.int_at("grants.{i}.change_cents")) == [1_000, -2_500, 0]
+    expect trial.json_at("unspent")
+      == `{"actual_cents":501,"without_cents":2001,"change_cents":1500}`
+    expect not trial.contains("dee")
+
+    expect round.chair.get("{without}/dan").status() == 404
+    expect dan.get("{without}/raj").status() == 403
+    expect round.chair.get("{round.path}/results").body == closed.body
+  })
+}
+
+test "the test without a reviewer matches a round that they really left" with scenarios {
+  with_server(() => {
+    (kept, left) = (spring("a").round, spring("b").round)
+    name = each("rita", "raj")
+    expect left.chair.delete("{left.path}/people/b{name}").status() == 204
+    expect kept.close().status() == 200
+    trial = kept.chair.get("{kept.path}/results/without/a{name}")
+    expect [0, 1, 2].map(i => trial.int_at("grants.{i}.without_cents")) == grants_in(left.close())
+  })
+}

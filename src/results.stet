@@ -1,18 +1,22 @@
 // The routes that close a round, and show what came of it.
 import error
+import format
 import json { Json }
 import server/http { Request, Response, SignedIn }
 import server/verbs { Verbs }
 import ./access
+import ./accounts
 import ./outcome { Account, Grant, Outcome }
 import ./state { database, State }
 
 pub fn add_routes(edit router: http.Router<Text>) {
   router.read("GET /rounds/:round/results", show)
+  router.read("GET /rounds/:round/statement", show_statement)
 
   // The largest round can take seconds to allocate.
   router.with(http.Options { time_limit: 120s }, group => {
     group.write("POST /rounds/:round/close", close)
+    group.read("GET /rounds/:round/results/without/:name", try_without)
   })
 }
 
@@ -71,5 +75,62 @@ fn show(caller: SignedIn<Text>, request: Request, round: Str) -> ResultsReply {
   database.read(request, state => {
     access.viewer_for(state, caller, round).must_be(:committee)
     describe(saved_outcome(state, round))
+  })
+}
+
+data StatementLine { applicant: Text, name: Text, cents: Int }
+data StatementReply is Json { supplied_cents: Int, unspent_cents: Int, grants: List<StatementLine> }
+
+// Shows a donor where their own money went.
+fn show_statement(caller: SignedIn<Text>, request: Request, round: Str) -> StatementReply {
+  database.read(request, state => {
+    viewer = access.viewer_for(state, caller, round)
+    viewer.must_be(:donor)
+    outcome = saved_outcome(state, round)
+    account = outcome.account_of(viewer.name) else panic("every donor has an account")
+    lines = outcome.grants.map(grant => StatementLine {
+      applicant: grant.applicant,
+      name: grant.name,
+      cents: grant.share_of(viewer.name),
+    })
+
+    StatementReply {
+      supplied_cents: account.supplied_cents,
+      unspent_cents: account.unspent_cents,
+      grants: lines.filter(line => line.cents != 0),
+    }
+  })
+}
+
+data Effect { actual_cents: Int, without_cents: Int, change_cents: Int }
+
+fn effect(actual: Int, without: Int) -> Effect {
+  Effect { actual_cents: actual, without_cents: without, change_cents: without - actual }
+}
+
+data GrantEffect { applicant: Text, name: Text, effect: format.Flat<Effect> }
+data TrialReply is Json { without: Text, grants: List<GrantEffect>, unspent: Effect }
+
+// Shows how the grants would differ without one reviewer, and saves nothing. It has no amounts by
+// donor, which would show at a glance who had trusted that reviewer.
+fn try_without(caller: SignedIn<Text>, request: Request, round: Str, name: Str) -> TrialReply {
+  everyone = database.members()
+  database.read(request, state => {
+    viewer = access.viewer_for(state, caller, round)
+    viewer.must_be(:committee)
+    reviewer = accounts.named(everyone, name)
+    state.must_have_reviewer(round, reviewer.id)
+
+    actual = saved_outcome(state, round)
+    trial = access.allocate(state, viewer, without: reviewer.id)
+    TrialReply {
+      without: reviewer.name,
+      grants: List.filled_by(actual.grants.size, i => GrantEffect {
+        applicant: actual.grants[i].applicant,
+        name: actual.grants[i].name,
+        effect: format.Flat(effect(actual.grants[i].cents, trial.grants[i].cents)),
+      }),
+      unspent: effect(actual.unspent(), trial.unspent()),
+    }
   })
 }
