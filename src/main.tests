@@ -1,7 +1,10 @@
 // These tests run the real server on a simulated network, disk and clock.
 import json
 import tasks
+import server/access_test { Customer }
+import server/request_search
 import server/scenarios { Reply, TestClient, anonymous, as_user, kill, power_loss, start }
+import server/two_worlds
 
 fn with_server(scenario: fn()) { scenarios.run(main, scenario) }
 
@@ -383,5 +386,85 @@ test "the test without a reviewer matches a round that they really left" with sc
     expect kept.close().status() == 200
     trial = kept.chair.get("{kept.path}/results/without/a{name}")
     expect [0, 1, 2].map(i => trial.int_at("grants.{i}.without_cents")) == grants_in(left.close())
+  })
+}
+
+// A foundation with a closed round and an open one, so that every route has something to work on.
+fn set_up_foundation(name: Str) -> Customer {
+  Spring { round, rita, raj, dan, .. } = spring(name)
+  expect round.close().status() == 200
+  expect round.chair.get("{round.path}/results/without/{raj.name}").status() == 200
+
+  id = round.chair.post("/rounds", json.object().put("title", "{name} fall").finish()).text_at("id")
+  fall = Round { path: "/rounds/{id}", chair: round.chair }
+  expect fall.set_roles(rita.name, ["reviewer"]) == 204
+    and fall.set_roles(dan.name, ["donor"]) == 204
+  (library, park) = (fall.enter("{name} library", 200), fall.enter("{name} park"))
+  expect draw(rita, library, 9, 0, 500).status() == 204
+  expect rita.put("{park}/conflicts/{rita.name}", "").status() == 204
+  expect fall.pledge(dan, 300, json.object().put(rita.name, 1).finish()).status() == 204
+
+  zoo = fall.enter("{name} zoo")
+  expect draw(rita, zoo, 9, 0, 500).status() == 204 and rita.delete("{zoo}/curve").status() == 204
+  expect round.chair.delete(zoo).status() == 204
+
+  spare = fall.add("{name}spare", "committee")
+  Customer {
+    people: [round.chair, rita, dan],
+    leavers: [(spare, round.chair.new_request("DELETE", "{fall.path}/people/{spare.name}", ""))],
+  }
+}
+
+test "each route keeps foundations apart" with scenarios {
+  set_time_limit(5m)
+
+  // A committee may seat any member by name, since one person can serve several foundations.
+  access_test.run(with_server, set_up_foundation, [
+    :shared_input("/rounds/:round/people/:name", "name"),
+  ])
+}
+
+// This sends thousands of generated requests, and fails if one causes a panic or a 500.
+test "no sequence of requests breaks a rule" (seed: request_search.Seed) with scenarios {
+  set_time_limit(5m)
+  request_search.run(with_server, seed, set_up_foundation)
+}
+
+// A round in which Ann and the chair are both reviewers and donors.
+fn round_with_ann() -> (Round, TestClient) {
+  (round, ann) = (found_round(), sign_up("ann"))
+  expect round.set_roles("ann", ["reviewer", "donor"]) == 204
+  expect round.set_roles("chair", ["committee", "reviewer", "donor"]) == 204
+  (round, ann)
+}
+
+// These two run in two worlds that differ only in Ann's secret. The chair, who has every role, then
+// tries every route, and has to get the same replies in both. Closing is left out, since the grants
+// are meant to follow the secret.
+test "nobody else can tell what a reviewer drew" with scenarios {
+  set_time_limit(5m)
+  two_worlds.run(with_server, except: ["POST /rounds/:round/close"], worlds => {
+    (round, ann) = round_with_ann()
+    pantry = round.enter("Pantry")
+    _ = worlds.secretly_either(
+      owner: ann,
+      outsiders: [round.chair],
+      () => draw(ann, pantry, 7, 0, 800),
+      () => draw(ann, pantry, 3, 2, 600),
+    )
+  })
+}
+
+test "nobody else can tell whom a donor trusts" with scenarios {
+  set_time_limit(5m)
+  two_worlds.run(with_server, except: ["POST /rounds/:round/close"], worlds => {
+    (round, ann) = round_with_ann()
+    expect draw(round.chair, round.enter("Pantry"), 7, 0, 800).status() == 204
+    _ = worlds.secretly_either(
+      owner: ann,
+      outsiders: [round.chair],
+      () => round.pledge(ann, 900, `{"ann":1}`),
+      () => round.pledge(ann, 900, `{"chair":5}`),
+    )
   })
 }
