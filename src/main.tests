@@ -72,6 +72,16 @@ test "the committee seats people, who then find the round" with scenarios {
   })
 }
 
+test "someone who was seated can leave, but can't remove anyone else" with scenarios {
+  with_server(() => {
+    round = found_round()
+    dan = round.add("dan", "donor")
+    expect dan.delete("{round.path}/people/chair").status() == 403
+    expect dan.delete("{round.path}/people/dan").status() == 204
+    expect dan.get("/rounds").int_at("rounds.size") == 0
+  })
+}
+
 test "when the last two on a committee resign at once, one has to stay" with scenarios {
   with_server(() => {
     round = found_round()

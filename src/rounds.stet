@@ -107,8 +107,9 @@ fn set_roles(
   roles: List<Role>,
 ) -> Response {
   database.write(request, caller, (state, tx) => {
-    access.writer_for(state, tx, round).must_be(:committee)
+    writer = access.writer_for(state, tx, round)
     person = accounts.named(tx.members, name)
+    writer.must_be_able_to_seat(person.id, roles)
     if roles.is_empty() {
       state.seats.remove((round, person.id))
     } else {

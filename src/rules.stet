@@ -13,8 +13,9 @@ pub fn check(before: State, after: State, edit tx: Tx) {
 }
 
 fn check_authors(before: State, after: State, edit tx: Tx) {
-  by_committee = after.seats.all_changes(before.seats, ((round, _), _, _) => {
-    before.has_role(round, tx.user_id, :committee) or not before.rounds.has(round)
+  by_committee = after.seats.all_changes(before.seats, ((round, member), _, seat) => {
+    is_leaving = member == tx.user_id and seat is none
+    before.has_role(round, tx.user_id, :committee) or not before.rounds.has(round) or is_leaving
   })
 
   tx.guard_rule("only the committee seats people", by_committee)
