@@ -1,31 +1,120 @@
-// Tries the built server, with real sockets and files. It runs in an empty folder, with the
-// program's path in PROGRAM, a free port in PORT, and its address in URL.
+// Takes the largest and slowest round that the limits allow through the built server, with real
+// sockets and files. It runs in an empty folder, with the program's path in PROGRAM, a free port in
+// PORT, and its address in URL.
 import exec
 import json { Json }
 import settings
+import tasks
 import unix
 import web
+
+const people = 50
+const applicants = 200
+const billion_dollars = 100_000_000_000
+const pledge = 1_999_999_999  // All of the pledges together are just short of a billion dollars.
 
 data Login is Json { name: Text, password: Text }
 data Joined is Json { token: Text }
 data Added is Json { id: Text }
+data Application is Json { name: Text, minimum_cents: Int }
+data Point { cents: Int, value: Int }
+data Curve is Json { points: List<Point> }
+data Offer is Json { cents: Int, weights: Map<Text, Int> }
+data Grant { cents: Int }
+data Results is Json { grants: List<Grant> }
+data Effect { change_cents: Int }
+data Trial is Json { grants: List<Effect> }
 
 // Starts the server, and waits until it says that it's ready.
 fn start() -> exec.Child {
   program = settings.program("PROGRAM") else panic("PROGRAM isn't set")
-  options = exec.Start { output: :pipe, error: :inherit, overrides: exec.any_environment() }
+  options = exec.Start { output: :pipe, error: :discard, overrides: exec.any_environment() }
   :started(server) = exec.start(program, options) else panic("the server didn't start")
   if Exec.stream(server, :output)?.next() is none { panic("the server didn't start") }
   server
 }
 
-fn main() {
+fn join(name: Str) -> web.Client {
   url = settings.url("URL") else panic("URL isn't set")
-  var api = web.Client { site: web.site(url) }, server = start()
-  login = Login { name: "ann", password: "a long password" }
-  token = api.post_json<Joined>("/join", json.encode(login)).token
-  api.auth = web.bearer_from_secret(copy token, url)
-  _ = api.post_json<Added>("/rounds", `{"title":"Spring"}`)
+  var client = web.Client { site: web.site(url), timeout: 120s }
+  login = Login { name, password: "a long password" }
+  token = client.post_json<Joined>("/join", json.encode(login)).token
+  client.auth = web.bearer_from_secret(copy token, url)
+  client
+}
+
+fn put(client: web.Client, path: Url, body: Str) {
+  _ = client.request(path, web.Request { method: "PUT", body: :bytes("application/json", body) })
+}
+
+// The first half of the applicants have no minimum. Each gets one step, which takes it to the last
+// and lowest part of its curve. Each of the other half's curves lies wholly above the one before,
+// so each in turn takes all the rest of the money, falls short and releases it.
+fn has_minimum(applicant: Int) -> Bool { applicant >= applicants / 2 }
+
+fn curve_for(applicant: Int) -> Curve {
+  Curve {
+    points: List.filled_by(32, i => Point {
+      cents: if i == 31 { billion_dollars } else { i },
+      value: if has_minimum(applicant) {
+        100 * applicant - i
+      } else if i == 0 {
+        1_000_000
+      } else {
+        32 - i
+      },
+    }),
+  }
+}
+
+// Returns the round's id. Everyone but the chair is both a reviewer and a donor.
+fn fill_round(chair: web.Client) -> Text {
+  round = chair.post_json<Added>("/rounds", `{"title":"Largest"}`).id
+  ids = List.filled_by(applicants, i => {
+    minimum_cents = if has_minimum(i) { billion_dollars } else { 0 }
+    application = Application { name: "é".repeat(200), minimum_cents }
+    chair.post_json<Added>("/rounds/{round}/applicants", json.encode(application)).id
+  })
+
+  members = List.filled_by(people, i => join("p{i}"))
+  for i in 0..people {
+    put(chair, "/rounds/{round}/people/p{i}", `{"roles":["reviewer","donor"]}`)
+  }
+
+  weights = Map.of_pairs(List.filled_by(people, i => ("p{i}", 1_000_000 - i)))
+  _ = tasks.map(members, member => {
+    put(member, "/rounds/{round}/pledge", json.encode(Offer { cents: pledge, weights }))
+    for i, id in ids {
+      put(member, "/rounds/{round}/applicants/{id}/curve", json.encode(curve_for(i)))
+    }
+
+    _ = member.get("/rounds/{round}/curves")
+  })
+
+  round
+}
+
+fn main() {
+  var server = start()
+  chair = join("chair")
+  round = fill_round(chair)
+  _ = chair.get("/rounds/{round}/applicants")
+
+  began = Clock.monotonic()
+  results = chair.post_json<Results>("/rounds/{round}/close", "\{}")
+  Console.print("closing took {Clock.monotonic() - began}")
+  if results.grants.sum(grant => grant.cents) != people * pledge { panic("money was left over") }
+  for i, grant in results.grants {
+    if (grant.cents == 0) != has_minimum(i) { panic("the wrong applicants were funded") }
+  }
+
+  // The round is really on the disk.
+  _ = exec.stop(server, :kill, 0s)
+  server = start()
+  if chair.get_json<Results>("/rounds/{round}/results") != results { panic("the results are lost") }
+
+  trial = chair.get_json<Trial>("/rounds/{round}/results/without/p0")
+  if trial.grants.any(effect => effect.change_cents != 0) { panic("the reviewers all agreed") }
 
   // On Windows, :term is a kill.
   stopped = exec.stop(server, :term, 10s)
