@@ -15,8 +15,23 @@ pub data Standing { received: Cents = 0, is_dropped: Bool = false }
 // A step is a dollar, or as many whole dollars as it takes to spend `funds` in 10,000 steps.
 pub fn step_for(funds: Int) -> Int { 100 * max(funds.ceil_div(100 * 10_000), 1) }
 
+// Whether this reviewer may send the applicant more, and sees value in doing so.
+pub spec fn Opinion.wants(self, standing: Standing) -> Bool {
+  not @has_conflict
+    and not standing.is_dropped
+    and @curve is some(curve)
+    and standing.received < curve.reach
+}
+
+pub spec fn wants_nothing(opinions: [Opinion], standings: [Standing]) -> Bool {
+  opinions.size == standings.size
+    and every i in 0..standings.size { not opinions[i].wants(standings[i]) }
+}
+
 // What the applicant's next dollar is worth, or none if this reviewer can't or wouldn't send it.
 fn Opinion.worth(self, standing: Standing) -> Worth? {
+  claim (result is not none) == @wants(standing)
+
   if @has_conflict or standing.is_dropped { return none }
   (try @curve).worth_at(standing.received)
 }
@@ -24,8 +39,31 @@ fn Opinion.worth(self, standing: Standing) -> Worth? {
 // The applicant in which a reviewer sees the most remaining value. A tie goes to the one that has
 // received less, and then to the earlier one.
 pub fn favorite(opinions: [Opinion], standings: [Standing]) -> Size? {
+  require opinions.size == standings.size
+  claim (result is none) == wants_nothing(opinions, standings)
+  claim if result is some(chosen) {
+    chosen < standings.size
+      and opinions[chosen].worth(standings[chosen]) is some(most)
+      and every i in 0..standings.size {
+        if opinions[i].worth(standings[i]) is some(other) {
+          other.numerator * most.denominator <= most.numerator * other.denominator
+        }
+      }
+  }
+
   var best: (Size, Worth)? = none
   for applicant, standing in standings {
+    invariant match best {
+      none => every i in 0..applicant { not opinions[i].wants(standings[i]) }
+      some((chosen, most)) => chosen < applicant
+        and opinions[chosen].worth(standings[chosen]) == some(most)
+        and every i in 0..applicant {
+          if opinions[i].worth(standings[i]) is some(other) {
+            other.numerator * most.denominator <= most.numerator * other.denominator
+          }
+        }
+    }
+
     worth = opinions[applicant].worth(standing) else continue
     if best is some((leader, to_beat)) {
       wins_tie = standing.received < standings[leader].received
@@ -42,6 +80,12 @@ pub fn favorite(opinions: [Opinion], standings: [Standing]) -> Size? {
 // money for their weight, leaving out any who are done. Counting half of the coming step is the
 // Sainte-Laguë method, which favors neither large weights nor small ones.
 pub fn next_reviewer(weights: [Weight], directed: [Cents], is_done: [Bool], step: Int) -> Size? {
+  require directed.size == weights.size and is_done.size == weights.size
+  claim match result {
+    none => every i in 0..weights.size { weights[i] == 0 or is_done[i] }
+    some(chosen) => chosen < weights.size and weights[chosen] > 0 and not is_done[chosen]
+  }
+
   var best: Size? = none
   for reviewer, weight in weights {
     if weight == 0 or is_done[reviewer] { continue }
@@ -60,6 +104,14 @@ pub fn next_reviewer(weights: [Weight], directed: [Cents], is_done: [Bool], step
 // Of the applicants that have some money but less than their minimum, the one with the smallest
 // fraction of it. In a tie, it's the later one.
 pub fn furthest_short(minimums: [Cents], standings: [Standing]) -> Size? {
+  require minimums.size == standings.size
+  claim match result {
+    none => every i in 0..standings.size {
+      standings[i].received == 0 or standings[i].received >= minimums[i]
+    }
+    some(chosen) => chosen < standings.size and 0 < standings[chosen].received < minimums[chosen]
+  }
+
   var worst: Size? = none
   for applicant, standing in standings {
     if not (0 < standing.received < minimums[applicant]) { continue }
