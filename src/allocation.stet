@@ -22,7 +22,66 @@ pub data Allocation {
   standings: List<Standing>,
 }
 
+pub spec fn given_by(gifts: [Gift], donor: Int) -> Int {
+  gifts.sum(gift => if gift.donor == donor { gift.cents } else { 0 })
+}
+
+pub spec fn given_to(gifts: [Gift], applicant: Int) -> Int {
+  gifts.sum(gift => if gift.applicant == applicant { gift.cents } else { 0 })
+}
+
+// Every cent that was supplied is either unspent or in one gift, and a grant is made of its gifts.
+pub spec fn Contest.is_balanced(
+  self,
+  gifts: [Gift],
+  unspent: [Cents],
+  standings: [Standing],
+) -> Bool {
+  unspent.size == @donors.size
+    and standings.size == @minimums.size
+    and (every donor in 0..@donors.size {
+      given_by(gifts, donor) + unspent[donor] == @donors[donor].funds
+    })
+    and (every applicant in 0..standings.size {
+      given_to(gifts, applicant) == standings[applicant].received
+    })
+    and standings.sum(standing => standing.received) + unspent.sum()
+      == @donors.sum(donor => donor.funds)
+}
+
+// The gift's donor trusts its reviewer, who has no conflict with its applicant.
+pub spec fn Contest.permits(self, gift: Gift) -> Bool {
+  gift.donor < @donors.size
+    and gift.reviewer < @opinions.size
+    and gift.applicant < @minimums.size
+    and @donors[gift.donor].weights[gift.reviewer] > 0
+    and not @opinions[gift.reviewer][gift.applicant].has_conflict
+}
+
+pub spec fn Contest.is_workable(self, standings: [Standing]) -> Bool {
+  standings.size == @minimums.size and every i in 0..standings.size {
+    standings[i].received == 0 or standings[i].received >= @minimums[i]
+  }
+}
+
+// A donor has money left only if none of their reviewers sees any value in placing it.
+pub spec fn Contest.leaves_nothing_idle(self, unspent: [Cents], standings: [Standing]) -> Bool {
+  unspent.size == @donors.size and every donor in 0..@donors.size {
+    every reviewer in 0..@opinions.size {
+      if unspent[donor] > 0 and @donors[donor].weights[reviewer] > 0 {
+        choices.wants_nothing(@opinions[reviewer], standings)
+      }
+    }
+  }
+}
+
 pub fn allocate(contest: Contest) -> Allocation {
+  claim contest.is_balanced(result.gifts, result.unspent, result.standings)
+  claim every gift in result.gifts { contest.permits(gift) }
+  claim contest.is_workable(result.standings)
+  claim contest.leaves_nothing_idle(result.unspent, result.standings)
+  claim terminates
+
   var ledger = Ledger(contest)
   dropped = ledger.settle()
 
@@ -47,6 +106,10 @@ type Ledger {
   standings: List<Standing>,
   directed: List<List<Cents>>,
 }
+  claim @contest.is_balanced(@gifts, @unspent, @standings)
+  claim every gift in @gifts { @contest.permits(gift) }
+  claim @step > 0
+  claim every standing in @standings { if standing.is_dropped { standing.received == 0 } }
 
 fn Ledger.new(take contest: Contest) -> Ledger {
   unspent = contest.donors.map(donor => donor.funds)
@@ -63,8 +126,13 @@ fn Ledger.new(take contest: Contest) -> Ledger {
 // Hands out money until nobody is left with less than a workable grant, and returns the applicants
 // that it dropped, in order. It drops one at a time, since that one's money may lift the others.
 fn Ledger.settle(edit self) -> List<Size> {
+  claim identical(@contest, old @contest)
+  claim @contest.is_workable(@standings) and @contest.leaves_nothing_idle(@unspent, @standings)
+
   var dropped = List<Size>()
   loop {
+    decreases @standings.count(standing => not standing.is_dropped)
+
     @hand_out()
     applicant = choices.furthest_short(@contest.minimums, @standings) else return dropped
     @drop(applicant)
@@ -74,23 +142,60 @@ fn Ledger.settle(edit self) -> List<Size> {
 
 // The donors take turns, a step at a time, until none of them can place another cent.
 fn Ledger.hand_out(edit self) {
+  claim identical(@contest, old @contest)
+  claim @contest.leaves_nothing_idle(@unspent, @standings)
+  claim @standings.count(standing => not standing.is_dropped) == (old @standings).count(standing => not standing.is_dropped)
+
   var is_done = List.filled(@contest.opinions.size, false)
   var waiting = Deque<Size>()
   for donor in 0..@unspent.size { waiting.push_back(donor) }
 
   while waiting.pop_front() is some(donor) {
+    invariant @are_done(is_done)
+    invariant every each in 0..@unspent.size { waiting.has(each) or @is_stuck(each, is_done) }
+    decreases (@unspent.sum(), waiting.size)
+
     gift = @next_gift(donor, edit is_done) else continue
     @record(gift)
     waiting.push_back(donor)
   }
 }
 
+spec fn Ledger.are_done(self, is_done: [Bool]) -> Bool {
+  is_done.size == @contest.opinions.size and every reviewer in 0..is_done.size {
+    if is_done[reviewer] {
+      choices.wants_nothing(@contest.opinions[reviewer], @standings)
+    }
+  }
+}
+
+spec fn Ledger.is_stuck(self, donor: Int, is_done: [Bool]) -> Bool {
+  require 0 <= donor < @unspent.size and is_done.size == @contest.opinions.size
+
+  @unspent[donor] == 0 or every reviewer in 0..is_done.size {
+    @contest.donors[donor].weights[reviewer] == 0 or is_done[reviewer]
+  }
+}
+
 // A donor's next step, if there's one to take. It marks each reviewer that turns out to see no more
 // value anywhere as done, so that their share passes to the donor's other reviewers.
 fn Ledger.next_gift(self, donor: Size, edit is_done: List<Bool>) -> Gift? {
+  proved require @are_done(is_done)
+  claim @are_done(is_done)
+  claim every reviewer, was_done in old is_done {
+    if was_done { is_done[reviewer] }
+  }
+
+  claim match result {
+    none => donor < @unspent.size and @is_stuck(donor, is_done)
+    some(gift) => gift.donor == donor and @is_due(gift)
+  }
+
   if @unspent[donor] == 0 { return none }
 
   loop {
+    decreases is_done.count(done => not done)
+
     weights = @contest.donors[donor].weights
     reviewer = try choices.next_reviewer(weights, @directed[donor], is_done, @step)
     opinions = @contest.opinions[reviewer]
@@ -104,7 +209,18 @@ fn Ledger.next_gift(self, donor: Size, edit is_done: List<Bool>) -> Gift? {
   }
 }
 
+// The gift goes where its reviewer sees the most remaining value, and no further than they see any.
+spec fn Ledger.is_due(self, gift: Gift) -> Bool {
+  @contest.permits(gift)
+    and 0 < gift.cents <= @step
+    and choices.favorite(@contest.opinions[gift.reviewer], @standings) == some(gift.applicant)
+    and @contest.opinions[gift.reviewer][gift.applicant].curve is some(curve)
+    and @standings[gift.applicant].received + gift.cents <= curve.reach
+}
+
 fn Ledger.record(edit self, gift: Gift) {
+  proved require @is_due(gift)
+
   @unspent[gift.donor] -= gift.cents
   @standings[gift.applicant].received += gift.cents
   @directed[gift.donor][gift.reviewer] += gift.cents
@@ -113,13 +229,30 @@ fn Ledger.record(edit self, gift: Gift) {
 
 // Returns an applicant's money to the donors that it came from, and to its reviewers' shares.
 fn Ledger.drop(edit self, applicant: Size) {
-  for gift in @gifts {
+  proved require applicant < @standings.size and 0 < @standings[applicant].received < @contest.minimums[applicant]
+
+  var kept = List<Gift>()
+  for at, gift in @gifts {
+    invariant @unspent.size == (old @unspent).size
+    invariant every donor in 0..@unspent.size {
+      @unspent[donor] + given_by(kept, donor)
+        == (old @unspent)[donor] + given_by(@gifts[..at], donor)
+    }
+
+    invariant every other in 0..@standings.size {
+      given_to(kept, other) == if other == applicant { 0 } else { given_to(@gifts[..at], other) }
+    }
+
+    invariant @unspent.sum() == (old @unspent).sum() + given_to(@gifts[..at], applicant)
+
     if gift.applicant == applicant {
       @unspent[gift.donor] += gift.cents
       @directed[gift.donor][gift.reviewer] -= gift.cents
+    } else {
+      kept.push(gift)
     }
   }
 
-  @gifts.retain(gift => gift.applicant != applicant)
+  @gifts = kept
   @standings[applicant] = Standing { received: 0, is_dropped: true }
 }
