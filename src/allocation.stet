@@ -109,7 +109,9 @@ type Ledger {
   claim @contest.is_balanced(@gifts, @unspent, @standings)
   claim every gift in @gifts { @contest.permits(gift) }
   claim @step > 0
-  claim every standing in @standings { if standing.is_dropped { standing.received == 0 } }
+  claim every standing in @standings {
+    if standing.is_dropped { standing.received == 0 }
+  }
 
 fn Ledger.new(take contest: Contest) -> Ledger {
   unspent = contest.donors.map(donor => donor.funds)
@@ -144,7 +146,8 @@ fn Ledger.settle(edit self) -> List<Size> {
 fn Ledger.hand_out(edit self) {
   claim identical(@contest, old @contest)
   claim @contest.leaves_nothing_idle(@unspent, @standings)
-  claim @standings.count(standing => not standing.is_dropped) == (old @standings).count(standing => not standing.is_dropped)
+  claim @standings.count(standing => not standing.is_dropped)
+    == (old @standings).count(standing => not standing.is_dropped)
 
   var is_done = List.filled(@contest.opinions.size, false)
   var waiting = Deque<Size>()
@@ -229,7 +232,8 @@ fn Ledger.record(edit self, gift: Gift) {
 
 // Returns an applicant's money to the donors that it came from, and to its reviewers' shares.
 fn Ledger.drop(edit self, applicant: Size) {
-  proved require applicant < @standings.size and 0 < @standings[applicant].received < @contest.minimums[applicant]
+  proved require applicant < @standings.size
+    and 0 < @standings[applicant].received < @contest.minimums[applicant]
 
   var kept = List<Gift>()
   for at, gift in @gifts {

@@ -39,6 +39,14 @@ pub data Entrant { id: Text, name: Text }
 // `entrants` and `donors` name the contest's applicants and donors, in its order.
 pub fn decide(contest: Contest, entrants: [Entrant], donors: [Text]) -> Outcome {
   require entrants.size == contest.minimums.size and donors.size == contest.donors.size
+  claim result.grants.sum(grant => grant.cents)
+      + result.donors.sum(account => account.unspent_cents)
+    == contest.donors.sum(donor => donor.funds)
+  claim result.grants.size == entrants.size and every i, grant in result.grants {
+    grant.applicant == entrants[i].id and (grant.cents == 0 or grant.cents >= contest.minimums[i])
+  }
+
+  claim every grant in result.grants { grant.shares.sum(share => share.cents) == grant.cents }
 
   allocated = allocation.allocate(contest)
   Outcome {
@@ -60,8 +68,13 @@ pub fn decide(contest: Contest, entrants: [Entrant], donors: [Text]) -> Outcome 
 }
 
 fn shares_in(allocated: Allocation, applicant: Size, donors: [Text]) -> List<Share> {
+  claim result.sum(share => share.cents) == allocation.given_to(allocated.gifts, applicant)
+
   var shares = donors.map(donor => Share { donor, cents: 0 })
-  for gift in allocated.gifts {
+  for at, gift in allocated.gifts {
+    invariant shares.sum(share => share.cents)
+      == allocation.given_to(allocated.gifts[..at], applicant)
+
     if gift.applicant == applicant { shares[gift.donor].cents += gift.cents }
   }
 
