@@ -8,7 +8,7 @@ import ./allocation { Contest, Donor }
 import ./choices { Opinion }
 import ./curves { Curve, Points }
 import ./outcome { Entrant, Outcome }
-import ./state { Role, State, Trust }
+import ./state { Applicant, Person, Role, State, Trust }
 
 // Someone with a seat in a round.
 pub check Viewer {
@@ -71,7 +71,28 @@ pub fn allocate(state: State, viewer: Viewer, without: Str? = none) -> Outcome {
   applicants = state.applicants_in(round)
   reviewers = state.people(round, :reviewer).filter(reviewer => without != some(reviewer.id[..]))
   donors = state.people(round, :donor)
-  contest = Contest {
+  contest = contest_for(state, round, applicants, reviewers, donors)
+  entrants = applicants.map(((id, applicant)) => Entrant { id, name: applicant.name })
+  outcome.decide(contest, entrants, donors.map(donor => donor.name))
+}
+
+fn contest_for(
+  state: State,
+  round: Str,
+  applicants: [(Text, Applicant)],
+  reviewers: [Person],
+  donors: [Person],
+) -> Contest {
+  // Every stored conflict reaches the allocation, at its reviewer's and its applicant's positions.
+  claim result.opinions.size == reviewers.size and result.minimums.size == applicants.size
+  claim every r, reviewer in reviewers {
+    every a, (applicant, _) in applicants {
+      result.opinions[r][a].has_conflict
+        == (state.conflicts.row((round, applicant, reviewer.id)) is not none)
+    }
+  }
+
+  Contest {
     minimums: applicants.map(((_, applicant)) => applicant.minimum),
     opinions: reviewers.map(reviewer => applicants.map(((applicant, _)) => Opinion {
       curve: unseal_curve(state, round, reviewer.id, applicant).map(points => Curve(points)),
@@ -85,9 +106,6 @@ pub fn allocate(state: State, viewer: Viewer, without: Str? = none) -> Outcome {
       }
     }),
   }
-
-  entrants = applicants.map(((id, applicant)) => Entrant { id, name: applicant.name })
-  outcome.decide(contest, entrants, donors.map(donor => donor.name))
 }
 
 fn unseal_curve(state: State, round: Str, reviewer: Str, applicant: Str) -> Points? {

@@ -21,8 +21,12 @@ fn is_falling(points: [Point]) -> Bool {
 // Straight lines join the points. `reach` is the total at which further money stops helping: the
 // first point whose value is 0, or else the last point.
 pub type Curve { pub readonly points: Points, pub readonly reach: Cents }
-  claim every point in @points { if point.cents < @reach { point.value > 0 } }
-  claim any at, point in @points { point.cents == @reach and (point.value == 0 or at == @points.size - 1) }
+  claim every point in @points {
+    if point.cents < @reach { point.value > 0 }
+  }
+  claim any at, point in @points {
+    point.cents == @reach and (point.value == 0 or at == @points.size - 1)
+  }
 
 pub fn Curve.new(take points: Points) -> Curve {
   reach = points.first_where(point => point.value == 0)?.cents else points[points.size - 1].cents
@@ -48,7 +52,8 @@ spec fn is_on_line(left: Point, right: Point, total: Int, worth: Worth) -> Bool 
 pub fn Curve.worth_at(self, total: Cents) -> Worth? {
   claim (result is none) == (total >= @reach)
   claim if result is some(worth) {
-    worth.numerator > 0 and any i in 1..@points.size { is_on_line(@points[i - 1], @points[i], total, worth) }
+    worth.numerator > 0
+      and any i in 1..@points.size { is_on_line(@points[i - 1], @points[i], total, worth) }
   }
 
   if total >= @reach { return none }
