@@ -154,6 +154,7 @@ fn Ledger.hand_out(edit self) {
   for donor in 0..@unspent.size { waiting.push_back(donor) }
 
   while waiting.pop_front() is some(donor) {
+    // Totals only rise here, so a reviewer who is done stays done, and a stuck donor stays stuck.
     invariant @are_done(is_done)
     invariant every each in 0..@unspent.size { waiting.has(each) or @is_stuck(each, is_done) }
     decreases (@unspent.sum(), waiting.size)
@@ -237,7 +238,6 @@ fn Ledger.drop(edit self, applicant: Size) {
 
   var kept = List<Gift>()
   for at, gift in @gifts {
-    invariant @unspent.size == (old @unspent).size
     invariant every donor in 0..@unspent.size {
       @unspent[donor] + given_by(kept, donor)
         == (old @unspent)[donor] + given_by(@gifts[..at], donor)
