@@ -22,3 +22,24 @@
 5. A donor's money goes only where a reviewer they trust sees the most remaining value.
 6. Nobody else can read or write my curves or my weights.
 7. Once a round is closed, nothing that went into it changes, and neither do its grants.
+
+## Other rules
+- Anyone can sign up and found a round. Names aren't verified, so a committee has to learn from each
+  person which name is theirs. Accounts can't be renamed or deleted, and rounds can't be deleted.
+- Applicants have no accounts. The committee enters them, and states their minimums for them.
+- A pledge is only a record. No payment is taken.
+- One person may have several roles, and a round always keeps someone on its committee.
+- A missing curve means no value, a missing weight is 0, and a donor who hasn't pledged supplies 0.
+- A reviewer can't draw a curve where they have a conflict. One drawn earlier is kept, and ignored.
+- Losing a role erases that person's curves or pledge, but not their conflicts. Donors' weights for a
+  removed reviewer are ignored, and count again if that reviewer comes back.
+- Withdrawing an applicant erases its curves and conflicts.
+- A tie in value goes to the applicant with less money, and then to the one entered first. A tie for
+  being dropped goes against the one entered last. A tie between reviewers goes by their names.
+- Without a reviewer, their share passes to each donor's other reviewers. The money of a donor who
+  trusted only them is unspent. The test shows no amounts by donor.
+- Results never say which reviewer directed what.
+- If closing is interrupted, the round stays `closing` and takes no more changes, until the committee
+  asks to close it again. A closed round can't be reopened, but its committee can still change.
+- A member can found 1,000 rounds, an applicant can have 200 conflicts, and a title or an applicant's
+  name can have 200 characters.
