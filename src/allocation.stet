@@ -114,6 +114,8 @@ type Ledger {
   }
 
 fn Ledger.new(take contest: Contest) -> Ledger {
+  claim every standing in result.standings { not standing.is_dropped }
+
   unspent = contest.donors.map(donor => donor.funds)
   Ledger {
     step: choices.step_for(unspent.sum(funds => Int(funds))),
@@ -146,6 +148,7 @@ fn Ledger.settle(edit self) -> List<Size> {
 fn Ledger.hand_out(edit self) {
   claim identical(@contest, old @contest)
   claim @contest.leaves_nothing_idle(@unspent, @standings)
+  claim every i, standing in @standings { standing.is_dropped == (old @standings)[i].is_dropped }
   claim @standings.count(standing => not standing.is_dropped)
     == (old @standings).count(standing => not standing.is_dropped)
 

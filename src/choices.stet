@@ -31,6 +31,9 @@ pub spec fn wants_nothing(opinions: [Opinion], standings: [Standing]) -> Bool {
 // What the applicant's next dollar is worth, or none if this reviewer can't or wouldn't send it.
 fn Opinion.worth(self, standing: Standing) -> Worth? {
   claim (result is not none) == @wants(standing)
+  claim if result is not none {
+    @curve is some(curve) and result == curve.worth_at(standing.received)
+  }
 
   if @has_conflict or standing.is_dropped { return none }
   (try @curve).worth_at(standing.received)
