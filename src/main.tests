@@ -292,6 +292,100 @@ test "closing gives the committee grants traced to donors, which outlast a power
   })
 }
 
+// Rita draws this applicant's curve flat, at `value` up to `reach`.
+data Bid { minimum: Int, value: Int, reach: Int }
+
+// A round with a pantry and a clinic, in which Dan pledges `funds` and trusts only Rita.
+fn flat_round(funds: Int, pantry: Bid, clinic: Bid) -> Round {
+  round = found_round()
+  (rita, dan) = (round.add("rita", "reviewer"), round.add("dan", "donor"))
+  for (name, Bid { minimum, value, reach }) in [("Pantry", pantry), ("Clinic", clinic)] {
+    expect draw(rita, round.enter(name, minimum), value, value, reach).status() == 204
+  }
+
+  expect round.pledge(dan, funds, `{"rita":1}`).status() == 204
+  round
+}
+
+fn dropped_in(results: Reply) -> List<Bool> {
+  List.filled_by(
+    results.int_at("grants.size"),
+    i => json.decode<Bool>(results.json_at("grants.{i}.is_dropped")),
+  )
+}
+
+test "the results tell a dropped applicant from one that nobody backed, even after a restart"
+    with scenarios {
+  with_server(() => {
+    round = flat_round(
+      1_000_000,
+      pantry: Bid { minimum: 900_000, value: 5, reach: 2_000_000 },
+      clinic: Bid { minimum: 800_000, value: 5, reach: 2_000_000 },
+    )
+    _ = round.enter("Library")
+    closed = round.close()
+    expect grants_in(closed) == [0, 1_000_000, 0] and dropped_in(closed) == [true, false, false]
+
+    kill()
+    start([])
+    expect round.chair.get("{round.path}/results").body == closed.body
+  })
+}
+
+test "an applicant is marked as dropped whether or not a cent is left for its second try"
+    with scenarios {
+  with_server(() => {
+    unspent = each(0, 1)
+    closed = flat_round(
+      1_000_000,
+      pantry: Bid { minimum: 0, value: 5, reach: if unspent == 0 { 2_000_000 } else { 999_999 } },
+      clinic: Bid { minimum: 600_000, value: 9, reach: 400_000 },
+    ).close()
+    expect grants_in(closed) == [1_000_000 - unspent, 0] and dropped_in(closed) == [false, true]
+    expect closed.int_at("unspent_cents") == unspent
+  })
+}
+
+test "an applicant that wins a grant on its second try isn't marked as dropped" with scenarios {
+  with_server(() => {
+    closed = flat_round(
+      15_000,
+      pantry: Bid { minimum: 10_000, value: 1, reach: 20_000 },
+      clinic: Bid { minimum: 100_000, value: 2, reach: 14_000 },
+    ).close()
+    expect grants_in(closed) == [15_000, 0] and dropped_in(closed) == [false, true]
+  })
+}
+
+test "an applicant that was never sent a cent isn't marked as dropped" with scenarios {
+  with_server(() => {
+    closed = flat_round(100_000, pantry: Bid { minimum: 0, value: 9, reach: 200_000 }, clinic: Bid {
+      minimum: 50_000,
+      value: 1,
+      reach: 200_000,
+    }).close()
+
+    expect grants_in(closed) == [100_000, 0] and dropped_in(closed) == [false, false]
+  })
+}
+
+test "an applicant is marked as dropped when the money that's left can't reach it" with scenarios {
+  with_server(() => {
+    round = flat_round(100_000, pantry: Bid { minimum: 0, value: 5, reach: 200_000 }, clinic: Bid {
+      minimum: 60_000,
+      value: 9,
+      reach: 40_000,
+    })
+
+    _ = round.add("raj", "reviewer")
+    expect round.pledge(round.add("dee", "donor"), 50_000, `{"raj":1}`).status() == 204
+    closed = round.close()
+    expect grants_in(closed) == [100_000, 0] and dropped_in(closed) == [false, true]
+    expect closed.json_at("donors.1")
+      == `{"donor":"dee","supplied_cents":50000,"unspent_cents":50000}`
+  })
+}
+
 test "a conflict that's declared after the curve was drawn still counts" with scenarios {
   with_server(() => {
     Spring { round, clinic, .. } = spring()
