@@ -14,10 +14,12 @@ pub data Contest { minimums: List<Cents>, opinions: List<List<Opinion>>, donors:
 // One step: a reviewer sends some of a donor's money to an applicant.
 pub data Gift { donor: Size, reviewer: Size, applicant: Size, cents: Cents }
 
-// `unspent` has an amount for each donor, and `standings` has one for each applicant.
+// `unspent` has an amount for each donor, and `standings` has one for each applicant. `history`
+// has every gift that was ever made, including those that were taken back.
 pub data Allocation {
   step: Int,
   gifts: List<Gift>,
+  history: ProofOnly<List<Gift>>,
   unspent: List<Cents>,
   standings: List<Standing>,
 }
@@ -28,6 +30,10 @@ pub spec fn given_by(gifts: [Gift], donor: Int) -> Int {
 
 pub spec fn given_to(gifts: [Gift], applicant: Int) -> Int {
   gifts.sum(gift => if gift.applicant == applicant { gift.cents } else { 0 })
+}
+
+pub spec fn any_to(gifts: [Gift], applicant: Int) -> Bool {
+  any gift in gifts { gift.applicant == applicant and gift.cents > 0 }
 }
 
 // Every cent that was supplied is either unspent or in one gift, and a grant is made of its gifts.
@@ -92,8 +98,8 @@ pub fn allocate(contest: Contest) -> Allocation {
     _ = ledger.settle()
   }
 
-  Ledger { step, gifts, unspent, standings, .. } = take ledger
-  Allocation { step, gifts, unspent, standings }
+  Ledger { step, gifts, history, unspent, standings, .. } = take ledger
+  Allocation { step, gifts, history, unspent, standings }
 }
 
 // An allocation in progress. `directed[donor][reviewer]` is how much of that donor's money the
@@ -102,12 +108,16 @@ type Ledger {
   contest: Contest,
   step: Int,
   gifts: List<Gift>,
+  history: ProofOnly<List<Gift>>,
   unspent: List<Cents>,
   standings: List<Standing>,
   directed: List<List<Cents>>,
 }
   claim @contest.is_balanced(@gifts, @unspent, @standings)
   claim every gift in @gifts { @contest.permits(gift) }
+  claim every i, standing in @standings {
+    if standing.received > 0 { any_to(@history, i) }
+  }
   claim @step > 0
   claim every standing in @standings {
     if standing.is_dropped { standing.received == 0 }
@@ -120,6 +130,7 @@ fn Ledger.new(take contest: Contest) -> Ledger {
   Ledger {
     step: choices.step_for(unspent.sum(funds => Int(funds))),
     gifts: [],
+    history: proof_only([]),
     unspent,
     standings: List.filled(contest.minimums.size, Standing {}),
     directed: List.filled(contest.donors.size, List<Cents>.filled(contest.opinions.size, 0)),
@@ -232,6 +243,7 @@ fn Ledger.record(edit self, gift: Gift) {
   @standings[gift.applicant].received += gift.cents
   @directed[gift.donor][gift.reviewer] += gift.cents
   @gifts.push(gift)
+  @history = proof_only(@history + [gift])
 }
 
 // Returns an applicant's money to the donors that it came from, and to its reviewers' shares.

@@ -1,12 +1,18 @@
 // Compares the allocation with a slow, plain one that's written from README.md's steps. The model
-// keeps only the list of gifts, works everything else out from it, and calls none of the real code.
+// keeps only the gifts and who was dropped, works the rest out, and calls none of the real code.
 import random
 import ./allocation { Contest, Donor, Gift }
 import ./choices { Opinion, Weight }
 import ./curves { Curve, Point, Points, Value }
 import ./money { Cents }
+import ./outcome { Entrant }
 
-data Model { contest: Contest, gifts: List<Gift> = [], out: Set<Size> = Set() }
+data Model {
+  contest: Contest,
+  gifts: List<Gift> = [],
+  taken_back: List<Gift> = [],
+  out: Set<Size> = Set(),
+}
 
 fn Model.total(self, counts: fn(Gift) -> Bool) -> Int {
   @gifts.filter(counts).sum(gift => Int(gift.cents))
@@ -74,8 +80,13 @@ fn Model.drop_one(edit self) -> Size? {
     .filter(each => 0 < @received(each) < @contest.minimums[each])
     .min_by(each => F64(@received(each)) / F64(@contest.minimums[each]))
   @out.add(applicant)
+  @taken_back += @gifts.filter(gift => gift.applicant == applicant)
   @gifts.retain(gift => gift.applicant != applicant)
   applicant
+}
+
+fn Model.lost_money(self, applicant: Size) -> Bool {
+  @taken_back.any(gift => gift.applicant == applicant)
 }
 
 fn modeled(contest: Contest) -> Model {
@@ -142,4 +153,21 @@ test "every step agrees with the plain model" {
   }
 
   expect with_drops > 500  // The contests really do reach the minimums.
+}
+
+test "the results mark just those who had money taken back and end with nothing" {
+  var rng = random.new(2), kinds = Map<(Bool, Bool), Int>()
+  for _ in 0..2_000 {
+    contest = any_contest(edit rng)
+    model = modeled(contest)
+    entrants = contest.minimums.map(_ => Entrant { id: "", name: "" })
+    for applicant, grant in outcome.decide(contest, entrants, contest.donors.map(_ => "")).grants {
+      (lost_money, has_nothing) = (model.lost_money(applicant), model.received(applicant) == 0)
+      expect grant.is_dropped == (lost_money and has_nothing)
+      kinds.increment((lost_money, has_nothing))
+    }
+  }
+
+  // The contests reach all four kinds of applicant, including one that wins on its second try.
+  expect kinds.size == 4 and kinds.all((_, count) => count >= 10)
 }

@@ -48,6 +48,17 @@ pub fn decide(contest: Contest, entrants: [Entrant], donors: [Text]) -> Outcome 
 
   claim every grant in result.grants { grant.shares.sum(share => share.cents) == grant.cents }
 
+  // An applicant is marked as dropped exactly when it was sent money, and ends with none.
+  claim every i, grant in result.grants {
+    grant.is_dropped
+      == (grant.cents == 0 and allocation.any_to(allocation.allocate(contest).history, i))
+  }
+
+  // Nobody is told that they fell short of a minimum that they met, or never had.
+  claim every grant in result.grants {
+    if grant.is_dropped { grant.cents < grant.minimum_cents }
+  }
+
   allocated = allocation.allocate(contest)
   Outcome {
     step_cents: allocated.step,

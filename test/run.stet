@@ -20,7 +20,7 @@ data Application is Json { name: Text, minimum_cents: Int }
 data Point { cents: Int, value: Int }
 data Curve is Json { points: List<Point> }
 data Offer is Json { cents: Int, weights: Map<Text, Int> }
-data Grant { cents: Int }
+data Grant { cents: Int, is_dropped: Bool }
 data Results is Json { grants: List<Grant> }
 data Effect { change_cents: Int }
 data Trial is Json { grants: List<Effect> }
@@ -106,6 +106,7 @@ fn main() {
   if results.grants.sum(grant => grant.cents) != people * pledge { panic("money was left over") }
   for i, grant in results.grants {
     if (grant.cents == 0) != has_minimum(i) { panic("the wrong applicants were funded") }
+    if grant.is_dropped != has_minimum(i) { panic("the wrong applicants are marked as dropped") }
   }
 
   // The round is really on the disk.
