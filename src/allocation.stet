@@ -81,11 +81,22 @@ pub spec fn Contest.leaves_nothing_idle(self, unspent: [Cents], standings: [Stan
   }
 }
 
+// The applicants that were ever sent money are just those that have some or were dropped. Only one
+// with a minimum is dropped, and only one that was dropped and has nothing is out of the running.
+pub spec fn Contest.remembers_drops(self, history: [Gift], standings: [Standing]) -> Bool {
+  standings.size == @minimums.size and every i, standing in standings {
+    any_to(history, i) == (standing.received > 0 or standing.was_dropped)
+      and (if standing.was_dropped { @minimums[i] > 0 })
+      and (if standing.is_out { standing.was_dropped and standing.received == 0 })
+  }
+}
+
 pub fn allocate(contest: Contest) -> Allocation {
   claim contest.is_balanced(result.gifts, result.unspent, result.standings)
   claim every gift in result.gifts { contest.permits(gift) }
   claim contest.is_workable(result.standings)
   claim contest.leaves_nothing_idle(result.unspent, result.standings)
+  claim contest.remembers_drops(result.history, result.standings)
   claim terminates
 
   var ledger = Ledger(contest)
@@ -94,7 +105,7 @@ pub fn allocate(contest: Contest) -> Allocation {
   // One that was dropped early may be affordable with what later ones released. So each gets a
   // second try at the money that nobody else can use, starting with the one that lasted longest.
   for applicant in reverse dropped {
-    ledger.standings[applicant].is_dropped = false
+    ledger.standings[applicant].is_out = false
     _ = ledger.settle()
   }
 
@@ -115,16 +126,11 @@ type Ledger {
 }
   claim @contest.is_balanced(@gifts, @unspent, @standings)
   claim every gift in @gifts { @contest.permits(gift) }
-  claim every i, standing in @standings {
-    if standing.received > 0 { any_to(@history, i) }
-  }
+  claim @contest.remembers_drops(@history, @standings)
   claim @step > 0
-  claim every standing in @standings {
-    if standing.is_dropped { standing.received == 0 }
-  }
 
 fn Ledger.new(take contest: Contest) -> Ledger {
-  claim every standing in result.standings { not standing.is_dropped }
+  claim every standing in result.standings { not standing.is_out }
 
   unspent = contest.donors.map(donor => donor.funds)
   Ledger {
@@ -146,7 +152,7 @@ fn Ledger.settle(edit self) -> List<Size> {
 
   var dropped = List<Size>()
   loop {
-    decreases @standings.count(standing => not standing.is_dropped)
+    decreases @standings.count(standing => not standing.is_out)
 
     @hand_out()
     applicant = choices.furthest_short(@contest.minimums, @standings) else return dropped
@@ -159,9 +165,9 @@ fn Ledger.settle(edit self) -> List<Size> {
 fn Ledger.hand_out(edit self) {
   claim identical(@contest, old @contest)
   claim @contest.leaves_nothing_idle(@unspent, @standings)
-  claim every i, standing in @standings { standing.is_dropped == (old @standings)[i].is_dropped }
-  claim @standings.count(standing => not standing.is_dropped)
-    == (old @standings).count(standing => not standing.is_dropped)
+  claim every i, standing in @standings { standing.is_out == (old @standings)[i].is_out }
+  claim @standings.count(standing => not standing.is_out)
+    == (old @standings).count(standing => not standing.is_out)
 
   var is_done = List.filled(@contest.opinions.size, false)
   var waiting = Deque<Size>()
@@ -273,5 +279,5 @@ fn Ledger.drop(edit self, applicant: Size) {
   }
 
   @gifts = kept
-  @standings[applicant] = Standing { received: 0, is_dropped: true }
+  @standings[applicant] = Standing { received: 0, is_out: true, was_dropped: true }
 }

@@ -9,8 +9,9 @@ pub type Weight = Int where 0 <= it <= 1_000_000
 // What one reviewer thinks of one applicant.
 pub data Opinion { curve: Curve?, has_conflict: Bool }
 
-// How one applicant stands so far.
-pub data Standing { received: Cents = 0, is_dropped: Bool = false }
+// How one applicant stands so far. Being dropped sets both flags. `is_out` keeps money from it
+// until its second try, and `was_dropped` stays set.
+pub data Standing { received: Cents = 0, is_out: Bool = false, was_dropped: Bool = false }
 
 // A step is a dollar, or as many whole dollars as it takes to spend `funds` in 10,000 steps.
 pub fn step_for(funds: Int) -> Int { 100 * max(funds.ceil_div(100 * 10_000), 1) }
@@ -18,7 +19,7 @@ pub fn step_for(funds: Int) -> Int { 100 * max(funds.ceil_div(100 * 10_000), 1) 
 // Whether this reviewer may send the applicant more, and sees value in doing so.
 pub spec fn Opinion.wants(self, standing: Standing) -> Bool {
   not @has_conflict
-    and not standing.is_dropped
+    and not standing.is_out
     and @curve is some(curve)
     and standing.received < curve.reach
 }
@@ -35,7 +36,7 @@ fn Opinion.worth(self, standing: Standing) -> Worth? {
     @curve is some(curve) and result == curve.worth_at(standing.received)
   }
 
-  if @has_conflict or standing.is_dropped { return none }
+  if @has_conflict or standing.is_out { return none }
   (try @curve).worth_at(standing.received)
 }
 

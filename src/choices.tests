@@ -22,7 +22,7 @@ test "a tie goes to the applicant with less, and then to the earlier one" {
 
 test "a conflict, a missing curve or being dropped rules an applicant out" {
   opinions = [conflicted(flat(9, 1_000)), silent, flat(8, 1_000), flat(1, 1_000)]
-  standings = [Standing {}, Standing {}, Standing { is_dropped: true }, Standing {}]
+  standings = [Standing {}, Standing {}, Standing { is_out: true }, Standing {}]
   expect favorite(opinions, standings) == 3
 }
 

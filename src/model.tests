@@ -145,9 +145,7 @@ test "every step agrees with the plain model" {
     contest = any_contest(edit rng)
     (real, model) = (allocation.allocate(contest), modeled(contest))
     expect real.gifts == model.gifts
-    for applicant, standing in real.standings {
-      expect standing.is_dropped == model.out.has(applicant)
-    }
+    for applicant, standing in real.standings { expect standing.is_out == model.out.has(applicant) }
 
     if not model.out.is_empty() and not model.gifts.is_empty() { with_drops += 1 }
   }

@@ -6,7 +6,8 @@ import ./money { Cents }
 
 pub data Share { donor: Text, cents: Int }
 
-// `is_dropped` says that the applicant was offered money, but less than its minimum.
+// `is_dropped` says that money was taken back from the applicant for being short of its minimum,
+// and that it ended with nothing.
 pub data Grant {
   applicant: Text,
   name: Text,
@@ -67,7 +68,8 @@ pub fn decide(contest: Contest, entrants: [Entrant], donors: [Text]) -> Outcome 
       name: entrants[applicant].name,
       minimum_cents: contest.minimums[applicant],
       cents: allocated.standings[applicant].received,
-      is_dropped: allocated.standings[applicant].is_dropped,
+      is_dropped: allocated.standings[applicant].was_dropped
+        and allocated.standings[applicant].received == 0,
       shares: shares_in(allocated, applicant, donors),
     }),
     donors: List.filled_by(donors.size, donor => Account {
