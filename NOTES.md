@@ -21,7 +21,9 @@
    sees value in an applicant that's still in the running.
 5. A donor's money goes only where a reviewer they trust sees the most remaining value.
 6. Nobody else can read or write my curves or my weights.
-7. Once a round is closed, nothing that went into it changes, and neither do its grants.
+7. Once a round is closed, nothing that went into it changes, and neither do the results it saved.
+8. Closing marks an applicant as dropped exactly when it lost its money for being short of its
+   minimum and ended with nothing.
 
 ## Other rules
 - Anyone can sign up and found a round. Names aren't verified, so a committee has to learn from each
