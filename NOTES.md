@@ -1,17 +1,7 @@
 # Notes
 
 ## Open questions about the spec
-- **How do a donor's weights act?** They divide that donor's money among reviewers, and each step
-  follows one reviewer's curves. The curves are never averaged, so a reviewer gains no influence by
-  drawing larger numbers.
-- **Which applicant loses out when several are below their minimums?** The one with the smallest
-  fraction of its minimum, one at a time, since its money may lift the others. This is a greedy
-  rule, and doesn't search for the best set of applicants to fund.
-- **How long does "sealed" last?** For good: closing doesn't open the curves or the weights, even
-  to the committee. But the grants and the tests of removing a reviewer are worked out from them,
-  so they give hints, and in a round with one reviewer the grants are that reviewer's opinion.
-- **When may the committee test removing a reviewer?** Only after closing, and it changes no grant.
-  Earlier, it could be used to probe the curves while they can still be answered.
+None.
 
 ## Rules that must always hold
 1. Grants plus unspent money equal the funds supplied, to the cent, for the round and for each donor.
@@ -26,6 +16,15 @@
    minimum and ended with nothing.
 
 ## Other rules
+- A donor's weights divide that donor's money among reviewers, and each step follows one reviewer's
+  curves. The curves are never averaged, so a reviewer gains no influence by drawing larger numbers.
+- Short applicants are dropped one at a time, smallest fraction of its minimum first, since one's
+  money may lift the others. This is greedy, and doesn't search for the best set to fund.
+- Curves and weights stay sealed for good: closing doesn't open them, even to the committee. But the
+  grants and the tests of removing a reviewer are worked out from them, so they give hints, and in a
+  round with one reviewer the grants are that reviewer's opinion.
+- Removing a reviewer is tested only after closing, and it changes no grant. Earlier, it could be
+  used to probe the curves while they can still be answered.
 - Anyone can sign up and found a round. Names aren't verified, so a committee has to learn from each
   person which name is theirs. Accounts can't be renamed or deleted, and rounds can't be deleted.
 - Applicants have no accounts. The committee enters them, and states their minimums for them.
