@@ -1,5 +1,6 @@
 // Divides the donors' money among the applicants. Everyone is known by their position in a list.
 import ./choices { Opinion, Standing, Weight }
+import ./history { Move }
 import ./money { Cents }
 
 // `weights` has one for each reviewer.
@@ -14,12 +15,12 @@ pub data Contest { minimums: List<Cents>, opinions: List<List<Opinion>>, donors:
 // One step: a reviewer sends some of a donor's money to an applicant.
 pub data Gift { donor: Size, reviewer: Size, applicant: Size, cents: Cents }
 
-// `unspent` has an amount for each donor, and `standings` has one for each applicant. `history`
-// has every gift that was ever made, including those that were taken back.
+// `unspent` has an amount for each donor, and `standings` has one for each applicant. `moves`
+// has all that was done, including the gifts that were taken back.
 pub data Allocation {
   step: Int,
   gifts: List<Gift>,
-  history: ProofOnly<List<Gift>>,
+  moves: ProofOnly<List<Move>>,
   unspent: List<Cents>,
   standings: List<Standing>,
 }
@@ -30,10 +31,6 @@ pub spec fn given_by(gifts: [Gift], donor: Int) -> Int {
 
 pub spec fn given_to(gifts: [Gift], applicant: Int) -> Int {
   gifts.sum(gift => if gift.applicant == applicant { gift.cents } else { 0 })
-}
-
-pub spec fn any_to(gifts: [Gift], applicant: Int) -> Bool {
-  any gift in gifts { gift.applicant == applicant and gift.cents > 0 }
 }
 
 // Every cent that was supplied is either unspent or in one gift, and a grant is made of its gifts.
@@ -64,6 +61,12 @@ pub spec fn Contest.permits(self, gift: Gift) -> Bool {
     and not @opinions[gift.reviewer][gift.applicant].has_conflict
 }
 
+pub spec fn Contest.is_short(self, standings: [Standing], applicant: Size) -> Bool {
+  standings.size == @minimums.size
+    and applicant < standings.size
+    and 0 < standings[applicant].received < @minimums[applicant]
+}
+
 pub spec fn Contest.is_workable(self, standings: [Standing]) -> Bool {
   standings.size == @minimums.size and every i in 0..standings.size {
     standings[i].received == 0 or standings[i].received >= @minimums[i]
@@ -83,9 +86,10 @@ pub spec fn Contest.leaves_nothing_idle(self, unspent: [Cents], standings: [Stan
 
 // The applicants that were ever sent money are just those that have some or were dropped. Only one
 // with a minimum is dropped, and only one that was dropped and has nothing is out of the running.
-pub spec fn Contest.remembers_drops(self, history: [Gift], standings: [Standing]) -> Bool {
+pub spec fn Contest.remembers_drops(self, moves: [Move], standings: [Standing]) -> Bool {
   standings.size == @minimums.size and every i, standing in standings {
-    any_to(history, i) == (standing.received > 0 or standing.was_dropped)
+    history.was_sent_money(moves, i) == (standing.received > 0 or standing.was_dropped)
+      and history.was_dropped(moves, i) == standing.was_dropped
       and (if standing.was_dropped { @minimums[i] > 0 })
       and (if standing.is_out { standing.was_dropped and standing.received == 0 })
   }
@@ -96,8 +100,14 @@ pub fn allocate(contest: Contest) -> Allocation {
   claim every gift in result.gifts { contest.permits(gift) }
   claim contest.is_workable(result.standings)
   claim contest.leaves_nothing_idle(result.unspent, result.standings)
-  claim contest.remembers_drops(result.history, result.standings)
   claim terminates
+
+  // The result came of fair moves, and of nothing else.
+  claim every move in result.moves { history.is_fair(contest, result.step, move) }
+  claim history.is_unbroken(contest, result.moves)
+  claim history.lead_to(contest, result.moves, result.unspent, result.standings)
+  claim result.gifts == history.gifts_after(result.moves)
+  claim contest.remembers_drops(result.moves, result.standings)
 
   var ledger = Ledger(contest)
   dropped = ledger.settle()
@@ -105,12 +115,12 @@ pub fn allocate(contest: Contest) -> Allocation {
   // One that was dropped early may be affordable with what later ones released. So each gets a
   // second try at the money that nobody else can use, starting with the one that lasted longest.
   for applicant in reverse dropped {
-    ledger.standings[applicant].is_out = false
+    ledger.let_back_in(applicant)
     _ = ledger.settle()
   }
 
-  Ledger { step, gifts, history, unspent, standings, .. } = take ledger
-  Allocation { step, gifts, history, unspent, standings }
+  Ledger { step, gifts, moves, unspent, standings, .. } = take ledger
+  Allocation { step, gifts, moves, unspent, standings }
 }
 
 // An allocation in progress. `directed[donor][reviewer]` is how much of that donor's money the
@@ -119,14 +129,18 @@ type Ledger {
   contest: Contest,
   step: Int,
   gifts: List<Gift>,
-  history: ProofOnly<List<Gift>>,
+  moves: ProofOnly<List<Move>>,
   unspent: List<Cents>,
   standings: List<Standing>,
   directed: List<List<Cents>>,
 }
   claim @contest.is_balanced(@gifts, @unspent, @standings)
   claim every gift in @gifts { @contest.permits(gift) }
-  claim @contest.remembers_drops(@history, @standings)
+  claim every move in @moves { history.is_fair(@contest, @step, move) }
+  claim history.is_unbroken(@contest, @moves)
+  claim every i, standing in @standings { standing.is_out == history.is_out_after(@moves, i) }
+  claim @gifts == history.gifts_after(@moves)
+  claim @contest.remembers_drops(@moves, @standings)
   claim @step > 0
 
 fn Ledger.new(take contest: Contest) -> Ledger {
@@ -136,7 +150,7 @@ fn Ledger.new(take contest: Contest) -> Ledger {
   Ledger {
     step: choices.step_for(unspent.sum(funds => Int(funds))),
     gifts: [],
-    history: proof_only([]),
+    moves: proof_only([]),
     unspent,
     standings: List.filled(contest.minimums.size, Standing {}),
     directed: List.filled(contest.donors.size, List<Cents>.filled(contest.opinions.size, 0)),
@@ -212,7 +226,7 @@ fn Ledger.next_gift(self, donor: Size, edit is_done: List<Bool>) -> Gift? {
 
   claim match result {
     none => donor < @unspent.size and @is_stuck(donor, is_done)
-    some(gift) => gift.donor == donor and @is_due(gift)
+    some(gift) => gift.donor == donor and history.is_due(@contest, @step, @standings, gift)
   }
 
   if @unspent[donor] == 0 { return none }
@@ -233,32 +247,29 @@ fn Ledger.next_gift(self, donor: Size, edit is_done: List<Bool>) -> Gift? {
   }
 }
 
-// The gift goes where its reviewer sees the most remaining value, and no further than they see any.
-spec fn Ledger.is_due(self, gift: Gift) -> Bool {
-  @contest.permits(gift)
-    and 0 < gift.cents <= @step
-    and choices.favorite(@contest.opinions[gift.reviewer], @standings) == some(gift.applicant)
-    and @contest.opinions[gift.reviewer][gift.applicant].curve is some(curve)
-    and @standings[gift.applicant].received + gift.cents <= curve.reach
+spec fn Ledger.move(self, action: history.Action) -> Move {
+  Move { action, unspent: @unspent, standings: @standings }
 }
 
 fn Ledger.record(edit self, gift: Gift) {
-  proved require @is_due(gift)
+  proved require history.is_due(@contest, @step, @standings, gift)
 
+  @moves = proof_only(@moves + [@move(:give(gift))])
   @unspent[gift.donor] -= gift.cents
   @standings[gift.applicant].received += gift.cents
   @directed[gift.donor][gift.reviewer] += gift.cents
   @gifts.push(gift)
-  @history = proof_only(@history + [gift])
 }
 
 // Returns an applicant's money to the donors that it came from, and to its reviewers' shares.
 fn Ledger.drop(edit self, applicant: Size) {
-  proved require applicant < @standings.size
-    and 0 < @standings[applicant].received < @contest.minimums[applicant]
+  proved require @contest.is_short(@standings, applicant)
+  proved require @contest.leaves_nothing_idle(@unspent, @standings)
 
+  @moves = proof_only(@moves + [@move(:drop(applicant))])
   var kept = List<Gift>()
   for at, gift in @gifts {
+    invariant kept == @gifts[..at].filter(each => each.applicant != applicant)
     invariant every donor in 0..@unspent.size {
       @unspent[donor] + given_by(kept, donor)
         == (old @unspent)[donor] + given_by(@gifts[..at], donor)
@@ -280,4 +291,12 @@ fn Ledger.drop(edit self, applicant: Size) {
 
   @gifts = kept
   @standings[applicant] = Standing { received: 0, is_out: true, was_dropped: true }
+}
+
+fn Ledger.let_back_in(edit self, applicant: Size) {
+  proved require @contest.is_workable(@standings)
+  proved require @contest.leaves_nothing_idle(@unspent, @standings)
+
+  @moves = proof_only(@moves + [@move(:retry(applicant))])
+  @standings[applicant].is_out = false
 }

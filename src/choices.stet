@@ -40,20 +40,24 @@ fn Opinion.worth(self, standing: Standing) -> Worth? {
   (try @curve).worth_at(standing.received)
 }
 
+// This reviewer may send the chosen applicant more, and sees no greater value in any other.
+pub spec fn values_most(opinions: [Opinion], standings: [Standing], chosen: Size) -> Bool {
+  opinions.size == standings.size
+    and chosen < standings.size
+    and opinions[chosen].worth(standings[chosen]) is some(most)
+    and every i in 0..standings.size {
+      if opinions[i].worth(standings[i]) is some(other) {
+        other.numerator * most.denominator <= most.numerator * other.denominator
+      }
+    }
+}
+
 // The applicant in which a reviewer sees the most remaining value. A tie goes to the one that has
 // received less, and then to the earlier one.
 pub fn favorite(opinions: [Opinion], standings: [Standing]) -> Size? {
   require opinions.size == standings.size
   claim (result is none) == wants_nothing(opinions, standings)
-  claim if result is some(chosen) {
-    chosen < standings.size
-      and opinions[chosen].worth(standings[chosen]) is some(most)
-      and every i in 0..standings.size {
-        if opinions[i].worth(standings[i]) is some(other) {
-          other.numerator * most.denominator <= most.numerator * other.denominator
-        }
-      }
-  }
+  claim if result is some(chosen) { values_most(opinions, standings, chosen) }
 
   var best: (Size, Worth)? = none
   for applicant, standing in standings {

@@ -2,6 +2,7 @@
 // reviewer directed what, since that would give away the donors' weights.
 import json { Json }
 import ./allocation { Allocation, Contest }
+import ./history
 import ./money { Cents }
 
 pub data Share { donor: Text, cents: Int }
@@ -52,7 +53,7 @@ pub fn decide(contest: Contest, entrants: [Entrant], donors: [Text]) -> Outcome 
   // An applicant is marked as dropped exactly when it was sent money, and ends with none.
   claim every i, grant in result.grants {
     grant.is_dropped
-      == (grant.cents == 0 and allocation.any_to(allocation.allocate(contest).history, i))
+      == (grant.cents == 0 and history.was_sent_money(allocation.allocate(contest).moves, i))
   }
 
   // Nobody is told that they fell short of a minimum that they met, or never had.
