@@ -84,6 +84,28 @@ pub spec fn Contest.leaves_nothing_idle(self, unspent: [Cents], standings: [Stan
   }
 }
 
+// The donor trusts a reviewer who may send the applicant money, and sees value in all of its
+// minimum.
+pub spec fn Contest.backs(self, donor: Int, applicant: Int) -> Bool {
+  require 0 <= donor < @donors.size and 0 <= applicant < @minimums.size
+
+  any reviewer, row in @opinions {
+    @donors[donor].weights[reviewer] > 0
+      and not row[applicant].has_conflict
+      and row[applicant].curve is some(curve)
+      and curve.reach >= @minimums[applicant]
+  }
+}
+
+// All that the applicant's backers have left comes to less than its minimum.
+pub spec fn Contest.is_unaffordable(self, unspent: [Cents], applicant: Int) -> Bool {
+  unspent.size == @donors.size
+    and 0 <= applicant < @minimums.size
+    and range_list(0, unspent.size).sum(donor => {
+      if @backs(donor, applicant) { unspent[donor] } else { 0 }
+    }) < @minimums[applicant]
+}
+
 // The applicants that were ever sent money are just those that have some or were dropped. Only one
 // with a minimum is dropped, and only one that was dropped and has nothing is out of the running.
 pub spec fn Contest.remembers_drops(self, moves: [Move], standings: [Standing]) -> Bool {
@@ -102,6 +124,16 @@ pub fn allocate(contest: Contest) -> Allocation {
   claim contest.leaves_nothing_idle(result.unspent, result.standings)
   claim terminates
 
+  // Whoever was dropped gets a second try.
+  claim every i, standing in result.standings {
+    if standing.was_dropped { history.was_retried(result.moves, i) }
+  }
+
+  // No applicant is turned away while its backers still have the money for its minimum.
+  claim every i, standing in result.standings {
+    if standing.received < contest.minimums[i] { contest.is_unaffordable(result.unspent, i) }
+  }
+
   // The result came of fair moves, and of nothing else.
   claim every move in result.moves { history.is_fair(contest, result.step, move) }
   claim history.is_unbroken(contest, result.moves)
@@ -114,9 +146,25 @@ pub fn allocate(contest: Contest) -> Allocation {
 
   // One that was dropped early may be affordable with what later ones released. So each gets a
   // second try at the money that nobody else can use, starting with the one that lasted longest.
-  for applicant in reverse dropped {
-    ledger.let_back_in(applicant)
-    _ = ledger.settle()
+  for at, applicant in reverse dropped {
+    invariant identical(ledger.contest, contest)
+    invariant contest.is_workable(ledger.standings)
+    invariant contest.leaves_nothing_idle(ledger.unspent, ledger.standings)
+    invariant every i in 0..at {
+      dropped[i] < ledger.standings.size and ledger.standings[dropped[i]].is_out
+    }
+
+    invariant every i, standing in ledger.standings {
+      if standing.was_dropped { dropped[..at].has(i) or history.was_retried(ledger.moves, i) }
+    }
+
+    invariant every i, standing in ledger.standings {
+      if standing.is_out {
+        dropped[..at].has(i) or contest.is_unaffordable(ledger.unspent, i)
+      }
+    }
+
+    ledger.retry(applicant)
   }
 
   Ledger { step, gifts, moves, unspent, standings, .. } = take ledger
@@ -135,7 +183,7 @@ type Ledger {
   directed: List<List<Cents>>,
 }
   claim @contest.is_balanced(@gifts, @unspent, @standings)
-  claim every gift in @gifts { @contest.permits(gift) }
+  claim every gift in @gifts { @contest.permits(gift) and gift.cents > 0 }
   claim every move in @moves { history.is_fair(@contest, @step, move) }
   claim history.is_unbroken(@contest, @moves)
   claim every i, standing in @standings { standing.is_out == history.is_out_after(@moves, i) }
@@ -144,7 +192,7 @@ type Ledger {
   claim @step > 0
 
 fn Ledger.new(take contest: Contest) -> Ledger {
-  claim every standing in result.standings { not standing.is_out }
+  claim every standing in result.standings { not standing.is_out and not standing.was_dropped }
 
   unspent = contest.donors.map(donor => donor.funds)
   Ledger {
@@ -161,11 +209,14 @@ fn Ledger.new(take contest: Contest) -> Ledger {
 // Hands out money until nobody is left with less than a workable grant, and returns the applicants
 // that it dropped, in order. It drops one at a time, since that one's money may lift the others.
 fn Ledger.settle(edit self) -> List<Size> {
+  proved require every standing in @standings { not standing.was_dropped }
+  claim @has_dropped(result)
   claim identical(@contest, old @contest)
   claim @contest.is_workable(@standings) and @contest.leaves_nothing_idle(@unspent, @standings)
 
   var dropped = List<Size>()
   loop {
+    invariant @has_dropped(dropped)
     decreases @standings.count(standing => not standing.is_out)
 
     @hand_out()
@@ -175,11 +226,93 @@ fn Ledger.settle(edit self) -> List<Size> {
   }
 }
 
+// The list has each applicant that was dropped, once, and they're all still out.
+spec fn Ledger.has_dropped(self, dropped: [Size]) -> Bool {
+  (every applicant in dropped { applicant < @standings.size and @standings[applicant].is_out })
+    and (every i, standing in @standings {
+      if standing.was_dropped { dropped.has(i) }
+    })
+    and every j in 0..dropped.size {
+      every i in 0..j { dropped[i] != dropped[j] }
+    }
+}
+
+// Gives a dropped applicant its second try. Nobody else can use the money that's left, so nobody
+// else can end up short.
+fn Ledger.retry(edit self, applicant: Size) {
+  proved require applicant < @standings.size and @standings[applicant].is_out
+  proved require @contest.is_workable(@standings)
+    and @contest.leaves_nothing_idle(@unspent, @standings)
+  claim identical(@contest, old @contest)
+  claim @contest.is_workable(@standings) and @contest.leaves_nothing_idle(@unspent, @standings)
+  claim every i, standing in @standings { i == applicant or standing == (old @standings)[i] }
+  claim every donor, cents in @unspent { cents <= (old @unspent)[donor] }
+  claim if @standings[applicant].is_out { @contest.is_unaffordable(@unspent, applicant) }
+  claim history.was_retried(@moves, applicant)
+  claim (old @moves).is_prefix_of(@moves)
+
+  spec earlier = @gifts
+  prove every gift in earlier { gift.cents > 0 }
+  prove every gift in earlier { gift.applicant != applicant }
+
+  @moves = proof_only(@moves + [@move(:retry(applicant))])
+  @standings[applicant].is_out = false
+  @hand_out()
+
+  spec added = @gifts[earlier.size..]
+  prove @gifts == earlier + added
+  prove every gift in added { gift.applicant == applicant }
+  prove every i, standing in @standings {
+    if i != applicant { standing == (old @standings)[i] }
+  } by {
+    prove given_to(added, i) == 0
+    prove given_to(@gifts, i) == given_to(earlier, i)
+  }
+
+  prove @moves[(old @moves).size].action is :retry(who) and who == applicant
+
+  if 0 < @standings[applicant].received < @contest.minimums[applicant] {
+    spec left = @unspent
+    prove every donor in 0..left.size {
+      if @contest.backs(donor, applicant) { left[donor] == 0 }
+    }
+
+    prove added.filter(gift => gift.applicant != applicant) == []
+    prove earlier.filter(gift => gift.applicant != applicant) == earlier
+    @drop(applicant)
+    prove @gifts == earlier
+    prove @unspent == old @unspent
+    prove @standings == old @standings
+    proof only_backers_count(@contest, left, @unspent, applicant)
+  }
+}
+
+proof fn only_backers_count(contest: Contest, before: [Cents], after: [Cents], applicant: Size) {
+  require applicant < contest.minimums.size
+  require before.size == contest.donors.size and after.size == contest.donors.size
+  require every donor in 0..after.size {
+    before[donor] <= after[donor] and (if contest.backs(donor, applicant) { before[donor] == 0 })
+  }
+
+  require after.sum() - before.sum() < contest.minimums[applicant]
+  claim contest.is_unaffordable(after, applicant)
+
+  prove range_list(0, after.size).sum(donor => {
+    if contest.backs(donor, applicant) { after[donor] } else { 0 }
+  }) <= range_list(0, after.size).sum(donor => after[donor] - before[donor])
+}
+
 // The donors take turns, a step at a time, until none of them can place another cent.
 fn Ledger.hand_out(edit self) {
   claim identical(@contest, old @contest)
   claim @contest.leaves_nothing_idle(@unspent, @standings)
-  claim every i, standing in @standings { standing.is_out == (old @standings)[i].is_out }
+  claim every i, standing in @standings {
+    standing.is_out == (old @standings)[i].is_out
+      and standing.was_dropped == (old @standings)[i].was_dropped
+  }
+
+  claim (old @moves).is_prefix_of(@moves)
+  claim @has_only_added(old @gifts, old @unspent, old @standings)
   claim @standings.count(standing => not standing.is_out)
     == (old @standings).count(standing => not standing.is_out)
 
@@ -190,6 +323,7 @@ fn Ledger.hand_out(edit self) {
   while waiting.pop_front() is some(donor) {
     // Totals only rise here, so a reviewer who is done stays done, and a stuck donor stays stuck.
     invariant @are_done(is_done)
+    invariant @has_only_added(old @gifts, old @unspent, old @standings)
     invariant every each in 0..@unspent.size { waiting.has(each) or @is_stuck(each, is_done) }
     decreases (@unspent.sum(), waiting.size)
 
@@ -197,6 +331,24 @@ fn Ledger.hand_out(edit self) {
     @record(gift)
     waiting.push_back(donor)
   }
+}
+
+// Since the ledger stood like this, it has only added gifts that could have been made then.
+spec fn Ledger.has_only_added(
+  self,
+  gifts: [Gift],
+  unspent: [Cents],
+  standings: [Standing],
+) -> Bool {
+  unspent.size == @unspent.size
+    and standings.size == @standings.size
+    and (every donor, cents in @unspent { cents <= unspent[donor] })
+    and (every i, standing in @standings { standing.received >= standings[i].received })
+    and gifts.is_prefix_of(@gifts)
+    and every gift in @gifts[gifts.size..] {
+      unspent[gift.donor] > 0
+        and @contest.opinions[gift.reviewer][gift.applicant].wants(standings[gift.applicant])
+    }
 }
 
 spec fn Ledger.are_done(self, is_done: [Bool]) -> Bool {
@@ -265,6 +417,12 @@ fn Ledger.record(edit self, gift: Gift) {
 fn Ledger.drop(edit self, applicant: Size) {
   proved require @contest.is_short(@standings, applicant)
   proved require @contest.leaves_nothing_idle(@unspent, @standings)
+  claim identical(@contest, old @contest)
+  claim @gifts == (old @gifts).filter(gift => gift.applicant != applicant)
+  claim @unspent.sum() == (old @unspent).sum() + (old @standings)[applicant].received
+  claim @standings
+    == (old @standings).with_item_at(applicant, Standing { is_out: true, was_dropped: true })
+  claim (old @moves).is_prefix_of(@moves)
 
   @moves = proof_only(@moves + [@move(:drop(applicant))])
   var kept = List<Gift>()
@@ -291,12 +449,4 @@ fn Ledger.drop(edit self, applicant: Size) {
 
   @gifts = kept
   @standings[applicant] = Standing { received: 0, is_out: true, was_dropped: true }
-}
-
-fn Ledger.let_back_in(edit self, applicant: Size) {
-  proved require @contest.is_workable(@standings)
-  proved require @contest.leaves_nothing_idle(@unspent, @standings)
-
-  @moves = proof_only(@moves + [@move(:retry(applicant))])
-  @standings[applicant].is_out = false
 }

@@ -39,6 +39,10 @@ pub spec fn was_dropped(moves: [Move], applicant: Int) -> Bool {
   any move in moves { move.action is :drop(who) and who == applicant }
 }
 
+pub spec fn was_retried(moves: [Move], applicant: Int) -> Bool {
+  any move in moves { move.action is :retry(who) and who == applicant }
+}
+
 // These moves, and nothing else, account for who has what and for who is out of the running.
 pub spec fn lead_to(
   contest: Contest,
