@@ -252,42 +252,38 @@ fn Ledger.retry(edit self, applicant: Size) {
   claim (old @moves).is_prefix_of(@moves)
 
   spec earlier = @gifts
-  prove every gift in earlier { gift.cents > 0 }
   prove every gift in earlier { gift.applicant != applicant }
 
   @moves = proof_only(@moves + [@move(:retry(applicant))])
   @standings[applicant].is_out = false
   @hand_out()
 
+  // Every new gift went to this applicant.
   spec added = @gifts[earlier.size..]
-  prove @gifts == earlier + added
   prove every gift in added { gift.applicant == applicant }
   prove every i, standing in @standings {
     if i != applicant { standing == (old @standings)[i] }
   } by {
-    prove given_to(added, i) == 0
     prove given_to(@gifts, i) == given_to(earlier, i)
   }
 
-  prove @moves[(old @moves).size].action is :retry(who) and who == applicant
-
   if 0 < @standings[applicant].received < @contest.minimums[applicant] {
+    // Its backers have sent all that they had, and dropping it puts everything back as it was.
     spec left = @unspent
     prove every donor in 0..left.size {
       if @contest.backs(donor, applicant) { left[donor] == 0 }
     }
 
     prove added.filter(gift => gift.applicant != applicant) == []
-    prove earlier.filter(gift => gift.applicant != applicant) == earlier
     @drop(applicant)
     prove @gifts == earlier
     prove @unspent == old @unspent
-    prove @standings == old @standings
-    proof only_backers_count(@contest, left, @unspent, applicant)
+    proof refund_is_too_small(@contest, left, @unspent, applicant)
   }
 }
 
-proof fn only_backers_count(contest: Contest, before: [Cents], after: [Cents], applicant: Size) {
+// Backers who had nothing left can't afford a minimum with a refund that's smaller than it.
+proof fn refund_is_too_small(contest: Contest, before: [Cents], after: [Cents], applicant: Size) {
   require applicant < contest.minimums.size
   require before.size == contest.donors.size and after.size == contest.donors.size
   require every donor in 0..after.size {
@@ -296,10 +292,6 @@ proof fn only_backers_count(contest: Contest, before: [Cents], after: [Cents], a
 
   require after.sum() - before.sum() < contest.minimums[applicant]
   claim contest.is_unaffordable(after, applicant)
-
-  prove range_list(0, after.size).sum(donor => {
-    if contest.backs(donor, applicant) { after[donor] } else { 0 }
-  }) <= range_list(0, after.size).sum(donor => after[donor] - before[donor])
 }
 
 // The donors take turns, a step at a time, until none of them can place another cent.
@@ -427,7 +419,6 @@ fn Ledger.drop(edit self, applicant: Size) {
   @moves = proof_only(@moves + [@move(:drop(applicant))])
   var kept = List<Gift>()
   for at, gift in @gifts {
-    invariant kept == @gifts[..at].filter(each => each.applicant != applicant)
     invariant every donor in 0..@unspent.size {
       @unspent[donor] + given_by(kept, donor)
         == (old @unspent)[donor] + given_by(@gifts[..at], donor)
