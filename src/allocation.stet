@@ -61,12 +61,6 @@ pub spec fn Contest.permits(self, gift: Gift) -> Bool {
     and not @opinions[gift.reviewer][gift.applicant].has_conflict
 }
 
-pub spec fn Contest.is_short(self, standings: [Standing], applicant: Size) -> Bool {
-  standings.size == @minimums.size
-    and applicant < standings.size
-    and 0 < standings[applicant].received < @minimums[applicant]
-}
-
 pub spec fn Contest.is_workable(self, standings: [Standing]) -> Bool {
   standings.size == @minimums.size and every i in 0..standings.size {
     standings[i].received == 0 or standings[i].received >= @minimums[i]
@@ -122,6 +116,7 @@ pub fn allocate(contest: Contest) -> Allocation {
   claim every gift in result.gifts { contest.permits(gift) }
   claim contest.is_workable(result.standings)
   claim contest.leaves_nothing_idle(result.unspent, result.standings)
+  claim choices.is_step_for(result.step, contest.donors.sum(donor => donor.funds))
   claim terminates
 
   // Whoever was dropped gets a second try.
@@ -189,7 +184,7 @@ type Ledger {
   claim every i, standing in @standings { standing.is_out == history.is_out_after(@moves, i) }
   claim @gifts == history.gifts_after(@moves)
   claim @contest.remembers_drops(@moves, @standings)
-  claim @step > 0
+  claim choices.is_step_for(@step, @contest.donors.sum(donor => donor.funds))
 
 fn Ledger.new(take contest: Contest) -> Ledger {
   claim every standing in result.standings { not standing.is_out and not standing.was_dropped }
@@ -407,7 +402,7 @@ fn Ledger.record(edit self, gift: Gift) {
 
 // Returns an applicant's money to the donors that it came from, and to its reviewers' shares.
 fn Ledger.drop(edit self, applicant: Size) {
-  proved require @contest.is_short(@standings, applicant)
+  proved require choices.is_furthest_short(@contest.minimums, @standings, applicant)
   proved require @contest.leaves_nothing_idle(@unspent, @standings)
   claim identical(@contest, old @contest)
   claim @gifts == (old @gifts).filter(gift => gift.applicant != applicant)

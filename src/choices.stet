@@ -14,7 +14,18 @@ pub data Opinion { curve: Curve?, has_conflict: Bool }
 pub data Standing { received: Cents = 0, is_out: Bool = false, was_dropped: Bool = false }
 
 // A step is a dollar, or as many whole dollars as it takes to spend `funds` in 10,000 steps.
-pub fn step_for(funds: Int) -> Int { 100 * max(funds.ceil_div(100 * 10_000), 1) }
+pub spec fn is_step_for(step: Int, funds: Int) -> Bool {
+  step >= 100
+    and step % 100 == 0
+    and step * 10_000 >= funds
+    and (step == 100 or (step - 100) * 10_000 < funds)
+}
+
+pub fn step_for(funds: Int) -> Int {
+  claim is_step_for(result, funds)
+
+  100 * max(funds.ceil_div(100 * 10_000), 1)
+}
 
 // Whether this reviewer may send the applicant more, and sees value in doing so.
 pub spec fn Opinion.wants(self, standing: Standing) -> Bool {
@@ -109,6 +120,19 @@ pub fn next_reviewer(weights: [Weight], directed: [Cents], is_done: [Bool], step
   best
 }
 
+// The chosen applicant has some money but less than its minimum, and no other that's short has a
+// smaller fraction of its own.
+pub spec fn is_furthest_short(minimums: [Cents], standings: [Standing], chosen: Size) -> Bool {
+  minimums.size == standings.size
+    and chosen < standings.size
+    and 0 < standings[chosen].received < minimums[chosen]
+    and every i, other in standings {
+      if 0 < other.received < minimums[i] {
+        standings[chosen].received * minimums[i] <= other.received * minimums[chosen]
+      }
+    }
+}
+
 // Of the applicants that have some money but less than their minimum, the one with the smallest
 // fraction of it. In a tie, it's the later one.
 pub fn furthest_short(minimums: [Cents], standings: [Standing]) -> Size? {
@@ -117,11 +141,16 @@ pub fn furthest_short(minimums: [Cents], standings: [Standing]) -> Size? {
     none => every i in 0..standings.size {
       standings[i].received == 0 or standings[i].received >= minimums[i]
     }
-    some(chosen) => chosen < standings.size and 0 < standings[chosen].received < minimums[chosen]
+    some(chosen) => is_furthest_short(minimums, standings, chosen)
   }
 
   var worst: Size? = none
   for applicant, standing in standings {
+    invariant match worst {
+      none => every i in 0..applicant { not (0 < standings[i].received < minimums[i]) }
+      some(chosen) => is_furthest_short(minimums[..applicant], standings[..applicant], chosen)
+    }
+
     if not (0 < standing.received < minimums[applicant]) { continue }
     if worst is some(other)
         and i128(standing.received) * minimums[other]

@@ -71,14 +71,14 @@ pub spec fn is_due(contest: Contest, step: Int, standings: [Standing], gift: Gif
     and standings[gift.applicant].received + gift.cents <= curve.reach
 }
 
-// An applicant is only dropped while it's short, and once no more money can be placed. A second try
-// waits until nobody is short either.
+// An applicant is only dropped while it's the furthest short, and once no more money can be placed.
+// A second try waits until nobody is short either.
 pub spec fn is_fair(contest: Contest, step: Int, move: Move) -> Bool {
   opaque
 
   match move.action {
     :give(gift) => is_due(contest, step, move.standings, gift)
-    :drop(applicant) => contest.is_short(move.standings, applicant)
+    :drop(applicant) => choices.is_furthest_short(contest.minimums, move.standings, applicant)
       and contest.leaves_nothing_idle(move.unspent, move.standings)
     :retry(_) => contest.is_workable(move.standings)
       and contest.leaves_nothing_idle(move.unspent, move.standings)
