@@ -159,7 +159,8 @@ test "the results mark just those who had money taken back and end with nothing"
     contest = any_contest(edit rng)
     model = modeled(contest)
     entrants = contest.minimums.map(_ => Entrant { id: "", name: "" })
-    for applicant, grant in outcome.decide(contest, entrants, contest.donors.map(_ => "")).grants {
+    donors = positions(contest.donors.size).map(donor => "{donor}")
+    for applicant, grant in outcome.decide(contest, entrants, donors).grants {
       (lost_money, has_nothing) = (model.lost_money(applicant), model.received(applicant) == 0)
       expect grant.is_dropped == (lost_money and has_nothing)
       kinds.increment((lost_money, has_nothing))

@@ -30,6 +30,11 @@ data ResultsReply is Json {
 }
 
 fn describe(outcome: Outcome) -> ResultsReply {
+  claim result.grants == outcome.grants and result.donors == outcome.donors
+  claim result.supplied_cents == outcome.donors.sum(account => account.supplied_cents)
+  claim result.granted_cents == outcome.grants.sum(grant => grant.cents)
+  claim result.unspent_cents == outcome.donors.sum(account => account.unspent_cents)
+
   ResultsReply {
     supplied_cents: outcome.supplied(),
     granted_cents: outcome.granted(),
@@ -86,20 +91,40 @@ fn show_statement(caller: SignedIn<Text>, request: Request, round: Str) -> State
   database.read(request, state => {
     viewer = access.viewer_for(state, caller, round)
     viewer.must_be(:donor)
-    outcome = saved_outcome(state, round)
-    account = outcome.account_of(viewer.name) else panic("every donor has an account")
-    lines = outcome.grants.map(grant => StatementLine {
-      applicant: grant.applicant,
-      name: grant.name,
-      cents: grant.share_of(viewer.name),
-    })
-
-    StatementReply {
-      supplied_cents: account.supplied_cents,
-      unspent_cents: account.unspent_cents,
-      grants: lines.filter(line => line.cents != 0),
-    }
+    statement_for(saved_outcome(state, round), viewer.name)
   })
+}
+
+fn statement_for(saved: Outcome, donor: Str) -> StatementReply {
+  // A statement adds up, and has only this donor's amounts.
+  claim if saved.balances_by_name() {
+    result.grants.sum(line => line.cents) + result.unspent_cents == result.supplied_cents
+  }
+
+  claim any account in saved.donors {
+    account.donor == donor
+      and account.supplied_cents == result.supplied_cents
+      and account.unspent_cents == result.unspent_cents
+  }
+
+  claim every line in result.grants {
+    any grant in saved.grants {
+      grant.applicant == line.applicant and line.cents == outcome.credited(grant.shares, donor)
+    }
+  }
+
+  account = saved.account_of(donor) else panic("every donor has an account")
+  lines = saved.grants.map(grant => StatementLine {
+    applicant: grant.applicant,
+    name: grant.name,
+    cents: grant.share_of(donor),
+  })
+
+  StatementReply {
+    supplied_cents: account.supplied_cents,
+    unspent_cents: account.unspent_cents,
+    grants: lines.filter(line => line.cents != 0),
+  }
 }
 
 data Effect { actual_cents: Int, without_cents: Int, change_cents: Int }
