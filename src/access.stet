@@ -67,32 +67,73 @@ pub fn own_trust(state: State, viewer: Viewer) -> Trust {
 pub fn allocate(state: State, viewer: Viewer, without: Str? = none) -> Outcome {
   require viewer.roles.has(:committee) and state.is_sealed(viewer.round)
 
-  round = viewer.round
-  applicants = state.applicants_in(round)
-  reviewers = state.people(round, :reviewer).filter(reviewer => without != some(reviewer.id[..]))
-  donors = state.people(round, :donor)
-  contest = contest_for(state, round, applicants, reviewers, donors)
-  entrants = applicants.map(((id, applicant)) => Entrant { id, name: applicant.name })
-  outcome.decide(contest, entrants, donors.map(donor => donor.name))
+  // The outcome reports the allocation of what's stored.
+  spec gathered = gather(state, viewer.round, without)
+  claim outcome.reports(
+    result,
+    allocation.allocate(gathered.contest),
+    gathered.donors.map(donor => donor.name),
+  )
+  claim result.grants.size == gathered.applicants.size
+    and every a, (id, applicant) in gathered.applicants {
+      result.grants[a].applicant == id and result.grants[a].name == applicant.name
+    }
+
+  // Each donor's stored pledge is accounted for under their name, and there's no other money.
+  claim result.balances_by_name()
+  claim result.donors.size == state.people(viewer.round, :donor).size
+  claim every d, donor in state.people(viewer.round, :donor) {
+    result.donors[d].donor == donor.name
+      and result.donors[d].supplied_cents
+        == (state.pledges.row((viewer.round, donor.id))?.cents else 0)
+  }
+
+  // Each grant is nothing, or at least the minimum that's stored under its applicant's id.
+  claim every grant in result.grants {
+    state.applicants.row((viewer.round, grant.applicant)) is some(applicant)
+      and (grant.cents == 0 or grant.cents >= applicant.minimum)
+  }
+
+  gather(state, viewer.round, without).decide()
 }
 
-fn contest_for(
-  state: State,
-  round: Str,
-  applicants: [(Text, Applicant)],
-  reviewers: [Person],
-  donors: [Person],
-) -> Contest {
-  // Every stored conflict reaches the allocation, at its reviewer's and its applicant's positions.
-  claim result.opinions.size == reviewers.size and result.minimums.size == applicants.size
-  claim every r, reviewer in reviewers {
-    every a, (applicant, _) in applicants {
-      result.opinions[r][a].has_conflict
-        == (state.conflicts.row((round, applicant, reviewer.id)) is not none)
+// A round's contest, and who is at each of its positions.
+data Gathered {
+  applicants: List<(Text, Applicant)>,
+  reviewers: List<Person>,
+  donors: List<Person>,
+  contest: Contest,
+}
+
+fn Gathered.decide(self) -> Outcome {
+  entrants = @applicants.map(((id, applicant)) => Entrant { id, name: applicant.name })
+  outcome.decide(@contest, entrants, @donors.map(donor => donor.name))
+}
+
+fn gather(state: State, round: Str, without: Str?) -> Gathered {
+  // Everyone in the round takes part once, and only `without` is left out.
+  claim state.are_applicants(round, result.applicants)
+  claim state.are_people(round, :reviewer, result.reviewers, without)
+  claim state.are_people(round, :donor, result.donors, without: none)
+
+  // All that they stored reaches the contest, at their own positions.
+  claim result.contest.minimums == result.applicants.map(((_, applicant)) => applicant.minimum)
+  claim result.contest.opinions.size == result.reviewers.size
+  claim every r, reviewer in result.reviewers {
+    every a, (applicant, _) in result.applicants {
+      is_stored_opinion(state, round, reviewer.id, applicant, result.contest.opinions[r][a])
     }
   }
 
-  Contest {
+  claim result.contest.donors.size == result.donors.size
+  claim every d, donor in result.donors {
+    is_stored_pledge(state, round, donor.id, result.reviewers, result.contest.donors[d])
+  }
+
+  applicants = state.applicants_in(round)
+  reviewers = state.people(round, :reviewer).filter(reviewer => without != some(reviewer.id[..]))
+  donors = state.people(round, :donor)
+  contest = Contest {
     minimums: applicants.map(((_, applicant)) => applicant.minimum),
     opinions: reviewers.map(reviewer => applicants.map(((applicant, _)) => Opinion {
       curve: unseal_curve(state, round, reviewer.id, applicant).map(points => Curve(points)),
@@ -105,6 +146,41 @@ fn contest_for(
         weights: reviewers.map(reviewer => trust.in_reviewer(reviewer.id)),
       }
     }),
+  }
+
+  Gathered { applicants, reviewers, donors, contest }
+}
+
+spec fn is_stored_opinion(
+  state: State,
+  round: Str,
+  reviewer: Str,
+  applicant: Str,
+  opinion: Opinion,
+) -> Bool {
+  opinion.has_conflict == (state.conflicts.row((round, applicant, reviewer)) is not none)
+    and match state.curves.row((round, reviewer, applicant)) {
+      none => opinion.curve is none
+      some(sealed) => sealed.read(private_rows.read_as(reviewer)) is some(drawing)
+        and opinion.curve is some(curve)
+        and curve.points == drawing.points
+    }
+}
+
+spec fn is_stored_pledge(
+  state: State,
+  round: Str,
+  id: Str,
+  reviewers: [Person],
+  donor: Donor,
+) -> Bool {
+  donor.weights.size == reviewers.size and match state.pledges.row((round, id)) {
+    none => donor.funds == 0 and every weight in donor.weights { weight == 0 }
+    some(pledge) => donor.funds == pledge.cents
+      and pledge.trust.read(private_rows.read_as(id)) is some(trust)
+      and every r, reviewer in reviewers {
+        donor.weights[r] == (trust.weights.get(reviewer.id) else 0)
+      }
   }
 }
 

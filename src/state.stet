@@ -109,19 +109,79 @@ pub fn State.has_role(self, round: Str, member: Str, role: Role) -> Bool {
 
 pub data Person { id: Text, name: Text }
 
+// The list has each member with this role once, but for `without`, and has nobody else.
+pub spec fn State.are_people(
+  self,
+  round: Str,
+  role: Role,
+  people: [Person],
+  without: Str?,
+) -> Bool {
+  (every person in people {
+    @seats.row((round, person.id)) is some(seat)
+      and seat.roles.has(role)
+      and seat.name == person.name
+      and without != some(person.id[..])
+  })
+    and (every id: Text {
+      if @seats.row((round, id)) is some(seat)
+          and seat.roles.has(role)
+          and without != some(id[..]) {
+        any person in people { person.id == id }
+      }
+    })
+    and every j in 0..people.size {
+      every i in 0..j { people[i].id != people[j].id }
+    }
+}
+
 // Everyone who has a role in a round, in order of their names.
 pub fn State.people(self, round: Str, role: Role) -> List<Person> {
-  var people = List<Person>()
-  for row in @seats.all().under(round) {
-    seat = row.value()
-    if seat.roles.has(role) { people.push(Person { id: row.key().1, name: seat.name }) }
+  claim @are_people(round, role, result, without: none)
+  claim every i in 1..result.size {
+    result[i - 1].name.lower_ascii() <= result[i].name.lower_ascii()
   }
 
+  rows = @seats.all().under(round).to_list()
+  prove every (key, seat) in rows { key.0 == round and @seats.row(key) == some(seat) }
+  prove every j in 0..rows.size {
+    every i in 0..j { rows[i].0.1 != rows[j].0.1 }
+  }
+
+  prove every id: Text {
+    if @seats.row((round, id)) is some(seat) {
+      any (key, listed) in rows { key.1 == id and listed == seat }
+    }
+  }
+
+  people = rows
+    .filter(((_, seat)) => seat.roles.has(role))
+    .map((((_, id), seat)) => Person { id, name: seat.name })
+  prove every j in 0..people.size {
+    every i in 0..j { people[i].id != people[j].id }
+  }
+
+  prove @are_people(round, role, people, without: none)
   people.sorted_by(person => person.name.lower_ascii())
+}
+
+// The list has each of the round's applicants once, as it's stored, and has no others.
+pub spec fn State.are_applicants(self, round: Str, applicants: [(Text, Applicant)]) -> Bool {
+  (every (id, applicant) in applicants { @applicants.row((round, id)) == some(applicant) })
+    and (every id: Text {
+      if @applicants.row((round, id)) is not none {
+        any (listed, _) in applicants { listed == id }
+      }
+    })
+    and every j in 0..applicants.size {
+      every i in 0..j { applicants[i].0 != applicants[j].0 }
+    }
 }
 
 // A round's applicants with their ids, in the order that they were entered.
 pub fn State.applicants_in(self, round: Str) -> List<(Text, Applicant)> {
+  claim @are_applicants(round, result)
+
   @applicants.all().under(round).to_list().map((((_, id), applicant)) => (id, applicant))
 }
 
