@@ -1,64 +1,71 @@
 // The rules that every change to the stored data has to pass, whichever route makes it. If one is
 // broken, nothing is saved. A rule with a message is the refusal that the client gets, as a 409.
 // The others are for the day that a route forgets its own check, and give a 500.
+//
+// Those that return a Bool are also proved of every route, by `State.rules` in state.stet.
 import server/saved_state { Tx }
 import ./outcome { Outcome }
 import ./state { Role, State }
 
 pub fn check(before: State, after: State, edit tx: Tx) {
-  check_authors(before, after, edit tx)
   check_closing(before, after, edit tx)
   check_outcomes(before, after, edit tx)
   check_sizes(before, after, edit tx)
 }
 
-fn check_authors(before: State, after: State, edit tx: Tx) {
-  by_committee = after.seats.all_changes(before.seats, ((round, member), _, seat) => {
-    is_leaving = member == tx.user_id and seat is none
-    before.has_role(round, tx.user_id, :committee) or not before.rounds.has(round) or is_leaving
+pub fn may_change_seats(before: State, after: State, author: Str) -> Bool {
+  after.seats.all_changes(before.seats, ((round, member), _, seat) => {
+    is_leaving = member == author and seat is none
+    before.has_role(round, author, :committee) or not before.rounds.has(round) or is_leaving
   })
+}
 
-  tx.guard_rule("only the committee seats people", by_committee)
+pub fn may_seal(before: State, after: State, author: Str) -> Bool {
+  after.rounds.all_changes(before.rounds, (round, _, _) => {
+    not after.is_sealed(round) or before.has_role(round, author, :committee)
+  })
+}
 
-  tx.guard_rule(
-    "only the committee enters applicants",
-    after.applicants.all_changes(before.applicants, ((round, _), _, _) => {
-      before.has_role(round, tx.user_id, :committee)
-    }),
-  )
+pub fn may_change_applicants(before: State, after: State, author: Str) -> Bool {
+  after.applicants.all_changes(before.applicants, ((round, _), _, _) => {
+    before.has_role(round, author, :committee)
+  })
+}
 
-  tx.guard_rule(
-    "only someone else on the committee lifts a reviewer's conflict",
-    after.conflicts.all_changes(before.conflicts, ((round, applicant, reviewer), _, conflict) => {
-      conflict is not none
-        or not after.applicants.has((round, applicant))
-        or (reviewer != tx.user_id and before.has_role(round, tx.user_id, :committee))
-    }),
-  )
+pub fn may_declare_conflicts(before: State, after: State, author: Str) -> Bool {
+  after.conflicts.all_changes(before.conflicts, ((round, _, reviewer), _, conflict) => {
+    conflict is none or reviewer == author or before.has_role(round, author, :committee)
+  })
+}
 
-  // Someone else removes a curve only along with its applicant or its reviewer's role.
-  tx.guard_rule(
-    "only its reviewer changes a curve",
-    after.curves.all_changes(before.curves, ((round, reviewer, applicant), _, curve) => {
-      is_in_use =
-        after.has_role(round, reviewer, :reviewer) and after.applicants.has((round, applicant))
-      match curve {
-        some(sealed) => reviewer == tx.user_id and sealed.owner == reviewer and is_in_use
-        none => reviewer == tx.user_id or not is_in_use
-      }
-    }),
-  )
+pub fn may_lift_conflicts(before: State, after: State, author: Str) -> Bool {
+  after.conflicts.all_changes(before.conflicts, ((round, applicant, reviewer), _, conflict) => {
+    conflict is not none
+      or not after.applicants.has((round, applicant))
+      or (reviewer != author and before.has_role(round, author, :committee))
+  })
+}
 
-  tx.guard_rule(
-    "only its donor changes a pledge",
-    after.pledges.all_changes(before.pledges, ((round, donor), _, pledge) => {
-      is_donor = after.has_role(round, donor, :donor)
-      match pledge {
-        some(new) => donor == tx.user_id and new.trust.owner == donor and is_donor
-        none => not is_donor
-      }
-    }),
-  )
+// Someone else removes a curve only along with its applicant or its reviewer's role.
+pub fn may_change_curves(before: State, after: State, author: Str) -> Bool {
+  after.curves.all_changes(before.curves, ((round, reviewer, applicant), _, curve) => {
+    is_in_use =
+      after.has_role(round, reviewer, :reviewer) and after.applicants.has((round, applicant))
+    match curve {
+      some(sealed) => reviewer == author and sealed.owner == reviewer and is_in_use
+      none => reviewer == author or not is_in_use
+    }
+  })
+}
+
+pub fn may_change_pledges(before: State, after: State, author: Str) -> Bool {
+  after.pledges.all_changes(before.pledges, ((round, donor), _, pledge) => {
+    is_donor = after.has_role(round, donor, :donor)
+    match pledge {
+      some(new) => donor == author and new.trust.owner == donor and is_donor
+      none => not is_donor
+    }
+  })
 }
 
 fn check_closing(before: State, after: State, edit tx: Tx) {

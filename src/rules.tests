@@ -71,6 +71,12 @@ test "only the committee enters applicants, and at most 200" {
   expect not open_round().allows("chair", state => for i in 0..200 { state.enter("{i}") })
 }
 
+test "only the committee declares someone else's conflict" {
+  expect open_round().allows("rita", state => state.declare("pantry", "rita"))
+  expect open_round().allows("chair", state => state.declare("pantry", "rita"))
+  expect not open_round().allows("dan", state => state.declare("pantry", "rita"))
+}
+
 test "only someone else on the committee lifts a reviewer's conflict" {
   var before = open_round()
   for reviewer in ["rita", "chair"] { before.declare("pantry", reviewer) }
@@ -108,6 +114,11 @@ test "only its donor changes a pledge" {
 
 fn State.seal(edit self, is_sealed: Bool = true) {
   expect @rounds.update("spring", round => { round.is_sealed = is_sealed })
+}
+
+test "only the committee seals a round" {
+  expect open_round().allows("chair", state => state.seal())
+  expect not open_round().allows(each("rita", "dan", "stranger"), state => state.seal())
 }
 
 test "a sealed round stays sealed, and gets one outcome" {

@@ -83,6 +83,46 @@ pub State is saved_state.Stored {
     State { rounds: _, seats: _, applicants: _, conflicts: _, curves: _, pledges: _, outcomes: _ } =
       after
 
+    kept_seats = tx.keeps_rule(
+      "only the committee seats people",
+      rules.may_change_seats(before, after, tx.user_id),
+    )
+    proved require kept_seats
+
+    kept_sealing =
+      tx.keeps_rule("only the committee seals a round", rules.may_seal(before, after, tx.user_id))
+    proved require kept_sealing
+
+    kept_applicants = tx.keeps_rule(
+      "only the committee enters applicants",
+      rules.may_change_applicants(before, after, tx.user_id),
+    )
+    proved require kept_applicants
+
+    kept_declaring = tx.keeps_rule(
+      "only the committee declares someone else's conflict",
+      rules.may_declare_conflicts(before, after, tx.user_id),
+    )
+    proved require kept_declaring
+
+    kept_lifting = tx.keeps_rule(
+      "only someone else on the committee lifts a reviewer's conflict",
+      rules.may_lift_conflicts(before, after, tx.user_id),
+    )
+    proved require kept_lifting
+
+    kept_curves = tx.keeps_rule(
+      "only its reviewer changes a curve",
+      rules.may_change_curves(before, after, tx.user_id),
+    )
+    proved require kept_curves
+
+    kept_pledges = tx.keeps_rule(
+      "only its donor changes a pledge",
+      rules.may_change_pledges(before, after, tx.user_id),
+    )
+    proved require kept_pledges
+
     rules.check(before, after, edit tx)
   }
 }
@@ -104,6 +144,9 @@ pub fn State.status(self, round: Str) -> Status {
 }
 
 pub fn State.has_role(self, round: Str, member: Str, role: Role) -> Bool {
+  // The rules and the routes both call this, so only this claim would notice a mistake in it.
+  claim result == (@seats.row((round, member)) is some(seat) and seat.roles.has(role))
+
   @seats.get((round, member)) is some(seat) and seat.roles.has(role)
 }
 
