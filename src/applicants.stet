@@ -44,6 +44,7 @@ fn list(caller: SignedIn<Text>, request: Request, round: Str) -> ApplicantsReply
 fn create(caller: SignedIn<Text>, request: Request, round: Str, new: Application) -> Response {
   database.write(request, caller, (state, tx) => {
     access.writer_for(state, tx, round).must_be(:committee)
+    state.must_be_open(round)
     id = tx.new_id()
     applicant = Applicant { name: new.name, minimum: new.minimum_cents }
     state.applicants.insert((round, id), applicant)
@@ -61,11 +62,9 @@ fn revise(
   database.write(request, caller, (state, tx) => {
     access.writer_for(state, tx, round).must_be(:committee)
     state.must_have_applicant(round, applicant)
-    state.applicants.put((round, applicant), Applicant {
-      name: new.name,
-      minimum: new.minimum_cents,
-    })
-
+    revised = Applicant { name: new.name, minimum: new.minimum_cents }
+    if state.applicants.get((round, applicant)) != revised { state.must_be_open(round) }
+    state.applicants.put((round, applicant), revised)
     http.empty(204)
   })
 }
@@ -74,6 +73,7 @@ fn withdraw(caller: SignedIn<Text>, request: Request, round: Str, applicant: Str
   database.write(request, caller, (state, tx) => {
     access.writer_for(state, tx, round).must_be(:committee)
     state.must_have_applicant(round, applicant)
+    state.must_be_open(round)
     state.applicants.remove((round, applicant))
     _ = state.conflicts.remove_range(:under((round, applicant)))
     for reviewer in state.people(round, :reviewer) {
@@ -97,7 +97,12 @@ fn declare_conflict(
     writer.must_be_able_to_declare_conflict(reviewer.id)
     state.must_have_applicant(round, applicant)
     state.must_have_reviewer(round, reviewer.id)
-    state.conflicts.put((round, applicant, reviewer.id), Conflict { reviewer_name: reviewer.name })
+    conflict = Conflict { reviewer_name: reviewer.name }
+    if state.conflicts.get((round, applicant, reviewer.id)) != conflict {
+      state.must_be_open(round)
+    }
+
+    state.conflicts.put((round, applicant, reviewer.id), conflict)
     http.empty(204)
   })
 }
@@ -114,6 +119,7 @@ fn lift_conflict(
     reviewer = accounts.named(tx.members, name)
     writer.must_be_able_to_lift_conflict(reviewer.id)
     _ = error.found(state.conflicts.get((round, applicant, reviewer.id)))
+    state.must_be_open(round)
     state.conflicts.remove((round, applicant, reviewer.id))
     http.empty(204)
   })

@@ -419,6 +419,28 @@ test "after closing, only the committee's own seats can change" with scenarios {
   })
 }
 
+test "after closing, a request that changes nothing can still be repeated" with scenarios {
+  with_server(() => {
+    Spring { round, rita, dan, pantry, clinic, .. } = spring()
+    expect rita.put("{clinic}/conflicts/rita", "").status() == 204
+    closed = round.close()
+    for reply in [
+      draw(rita, pantry, 9, 0, 90_000),
+      rita.put("{clinic}/conflicts/rita", ""),
+      round.pledge(dan, 4_000, `{"raj":1,"rita":3}`),
+      round.chair.put(pantry, `{"name":"Pantry","minimum_cents":0}`),
+      round.chair.put("{round.path}/people/rita", `{"roles":["reviewer"]}`),
+    ] {
+      expect reply.status() == 204
+    }
+
+    // A reviewer can join the committee, and keeps their curves.
+    expect round.set_roles("rita", ["committee", "reviewer"]) == 204
+    expect rita.get("{round.path}/curves").int_at("curves.0.points.size") == 2
+    expect rita.get("{round.path}/results").body == closed.body
+  })
+}
+
 test "a pledge that races two closings is counted if it's accepted, and only then" with scenarios {
   with_server(() => {
     Spring { round, dee, .. } = spring()

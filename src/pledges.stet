@@ -38,7 +38,12 @@ fn pledge(caller: SignedIn<Text>, request: Request, round: Str, offer: Offer) ->
   database.write(request, caller, (state, tx) => {
     access.writer_for(state, tx, round).must_be(:donor)
     trust = Private(tx.user_id, trust_in(state, tx.members, round, offer.weights))
-    state.pledges.put((round, tx.user_id), Pledge { cents: offer.cents, trust })
+    pledged = Pledge { cents: offer.cents, trust }
+    if state.pledges.get((round, tx.user_id)) != pledged {
+      state.must_be_open(round)
+      state.pledges.put((round, tx.user_id), pledged)
+    }
+
     http.empty(204)
   })
 }

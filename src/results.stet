@@ -70,6 +70,7 @@ fn close(caller: SignedIn<Text>, request: Request, round: Str) -> Response {
 
   // Anyone who closed it at the same time has worked out the same outcome.
   database.change(caller, (state, _) => {
+    if not state.is_sealed(round) { panic("a sealed round stays sealed") }
     if not state.outcomes.has(round) { state.outcomes.insert(round, outcome) }
   })
 

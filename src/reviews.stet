@@ -51,10 +51,9 @@ fn draw(
       fail error.conflict("you have a conflict with this applicant", code: "conflict_of_interest")
     }
 
-    state.curves.put((round, tx.user_id, applicant), Private(tx.user_id, Drawing {
-      points: new.points,
-    }))
-
+    curve = Private(tx.user_id, Drawing { points: new.points })
+    if state.curves.get((round, tx.user_id, applicant)) != curve { state.must_be_open(round) }
+    state.curves.put((round, tx.user_id, applicant), curve)
     http.empty(204)
   })
 }
@@ -63,6 +62,7 @@ fn erase(caller: SignedIn<Text>, request: Request, round: Str, applicant: Str) -
   database.write(request, caller, (state, tx) => {
     access.writer_for(state, tx, round).must_be(:reviewer)
     _ = error.found(state.curves.get((round, tx.user_id, applicant)))
+    state.must_be_open(round)
     state.curves.remove((round, tx.user_id, applicant))
     http.empty(204)
   })

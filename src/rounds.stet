@@ -110,14 +110,23 @@ fn set_roles(
     writer = access.writer_for(state, tx, round)
     person = accounts.named(tx.members, name)
     writer.must_be_able_to_seat(person.id, roles)
-    if roles.is_empty() {
-      state.seats.remove((round, person.id))
-    } else {
-      state.seats.put((round, person.id), Seat { name: person.name, roles })
+    was_reviewer = state.has_role(round, person.id, :reviewer)
+    was_donor = state.has_role(round, person.id, :donor)
+    if roles.has(:reviewer) != was_reviewer or roles.has(:donor) != was_donor {
+      state.must_be_open(round)
     }
 
-    if not roles.has(:reviewer) { _ = state.curves.remove_range(:under((round, person.id))) }
-    if not roles.has(:donor) { state.pledges.remove((round, person.id)) }
+    if roles.is_empty() {
+      state.seats.remove((round, person.id))
+    } else if not state.seats.update((round, person.id), place => { place.roles = roles }) {
+      state.seats.insert((round, person.id), Seat { name: person.name, roles })
+    }
+
+    if was_reviewer and not roles.has(:reviewer) {
+      _ = state.curves.remove_range(:under((round, person.id)))
+    }
+
+    if was_donor and not roles.has(:donor) { state.pledges.remove((round, person.id)) }
     http.empty(204)
   })
 }

@@ -8,7 +8,6 @@ import ./outcome { Outcome }
 import ./state { Role, State }
 
 pub fn check(before: State, after: State, edit tx: Tx) {
-  check_closing(before, after, edit tx)
   check_outcomes(before, after, edit tx)
   check_sizes(before, after, edit tx)
 }
@@ -68,38 +67,32 @@ pub fn may_change_pledges(before: State, after: State, author: Str) -> Bool {
   })
 }
 
-fn check_closing(before: State, after: State, edit tx: Tx) {
-  // The committee can still change, since it has no part in the allocation.
-  same_people = after.seats.all_changes(before.seats, ((round, member), _, _) => {
+pub fn leaves_sealed_rounds_alone(before: State, after: State) -> Bool {
+  // The committee can still change, since it has no part in the allocation. Names do, since they
+  // set the order of turns, and say whose money is whose.
+  same_people = after.seats.all_changes(before.seats, ((round, member), earlier, seat) => {
     not before.is_sealed(round) or [Role.reviewer, Role.donor].all(role => {
-      after.has_role(round, member, role) == before.has_role(round, member, role)
+      had_role = before.has_role(round, member, role)
+      after.has_role(round, member, role) == had_role
+        and (not had_role or seat?.name == earlier?.name)
     })
   })
 
-  tx.guard_rule(
-    "nothing that went into a sealed round changes",
-    same_people
-      and after.applicants.all_changes(
-        before.applicants,
-        (key, _, _) => not before.is_sealed(key.0),
-      )
-      and after.conflicts.all_changes(before.conflicts, (key, _, _) => not before.is_sealed(key.0))
-      and after.curves.all_changes(before.curves, (key, _, _) => not before.is_sealed(key.0))
-      and after.pledges.all_changes(before.pledges, (key, _, _) => not before.is_sealed(key.0)),
-    message: "This round is closed.",
-  )
+  same_people
+    and after.applicants.all_changes(before.applicants, (key, _, _) => not before.is_sealed(key.0))
+    and after.conflicts.all_changes(before.conflicts, (key, _, _) => not before.is_sealed(key.0))
+    and after.curves.all_changes(before.curves, (key, _, _) => not before.is_sealed(key.0))
+    and after.pledges.all_changes(before.pledges, (key, _, _) => not before.is_sealed(key.0))
+}
 
-  tx.guard_rule(
-    "a sealed round stays sealed",
-    after.rounds.all_old_rows(before.rounds, round => not round.is_sealed),
-  )
+pub fn unseals_nothing(before: State, after: State) -> Bool {
+  after.rounds.all_old_rows(before.rounds, round => not round.is_sealed)
+}
 
-  tx.guard_rule(
-    "an outcome is saved once, after its round is sealed",
-    after.outcomes.all_changes(
-      before.outcomes,
-      (round, earlier, _) => earlier is none and before.is_sealed(round),
-    ),
+pub fn saves_outcomes_once(before: State, after: State) -> Bool {
+  after.outcomes.all_changes(
+    before.outcomes,
+    (round, earlier, _) => earlier is none and before.is_sealed(round),
   )
 }
 

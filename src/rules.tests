@@ -121,6 +121,30 @@ test "only the committee seals a round" {
   expect not open_round().allows(each("rita", "dan", "stranger"), state => state.seal())
 }
 
+test "nothing that went into a sealed round changes" {
+  var before = open_round()
+  before.declare("pantry", "raj")
+  before.draw("rita", owner: "rita")
+  if each(false, true) { before.seal() }
+
+  is_open = not before.is_sealed("spring")
+  renamed = Seat { name: "daniel", roles: [:donor] }
+  for is_allowed in [
+    before.allows("chair", state => state.seat("raj", :reviewer)),
+    before.allows("chair", state => state.seat("dan", :committee)),
+    before.allows("chair", state => state.seats.put(("spring", "dan"), renamed)),
+    before.allows("chair", state => state.enter("clinic")),
+    before.allows("chair", state => state.declare("pantry", "rita")),
+    before.allows("chair", state => state.conflicts.remove(("spring", "pantry", "raj"))),
+    before.allows("rita", state => state.curves.remove(("spring", "rita", "pantry"))),
+    before.allows("dan", state => state.pledge("dan", 900)),
+  ] {
+    expect is_allowed == is_open
+  }
+
+  expect before.allows("chair", state => state.seat("vice", :committee))
+}
+
 test "a sealed round stays sealed, and gets one outcome" {
   var before = open_round()
   before.applicants.clear()

@@ -123,6 +123,21 @@ pub State is saved_state.Stored {
     )
     proved require kept_pledges
 
+    kept_inputs = tx.keeps_rule(
+      "nothing that went into a sealed round changes",
+      rules.leaves_sealed_rounds_alone(before, after),
+    )
+    proved require kept_inputs
+
+    kept_sealed = tx.keeps_rule("a sealed round stays sealed", rules.unseals_nothing(before, after))
+    proved require kept_sealed
+
+    kept_outcomes = tx.keeps_rule(
+      "an outcome is saved once, after its round is sealed",
+      rules.saves_outcomes_once(before, after),
+    )
+    proved require kept_outcomes
+
     rules.check(before, after, edit tx)
   }
 }
@@ -133,7 +148,16 @@ pub const database = saved_state.Database<State>.new()
 pub fn State.round(self, id: Str) -> Round { @rounds.get(id) else panic("a seat's round exists") }
 
 pub fn State.is_sealed(self, round: Str) -> Bool {
+  // The rules and the routes both call this, so only this claim would notice a mistake in it.
+  claim result == (@rounds.row(round)?.is_sealed == true)
+
   @rounds.get(round) is some(row) and row.is_sealed
+}
+
+// A route calls this before it changes anything that goes into an allocation. Sending what's
+// already saved is no change, so a client that lost its reply can still repeat a request.
+pub fn State.must_be_open(self, round: Str) {
+  if @is_sealed(round) { fail error.conflict("This round is closed.") }
 }
 
 pub type Status = open | closing | closed
