@@ -565,8 +565,8 @@ fn round_with_ann() -> (Round, TestClient) {
 }
 
 // These two run in two worlds that differ only in Ann's secret. The chair, who has every role, then
-// tries every route, and has to get the same replies in both. Closing is left out, since the grants
-// are meant to follow the secret.
+// tries every route, and has to get the same replies in both. Closing is left out, since these
+// secrets give different grants. The two tests after them go on past closing.
 test "nobody else can tell what a reviewer drew" with scenarios {
   set_time_limit(5m)
   two_worlds.run(with_server, except: ["POST /rounds/:round/close"], worlds => {
@@ -592,5 +592,73 @@ test "nobody else can tell whom a donor trusts" with scenarios {
       () => round.pledge(ann, 900, `{"ann":1}`),
       () => round.pledge(ann, 900, `{"chair":5}`),
     )
+  })
+}
+
+// Every reviewer sends money to the theater first, which is dropped. Raj and the chair would each
+// fill the pantry, and Ann hasn't drawn its curve yet. Returns her and the pantry's path too.
+//
+// These scenes reuse a few numbers, since two_worlds tries every pair of a scene's words in each
+// route, and can't compare that many replies if there are many more.
+fn contested_round() -> (Round, TestClient, Text) {
+  (round, ann) = round_with_ann()
+  raj = round.add("raj", "reviewer")
+  (pantry, theater) = (round.enter("Pantry"), round.enter("Theater", 1_200))
+  for reviewer in [ann, raj, round.chair] {
+    expect draw(reviewer, theater, 9, 9, 600).status() == 204
+  }
+
+  for reviewer in [raj, round.chair] { expect draw(reviewer, pantry, 1, 0, 600).status() == 204 }
+  (round, ann, pantry)
+}
+
+fn Round.close_contested(self, pantry: Str) {
+  closed = @close()
+  expect grants_in(closed) == [600, 0] and dropped_in(closed) == [false, true]
+
+  // two_worlds can't make these up, since they no longer succeed.
+  for reply in [
+    @chair.delete(pantry),
+    @chair.delete("{pantry}/curve"),
+    @chair.put("{pantry}/conflicts/ann", ""),
+  ] {
+    expect reply.status() == 409
+  }
+}
+
+// In these two, Ann's secrets give the same grants, with and without each reviewer. But different
+// reviewers direct the money, so a reply that told how the grants came about would differ.
+test "after closing, nobody else learns more of a curve than the grants say" with scenarios {
+  set_time_limit(5m)
+  two_worlds.run(with_server, worlds => {
+    (round, ann, pantry) = contested_round()
+    expect round.pledge(round.chair, 1_200, `{"ann":1,"chair":1,"raj":1}`).status() == 204
+    bent = `{"points":[{"cents":0,"value":9},{"cents":100,"value":1},{"cents":600,"value":1}]}`
+    _ = worlds.secretly_either(
+      owner: ann,
+      outsiders: [round.chair],
+      () => ann.put("{pantry}/curve", bent),
+      () => draw(ann, pantry, 0, 0, 100),
+    )
+
+    round.close_contested(pantry)
+  })
+}
+
+test "after closing, nobody else learns more of a donor's weights than the grants say"
+    with scenarios {
+  set_time_limit(5m)
+  two_worlds.run(with_server, worlds => {
+    (round, ann, pantry) = contested_round()
+    expect draw(ann, pantry, 1, 1, 600).status() == 204
+    expect round.pledge(round.chair, 600, `{"ann":1,"chair":1}`).status() == 204
+    _ = worlds.secretly_either(
+      owner: ann,
+      outsiders: [round.chair],
+      () => round.pledge(ann, 600, `{"ann":1,"raj":9}`),
+      () => round.pledge(ann, 600, `{"ann":9,"chair":1,"raj":0}`),
+    )
+
+    round.close_contested(pantry)
   })
 }
