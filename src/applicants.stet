@@ -19,7 +19,7 @@ pub fn add_routes(edit router: http.Router<Text>) {
 
 data Application is Json { name: Name, minimum_cents: Cents }
 data ApplicantReply is Json { id: Text, name: Text, minimum_cents: Int, conflicts: List<Text> }
-data ApplicantsReply is Json { applicants: List<ApplicantReply> }
+pub data ApplicantsReply is Json { applicants: List<ApplicantReply> }
 
 fn describe(state: State, round: Str, id: Str, applicant: Applicant) -> ApplicantReply {
   conflicts =
@@ -33,12 +33,14 @@ fn describe(state: State, round: Str, id: Str, applicant: Applicant) -> Applican
 }
 
 fn list(caller: SignedIn<Text>, request: Request, round: Str) -> ApplicantsReply {
-  database.read(request, state => {
-    _ = access.viewer_for(state, caller, round)
-    ApplicantsReply {
-      applicants: state.applicants_in(round).map(((id, row)) => describe(state, round, id, row)),
-    }
-  })
+  database.read(request, state => applicants_for(state, caller, round))
+}
+
+pub fn applicants_for(state: State, caller: SignedIn<Text>, round: Str) -> ApplicantsReply {
+  _ = access.viewer_for(state, caller, round)
+  ApplicantsReply {
+    applicants: state.applicants_in(round).map(((id, row)) => describe(state, round, id, row)),
+  }
 }
 
 fn create(caller: SignedIn<Text>, request: Request, round: Str, new: Application) -> Response {

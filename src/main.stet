@@ -13,6 +13,7 @@ import ./access
 import ./accounts
 import ./applicants
 import ./pledges
+import ./privacy
 import ./results
 import ./reviews
 import ./rounds

@@ -16,22 +16,24 @@ pub fn add_routes(edit router: http.Router<Text>) {
 }
 
 // `weights` is by reviewers' names.
-data Offer is Json { cents: Cents, weights: Map<Text, Weight> }
+pub data Offer is Json { cents: Cents, weights: Map<Text, Weight> }
 
 // Shows a weight for each of the round's reviewers, as the allocation would count it.
 fn show(caller: SignedIn<Text>, request: Request, round: Str) -> Offer {
-  database.read(request, state => {
-    viewer = access.viewer_for(state, caller, round)
-    viewer.must_be(:donor)
-    trust = access.own_trust(state, viewer)
-    Offer {
-      cents: state.pledged(round, viewer.id),
-      weights: Map.of(
-        state.people(round, :reviewer),
-        person => (person.name, trust.in_reviewer(person.id)),
-      ),
-    }
-  })
+  database.read(request, state => pledge_for(state, caller, round))
+}
+
+pub fn pledge_for(state: State, caller: SignedIn<Text>, round: Str) -> Offer {
+  viewer = access.viewer_for(state, caller, round)
+  viewer.must_be(:donor)
+  trust = access.own_trust(state, viewer)
+  Offer {
+    cents: state.pledged(round, viewer.id),
+    weights: Map.of(
+      state.people(round, :reviewer),
+      person => (person.name, trust.in_reviewer(person.id)),
+    ),
+  }
 }
 
 fn pledge(caller: SignedIn<Text>, request: Request, round: Str, offer: Offer) -> Response {

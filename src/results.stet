@@ -3,6 +3,7 @@ import error
 import format
 import json { Json }
 import server/http { Request, Response, SignedIn }
+import server/members
 import server/verbs { Verbs }
 import ./access
 import ./accounts
@@ -20,7 +21,7 @@ pub fn add_routes(edit router: http.Router<Text>) {
   })
 }
 
-data ResultsReply is Json {
+pub data ResultsReply is Json {
   supplied_cents: Int,
   granted_cents: Int,
   unspent_cents: Int,
@@ -78,25 +79,34 @@ fn close(caller: SignedIn<Text>, request: Request, round: Str) -> Response {
 }
 
 fn show(caller: SignedIn<Text>, request: Request, round: Str) -> ResultsReply {
-  database.read(request, state => {
-    access.viewer_for(state, caller, round).must_be(:committee)
-    describe(saved_outcome(state, round))
-  })
+  database.read(request, state => results_for(state, caller, round))
+}
+
+pub fn results_for(state: State, caller: SignedIn<Text>, round: Str) -> ResultsReply {
+  access.viewer_for(state, caller, round).must_be(:committee)
+  describe(saved_outcome(state, round))
 }
 
 data StatementLine { applicant: Text, name: Text, cents: Int }
-data StatementReply is Json { supplied_cents: Int, unspent_cents: Int, grants: List<StatementLine> }
+
+pub data StatementReply is Json {
+  supplied_cents: Int,
+  unspent_cents: Int,
+  grants: List<StatementLine>,
+}
 
 // Shows a donor where their own money went.
 fn show_statement(caller: SignedIn<Text>, request: Request, round: Str) -> StatementReply {
-  database.read(request, state => {
-    viewer = access.viewer_for(state, caller, round)
-    viewer.must_be(:donor)
-    statement_for(saved_outcome(state, round), viewer.name)
-  })
+  database.read(request, state => statement_for(state, caller, round))
 }
 
-fn statement_for(saved: Outcome, donor: Str) -> StatementReply {
+pub fn statement_for(state: State, caller: SignedIn<Text>, round: Str) -> StatementReply {
+  viewer = access.viewer_for(state, caller, round)
+  viewer.must_be(:donor)
+  itemize(saved_outcome(state, round), viewer.name)
+}
+
+fn itemize(saved: Outcome, donor: Str) -> StatementReply {
   // A statement adds up, and has only this donor's amounts.
   claim if saved.balances_by_name() {
     result.grants.sum(line => line.cents) + result.unspent_cents == result.supplied_cents
@@ -135,28 +145,36 @@ fn effect(actual: Int, without: Int) -> Effect {
 }
 
 data GrantEffect { applicant: Text, name: Text, effect: format.Flat<Effect> }
-data TrialReply is Json { without: Text, grants: List<GrantEffect>, unspent: Effect }
+pub data TrialReply is Json { without: Text, grants: List<GrantEffect>, unspent: Effect }
 
 // Shows how the grants would differ without one reviewer, and saves nothing. It has no amounts by
 // donor, which would show at a glance who had trusted that reviewer.
 fn try_without(caller: SignedIn<Text>, request: Request, round: Str, name: Str) -> TrialReply {
   everyone = database.members()
-  database.read(request, state => {
-    viewer = access.viewer_for(state, caller, round)
-    viewer.must_be(:committee)
-    reviewer = accounts.named(everyone, name)
-    state.must_have_reviewer(round, reviewer.id)
+  database.read(request, state => trial_for(state, caller, round, everyone, name))
+}
 
-    actual = saved_outcome(state, round)
-    trial = access.allocate(state, viewer, without: reviewer.id)
-    TrialReply {
-      without: reviewer.name,
-      grants: List.filled_by(actual.grants.size, i => GrantEffect {
-        applicant: actual.grants[i].applicant,
-        name: actual.grants[i].name,
-        effect: format.Flat(effect(actual.grants[i].cents, trial.grants[i].cents)),
-      }),
-      unspent: effect(actual.unspent(), trial.unspent()),
-    }
-  })
+pub fn trial_for(
+  state: State,
+  caller: SignedIn<Text>,
+  round: Str,
+  everyone: members.Members,
+  name: Str,
+) -> TrialReply {
+  viewer = access.viewer_for(state, caller, round)
+  viewer.must_be(:committee)
+  reviewer = accounts.named(everyone, name)
+  state.must_have_reviewer(round, reviewer.id)
+
+  actual = saved_outcome(state, round)
+  trial = access.allocate(state, viewer, without: reviewer.id)
+  TrialReply {
+    without: reviewer.name,
+    grants: List.filled_by(actual.grants.size, i => GrantEffect {
+      applicant: actual.grants[i].applicant,
+      name: actual.grants[i].name,
+      effect: format.Flat(effect(actual.grants[i].cents, trial.grants[i].cents)),
+    }),
+    unspent: effect(actual.unspent(), trial.unspent()),
+  }
 }

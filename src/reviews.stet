@@ -6,7 +6,7 @@ import server/private_rows { Private }
 import server/verbs { Verbs }
 import ./access
 import ./curves { Points }
-import ./state { database, Drawing }
+import ./state { database, Drawing, State }
 
 pub fn add_routes(edit router: http.Router<Text>) {
   router.read("GET /rounds/:round/curves", list)
@@ -18,23 +18,25 @@ data NewCurve is Json { points: Points }
 
 // `points` is none for an applicant that the reviewer hasn't drawn a curve for.
 data CurveReply { applicant: Text, name: Text, has_conflict: Bool, points: Points? }
-data CurvesReply { curves: List<CurveReply> }
+pub data CurvesReply { curves: List<CurveReply> }
 CurveReply is Json { writes_null = true }
 CurvesReply is Json
 
 fn list(caller: SignedIn<Text>, request: Request, round: Str) -> CurvesReply {
-  database.read(request, state => {
-    viewer = access.viewer_for(state, caller, round)
-    viewer.must_be(:reviewer)
-    CurvesReply {
-      curves: state.applicants_in(round).map(((id, applicant)) => CurveReply {
-        applicant: id,
-        name: applicant.name,
-        has_conflict: state.conflicts.has((round, id, viewer.id)),
-        points: access.own_curve(state, viewer, id),
-      }),
-    }
-  })
+  database.read(request, state => curves_for(state, caller, round))
+}
+
+pub fn curves_for(state: State, caller: SignedIn<Text>, round: Str) -> CurvesReply {
+  viewer = access.viewer_for(state, caller, round)
+  viewer.must_be(:reviewer)
+  CurvesReply {
+    curves: state.applicants_in(round).map(((id, applicant)) => CurveReply {
+      applicant: id,
+      name: applicant.name,
+      has_conflict: state.conflicts.has((round, id, viewer.id)),
+      points: access.own_curve(state, viewer, id),
+    }),
+  }
 }
 
 fn draw(

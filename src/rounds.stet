@@ -15,7 +15,7 @@ pub fn add_routes(edit router: http.Router<Text>) {
   router.write("DELETE /rounds/:round/people/:name", unseat)
 }
 
-data RoundReply is Json {
+pub data RoundReply is Json {
   id: Text,
   title: Text,
   status: Status,
@@ -49,43 +49,51 @@ fn create(caller: SignedIn<Text>, request: Request, new: NewRound) -> Response {
 
 data Wanted is http.Query { from: Text = "" }
 data ListedRound { id: Text, title: Text, status: Status, roles: List<Role> }
-data RoundsReply { rounds: List<ListedRound>, next: Text? }
+pub data RoundsReply { rounds: List<ListedRound>, next: Text? }
 RoundsReply is Json { writes_null = true }
 
 fn list(caller: SignedIn<Text>, request: Request, wanted: Wanted) -> RoundsReply {
-  database.read(request, state => {
-    seats = state.seats.all_with_key(it => it.member, caller.id).reversed()
-    page = seats.page(wanted.from, 100, ((id, _), place) => {
-      ListedRound { id, title: state.round(id).title, status: state.status(id), roles: place.roles }
-    })
+  database.read(request, state => rounds_for(state, caller, wanted.from))
+}
 
-    RoundsReply { rounds: page.items, next: page.next }
+pub fn rounds_for(state: State, caller: SignedIn<Text>, from: Str) -> RoundsReply {
+  seats = state.seats.all_with_key(it => it.member, caller.id).reversed()
+  page = seats.page(from, 100, ((id, _), place) => {
+    ListedRound { id, title: state.round(id).title, status: state.status(id), roles: place.roles }
   })
+
+  RoundsReply { rounds: page.items, next: page.next }
 }
 
 fn show(caller: SignedIn<Text>, request: Request, round: Str) -> RoundReply {
-  database.read(request, state => describe(state, access.viewer_for(state, caller, round).round))
+  database.read(request, state => round_for(state, caller, round))
+}
+
+pub fn round_for(state: State, caller: SignedIn<Text>, round: Str) -> RoundReply {
+  describe(state, access.viewer_for(state, caller, round).round)
 }
 
 data ReviewerProgress { name: Text, curves: Int }
 data DonorProgress { name: Text, pledged_cents: Int }
-data ProgressReply is Json { reviewers: List<ReviewerProgress>, donors: List<DonorProgress> }
+pub data ProgressReply is Json { reviewers: List<ReviewerProgress>, donors: List<DonorProgress> }
 
 // Tells the committee who it's still waiting for, without opening anything that's sealed.
 fn show_progress(caller: SignedIn<Text>, request: Request, round: Str) -> ProgressReply {
-  database.read(request, state => {
-    access.viewer_for(state, caller, round).must_be(:committee)
-    ProgressReply {
-      reviewers: state.people(round, :reviewer).map(person => ReviewerProgress {
-        name: person.name,
-        curves: state.curves.count_under((round, person.id)),
-      }),
-      donors: state.people(round, :donor).map(person => DonorProgress {
-        name: person.name,
-        pledged_cents: state.pledged(round, person.id),
-      }),
-    }
-  })
+  database.read(request, state => progress_for(state, caller, round))
+}
+
+pub fn progress_for(state: State, caller: SignedIn<Text>, round: Str) -> ProgressReply {
+  access.viewer_for(state, caller, round).must_be(:committee)
+  ProgressReply {
+    reviewers: state.people(round, :reviewer).map(person => ReviewerProgress {
+      name: person.name,
+      curves: state.curves.count_under((round, person.id)),
+    }),
+    donors: state.people(round, :donor).map(person => DonorProgress {
+      name: person.name,
+      pledged_cents: state.pledged(round, person.id),
+    }),
+  }
 }
 
 type Roles = List<Role> where not it.is_empty(), "must have a role"
