@@ -8,7 +8,7 @@ import server/verbs { Verbs }
 import ./access
 import ./accounts
 import ./outcome { Account, Grant, Outcome }
-import ./state { database, State }
+import ./state { database, Person, State }
 
 pub fn add_routes(edit router: http.Router<Text>) {
   router.read("GET /rounds/:round/results", show)
@@ -165,8 +165,25 @@ pub fn trial_for(
   viewer.must_be(:committee)
   reviewer = accounts.named(everyone, name)
   state.must_have_reviewer(round, reviewer.id)
+  compare_without(state, viewer, reviewer, saved_outcome(state, round))
+}
 
-  actual = saved_outcome(state, round)
+fn compare_without(
+  state: State,
+  viewer: access.Viewer,
+  reviewer: Person,
+  actual: Outcome,
+) -> TrialReply {
+  // Each saved grant is set beside what the allocation gives without the reviewer who is named.
+  claim result.without == reviewer.name and result.grants.size == actual.grants.size
+  claim every i, line in result.grants {
+    line.applicant == actual.grants[i].applicant
+      and line.effect.value.actual_cents == actual.grants[i].cents
+      and access.allocate(state, viewer, without: reviewer.id).grants.get(i) is some(grant)
+      and line.effect.value.without_cents == grant.cents
+      and line.effect.value.change_cents == grant.cents - actual.grants[i].cents
+  }
+
   trial = access.allocate(state, viewer, without: reviewer.id)
   TrialReply {
     without: reviewer.name,
