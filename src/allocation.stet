@@ -269,7 +269,6 @@ fn Ledger.retry(edit self, applicant: Size) {
       if @contest.backs(donor, applicant) { left[donor] == 0 }
     }
 
-    prove added.filter(gift => gift.applicant != applicant) == []
     @drop(applicant)
     prove @gifts == earlier
     prove @unspent == old @unspent

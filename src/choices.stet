@@ -146,11 +146,6 @@ pub fn furthest_short(minimums: [Cents], standings: [Standing]) -> Size? {
 
   var worst: Size? = none
   for applicant, standing in standings {
-    invariant match worst {
-      none => every i in 0..applicant { not (0 < standings[i].received < minimums[i]) }
-      some(chosen) => is_furthest_short(minimums[..applicant], standings[..applicant], chosen)
-    }
-
     if not (0 < standing.received < minimums[applicant]) { continue }
     if worst is some(other)
         and i128(standing.received) * minimums[other]

@@ -155,6 +155,7 @@ pub fn decide(contest: Contest, entrants: [Entrant], donors: [Text]) -> Outcome 
     }),
   }
 
+  // A donor's shares, added up over the grants, are all of that donor's gifts.
   prove reports(decided, allocated, donors)
   prove every d, account in decided.donors {
     decided.grants.sum(grant => credited(grant.shares, account.donor))
@@ -165,6 +166,7 @@ pub fn decide(contest: Contest, entrants: [Entrant], donors: [Text]) -> Outcome 
       == range_list(0, entrants.size).sum(applicant => traced(allocated.gifts, d, applicant))
   }
 
+  // A share is made of gifts, and every gift was permitted.
   prove every gift in allocated.gifts { may_fund(contest, gift.donor, gift.applicant) }
   prove every i in 0..entrants.size {
     every d in 0..donors.size {

@@ -210,6 +210,8 @@ pub fn State.people(self, round: Str, role: Role) -> List<Person> {
   }
 
   rows = @seats.all().under(round).to_list()
+
+  // The walk has each of the round's seats once. Filtering and sorting then repeat nobody.
   prove every (key, seat) in rows { key.0 == round and @seats.row(key) == some(seat) }
   prove every j in 0..rows.size {
     every i in 0..j { rows[i].0.1 != rows[j].0.1 }
