@@ -8,7 +8,8 @@ None.
 2. A reviewer never directs money to an applicant they have a conflict with.
 3. An applicant gets at least its workable minimum, or nothing.
 4. Released money is allocated again: a donor's money isn't left unspent while a reviewer they trust
-   sees value in an applicant that's still in the running.
+   sees value in an applicant that's still in the running. An applicant is dropped only while it's
+   short, gets a second try, and isn't turned away while its backers have its minimum left.
 5. A donor's money goes only where a reviewer they trust sees the most remaining value.
 6. Nobody else can read or write my curves or my weights.
 7. Once a round is closed, nothing that went into it changes, and neither do the results it saved.
@@ -42,5 +43,7 @@ None.
 - Results never say which reviewer directed what.
 - If closing is interrupted, the round stays `closing` and takes no more changes, until the committee
   asks to close it again. A closed round can't be reopened, but its committee can still change.
+- After closing, a request that would change the round gets a 409. One that only repeats what's
+  already saved still succeeds.
 - A member can found 1,000 rounds, an applicant can have 200 conflicts, and a title or an applicant's
   name can have 200 characters.
