@@ -5,6 +5,7 @@ import server/access_test { Customer }
 import server/request_search
 import server/scenarios { Reply, TestClient, anonymous, as_user, kill, power_loss, start }
 import server/two_worlds
+import server/verbs { Verbs }
 
 fn with_server(scenario: fn()) { scenarios.run(main, scenario) }
 
@@ -79,6 +80,52 @@ test "someone who was seated can leave, but can't remove anyone else" with scena
     expect dan.delete("{round.path}/people/chair").status() == 403
     expect dan.delete("{round.path}/people/dan").status() == 204
     expect dan.get("/rounds").int_at("rounds.size") == 0
+  })
+}
+
+fn join_as(name: Str, route: Str = "/join") -> Reply {
+  anonymous()
+    .post(route, json.object().put("name", name).put("password", "a long password").finish())
+}
+
+test "nobody is given an account under an email address, which couldn't be seated" with scenarios {
+  with_server(() => {
+    joined = join_as(each("rita@example.org", "rita@home"))
+    expect joined.status() == 400 and joined.text_at("error") == "bad_name"
+  })
+}
+
+// The server, with one more route that accepts an address as a name, as earlier releases did.
+fn serve_with_old_join() {
+  with saved_state.Store = database.open() {
+    http.serve("127.0.0.1", 8090, http.Config {}, sign_in, http.coded_errors, router => {
+      add_routes(edit router)
+      router.with(members.slow, group => group.write("POST /old-join", old_join))
+    }, store: database.upkeep())
+  }
+}
+
+fn old_main() -> u8 {
+  serve_with_old_join() catch _ { return 1 }
+  0
+}
+
+fn old_join(_: http.Anyone<http.NoLimit>, request: http.Request) -> http.Response {
+  members.sign_up_by_name(request, database)
+}
+
+test "a founder who once joined under an email address can leave, or be removed" with scenarios {
+  scenarios.run(old_main, () => {
+    ed = as_user("ed").with_login(join_as("ed@example.org", route: "/old-join"))
+    id = ed.post("/rounds", `{"title":"Spring"}`).text_at("id")
+    round = Round { path: "/rounds/{id}", chair: ed }
+    (vice, rita) = (round.add("vice", "committee"), round.add("rita", "reviewer"))
+    seat = "{round.path}/people/ed@example.org"
+    expect rita.delete(seat).status() == 403
+
+    remover = if each(false, true) { ed } else { vice }
+    expect remover.delete(seat).status() == 204
+    expect ed.get(round.path).status() == 404
   })
 }
 
