@@ -95,6 +95,34 @@ test "nobody is given an account under an email address, which couldn't be seate
   })
 }
 
+// Each printable ASCII character and some others, at the start, in the middle and at the end.
+fn odd_names() -> List<Text> {
+  marks = List.filled_by(95, i => "{Char(u8(32 + i))}") + ["É", "İ", "ß", "中", "😀", "%2F", "@a.b"]
+  marks.map(mark => "{mark}one") + marks.map(mark => "t{mark}wo") + marks.map(mark => "three{mark}")
+}
+
+test "whoever can sign up can be named in every route that takes a name" with scenarios {
+  with_server(() => {
+    round = found_round()
+    (dan, pantry) = (round.add("dan", "donor"), round.enter("Pantry"))
+    var accepted = 0
+    for name in odd_names() {
+      if join_as(name).status() is 400 | 409 { continue }
+      accepted += 1
+      in_path = name.percent_encode()
+      expect round.set_roles(in_path, ["reviewer"]) == 204
+      expect round.pledge(dan, 100, json.object().put(name, 1).finish()).status() == 204
+      expect round.chair.put("{pantry}/conflicts/{in_path}", "").status() == 204
+      expect round.chair.delete("{pantry}/conflicts/{in_path}").status() == 204
+      expect round.chair.get("{round.path}/results/without/{in_path}").text_at("error")
+        == "not_closed"
+      expect round.chair.delete("{round.path}/people/{in_path}").status() == 204
+    }
+
+    expect accepted > 200  // Refusing every odd name wouldn't do.
+  })
+}
+
 // The server, with one more route that accepts an address as a name, as earlier releases did.
 fn serve_with_old_join() {
   with saved_state.Store = database.open() {
