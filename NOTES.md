@@ -28,6 +28,9 @@ None.
   used to probe the curves while they can still be answered.
 - Anyone can sign up and found a round. Names aren't verified, so a committee has to learn from each
   person which name is theirs. Accounts can't be renamed or deleted, and rounds can't be deleted.
+- A name can't look like an email address, with an @ after its first character, since nothing here
+  could confirm it. An older account with such a name can't be given a role, and its owner has to
+  sign up again. It can be removed from a round that it founded, by its name as the round shows it.
 - Applicants have no accounts. The committee enters them, and states their minimums for them.
 - A pledge is only a record. No payment is taken.
 - One person may have several roles, and a round always keeps someone on its committee.

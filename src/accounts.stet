@@ -17,7 +17,14 @@ pub fn add_routes(edit router: http.Router<Text>) {
 
 // server/members limits the rate of these two itself.
 fn join(_: Anyone<NoLimit>, request: Request) -> Response {
-  members.sign_up_by_name(request, database)
+  members.sign_up_and_log_in(request, members.login_in(request, "name"), database, (_, member) => {
+    // `named` won't find an address until mail has confirmed it, and this server sends none.
+    if member.unconfirmed {
+      fail error.bad_request("a name can't look like an email address", code: "bad_name")
+    }
+
+    member.to_member().to_response()
+  })
 }
 
 fn log_in(_: Anyone<NoLimit>, request: Request) -> Response {

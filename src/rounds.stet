@@ -116,7 +116,11 @@ fn set_roles(
 ) -> Response {
   database.write(request, caller, (state, tx) => {
     writer = access.writer_for(state, tx, round)
-    person = accounts.named(tx.members, name)
+
+    // Earlier releases let people join under an email address, which `named` doesn't find. One who
+    // founded a round still has to be removable.
+    leaver = state.people(round, :committee).first_where(it => roles.is_empty() and it.name == name)
+    person = leaver else accounts.named(tx.members, name)
     writer.must_be_able_to_seat(person.id, roles)
     was_reviewer = state.has_role(round, person.id, :reviewer)
     was_donor = state.has_role(round, person.id, :donor)
