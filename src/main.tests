@@ -516,6 +516,16 @@ test "after closing, a request that changes nothing can still be repeated" with 
   })
 }
 
+test "after closing, a donor can send back the pledge that they're shown" with scenarios {
+  with_server(() => {
+    Spring { round, dee, .. } = spring()
+    expect round.close().status() == 200
+    shown = dee.get("{round.path}/pledge").body
+    expect shown == `{"cents":2001,"weights":{"raj":1,"rita":0}}`
+    expect dee.put("{round.path}/pledge", shown).status() == 204
+  })
+}
+
 test "a pledge that races two closings is counted if it's accepted, and only then" with scenarios {
   with_server(() => {
     Spring { round, dee, .. } = spring()
