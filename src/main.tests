@@ -526,6 +526,54 @@ test "after closing, a donor can send back the pledge that they're shown" with s
   })
 }
 
+// Every way to weight these reviewers by 0 or 1, or to leave them out.
+fn all_weights(reviewers: [Str]) -> List<Map<Text, Int>> {
+  var all: List<Map<Text, Int>> = [Map()]
+  for name in reviewers {
+    for weights in copy all {
+      for weight in [0, 1] {
+        var more = copy weights
+        more[name] = weight
+        all.push(more)
+      }
+    }
+  }
+
+  all
+}
+
+test "after closing, a pledge is refused exactly when it differs from the one that counted"
+    with scenarios {
+  with_server(() => {
+    round = found_round()
+    (dan, _, _) =
+      (round.add("dan", "donor"), round.add("rita", "reviewer"), round.add("raj", "reviewer"))
+    if each(false, true) {
+      expect round.pledge(dan, 100, json.encode(each(all_weights(["rita", "raj"])))).status() == 204
+    }
+
+    raj_left = each(false, true)
+    if raj_left {
+      expect round.chair.delete("{round.path}/people/raj").status() == 204
+    }
+
+    reviewers: List<Str> = if raj_left { ["rita"] } else { ["rita", "raj"] }
+    expect round.close().status() == 200
+
+    counted = dan.get("{round.path}/pledge")
+    for cents in [0, 100] {
+      for weights in all_weights(reviewers) {
+        is_same = cents == counted.int_at("cents")
+          and reviewers.all(name => (weights.get(name) else 0) == counted.int_at("weights.{name}"))
+        expect round.pledge(dan, cents, json.encode(weights)).status()
+          == if is_same { 204 } else { 409 }
+      }
+    }
+
+    expect dan.get("{round.path}/pledge").body == counted.body
+  })
+}
+
 test "a pledge that races two closings is counted if it's accepted, and only then" with scenarios {
   with_server(() => {
     Spring { round, dee, .. } = spring()
