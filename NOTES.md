@@ -47,6 +47,7 @@ None.
 - If closing is interrupted, the round stays `closing` and takes no more changes, until the committee
   asks to close it again. A closed round can't be reopened, but its committee can still change.
 - After closing, a request that would change the round gets a 409. One that only repeats what's
-  already saved still succeeds.
+  already saved still succeeds, unless an open round would refuse it too. A pledge is a repeat if it
+  has the same amount, and the same weight for each of the round's reviewers.
 - A member can found 1,000 rounds, an applicant can have 200 conflicts, and a title or an applicant's
   name can have 200 characters.

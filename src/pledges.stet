@@ -38,16 +38,27 @@ pub fn pledge_for(state: State, caller: SignedIn<Text>, round: Str) -> Offer {
 
 fn pledge(caller: SignedIn<Text>, request: Request, round: Str, offer: Offer) -> Response {
   database.write(request, caller, (state, tx) => {
-    access.writer_for(state, tx, round).must_be(:donor)
-    trust = Private(tx.user_id, trust_in(state, tx.members, round, offer.weights))
-    pledged = Pledge { cents: offer.cents, trust }
-    if state.pledges.get((round, tx.user_id)) != pledged {
+    donor = access.writer_for(state, tx, round)
+    donor.must_be(:donor)
+    trust = trust_in(state, tx.members, round, offer.weights)
+    if not (state.is_sealed(round) and is_repeat(state, donor, offer.cents, trust)) {
       state.must_be_open(round)
+      pledged = Pledge { cents: offer.cents, trust: Private(tx.user_id, trust) }
       state.pledges.put((round, tx.user_id), pledged)
     }
 
     http.empty(204)
   })
+}
+
+// Whether the allocation would count this just as it does the donor's saved pledge. What's missing
+// counts as 0, and weights for reviewers who have left don't count.
+fn is_repeat(state: State, donor: access.Viewer, cents: Cents, trust: Trust) -> Bool {
+  saved = access.own_trust(state, donor)
+  cents == state.pledged(donor.round, donor.id)
+    and state.people(donor.round, :reviewer).all(reviewer => {
+      trust.in_reviewer(reviewer.id) == saved.in_reviewer(reviewer.id)
+    })
 }
 
 // The refusal doesn't name the reviewer, since it's logged and weights are private.
