@@ -45,21 +45,29 @@ fn Model.pick(self, reviewer: Size) -> Size? {
     .min_by(applicant => (-@value(reviewer, applicant, @received(applicant)), @received(applicant)))
 }
 
+fn Model.step(self) -> Int {
+  var step = 100
+  while step * 10_000 < @contest.donors.sum(donor => Int(donor.funds)) { step += 100 }
+  step
+}
+
 fn Model.turn(self, donor: Size) -> Gift? {
   Donor { funds, weights } = @contest.donors[donor]
   left = funds - @total(gift => gift.donor == donor)
   if left == 0 { return none }
 
+  step = @step()
   reviewer = try positions(weights.size)
     .filter(each => weights[each] > 0 and @pick(each) is not none)
     .min_by(each => {
-      F64(@total(gift => gift.donor == donor and gift.reviewer == each) + 50) / F64(weights[each])
+      directed = @total(gift => gift.donor == donor and gift.reviewer == each)
+      F64(directed + step / 2) / F64(weights[each])
     })
 
   applicant = try @pick(reviewer)
   had = @received(applicant)
   var cents = 0
-  while cents < min(100, left) and @value(reviewer, applicant, had + cents) > 0.0 { cents += 1 }
+  while cents < min(step, left) and @value(reviewer, applicant, had + cents) > 0.0 { cents += 1 }
   Gift { donor, reviewer, applicant, cents }
 }
 
@@ -151,6 +159,25 @@ test "every step agrees with the plain model" {
   }
 
   expect with_drops > 500  // The contests really do reach the minimums.
+}
+
+test "steps of over a dollar agree with the plain model too" {
+  var rng = random.new(3), steps = Set<Int>()
+  for _ in 0..1_000 {
+    // A large donor who trusts nobody makes the step larger, and gives the model no more to do.
+    small = any_contest(edit rng)
+    idle = Donor {
+      funds: 1_000_000 * (1 + rng.below(3)),
+      weights: small.opinions.map(_ => Weight(0)),
+    }
+
+    contest = Contest { ..small, donors: small.donors + [idle] }
+    real = allocation.allocate(contest)
+    expect real.gifts == modeled(contest).gifts
+    steps.add(real.step)
+  }
+
+  expect steps.has_all(Set.of([200, 300, 400]))
 }
 
 test "the results mark just those who had money taken back and end with nothing" {
