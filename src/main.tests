@@ -665,6 +665,8 @@ fn set_up_foundation(name: Str) -> Customer {
 
   zoo = fall.enter("{name} zoo")
   expect draw(rita, zoo, 9, 0, 500).status() == 204 and rita.delete("{zoo}/curve").status() == 204
+  expect rita.put("{zoo}/conflicts/{rita.name}", "").status() == 204
+  expect round.chair.delete("{zoo}/conflicts/{rita.name}").status() == 204
   expect round.chair.delete(zoo).status() == 204
 
   spare = fall.add("{name}spare", "committee")
