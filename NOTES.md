@@ -1,7 +1,32 @@
 # Notes
 
 ## Open questions about the spec
-None.
+1. **Should an applicant that can never reach its minimum be able to knock out one that can?** Today
+   it can. Take $10,000 and one reviewer. Building needs $12,000, and is worth 100 up to $9,000.
+   Clinic needs $5,000, and is worth 50. Mural has no minimum, and is worth 1. Clinic is dropped
+   first, then Building, and Mural gets everything, since a second try sees only unspent money.
+   Dropping such hopeless applicants first would give Clinic the $10,000.
+2. **Should a step depend on its own donor's pledge?** Today it's a ten-thousandth of all the funds,
+   even those that can't be spent. In a $1,000,000 round, a $100 pledge is one step, so with equal
+   weights all of it follows the reviewer whose name comes first. And a $1 billion pledge that trusts
+   nobody turns another donor's $6,000 and $2,000 into $8,000 and nothing. A step for each donor
+   would mend both, and would change the grants of future rounds.
+3. **May a reviewer with a conflict also manage the applicants?** Today one who's on the committee
+   can't lift their own conflict. But they can swap two applicants' names, or enter one again, and
+   then direct money to it, since a conflict belongs to an entry. Keeping reviewers off the committee
+   would stop that, though not someone with two accounts.
+4. **Should anyone be able to found a round, and seat people without asking them?** Today a stranger
+   can fill the server's memory: one account did that to a 256 MB server in about 2 minutes. Others'
+   curves are then refused, their rounds stick at `closing`, and only more memory helps. A stranger
+   can also seat you as a donor in 1,000 rounds and close them, and you can never leave those. Having
+   the operator say who may found rounds would stop both.
+5. **Should taking away a role erase someone's work?** Today it does, at once and for good. Sending
+   `{"roles":["committee"]}` for a reviewer, meaning to add that role, erases all of their curves.
+   They could be kept and ignored instead, as donors' weights for that reviewer are.
+6. **Are the results' hints about weights acceptable?** They can be exact. Where two reviewers back
+   different applicants, a donor's shares of $3,000 and $1,000 are their weights of 3 and 1. And the
+   money left unspent without a reviewer can be just the pledge of the donor who trusted only them.
+   Hiding that would take coarser tracing than the spec asks for.
 
 ## Rules that must always hold
 1. Grants plus unspent money equal the funds supplied, to the cent, for the round and for each donor.
