@@ -100,6 +100,34 @@ pub spec fn Contest.is_unaffordable(self, unspent: [Cents], applicant: Int) -> B
     }) < @minimums[applicant]
 }
 
+// The reviewer sees value in the applicant, has no conflict with it, and is trusted by a donor who
+// has money.
+pub spec fn Contest.supports(self, reviewer: Int, applicant: Int) -> Bool {
+  0 <= reviewer < @opinions.size
+    and 0 <= applicant < @minimums.size
+    and @opinions[reviewer][applicant].wants(Standing {})
+    and any donor in @donors { donor.funds > 0 and donor.weights[reviewer] > 0 }
+}
+
+pub spec fn Contest.trusts_a_supporter(self, donor: Donor, applicant: Int) -> Bool {
+  any reviewer, weight in donor.weights { weight > 0 and @supports(reviewer, applicant) }
+}
+
+// The applicant's minimum is past where every supporter's curve runs out, or is more than all the
+// money of the donors who trust a supporter.
+pub spec fn Contest.is_hopeless(self, applicant: Int) -> Bool {
+  require 0 <= applicant < @minimums.size
+
+  is_past_curves = every reviewer, row in @opinions {
+    if @supports(reviewer, applicant) and row[applicant].curve is some(curve) {
+      curve.reach < @minimums[applicant]
+    }
+  }
+
+  funds = @donors.sum(donor => if @trusts_a_supporter(donor, applicant) { donor.funds } else { 0 })
+  is_past_curves or funds < @minimums[applicant]
+}
+
 // The applicants that were ever sent money are just those that have some or were dropped. Only one
 // with a minimum is dropped, and only one that was dropped and has nothing is out of the running.
 pub spec fn Contest.remembers_drops(self, moves: [Move], standings: [Standing]) -> Bool {
@@ -128,6 +156,9 @@ pub fn allocate(contest: Contest) -> Allocation {
   claim every i, standing in result.standings {
     if standing.received < contest.minimums[i] { contest.is_unaffordable(result.unspent, i) }
   }
+
+  // No applicant but a hopeless one is dropped while a hopeless one holds money.
+  claim every move in result.moves { history.spares_the_hopeful(contest, move) }
 
   // The result came of fair moves, and of nothing else.
   claim every move in result.moves { history.is_fair(contest, result.step, move) }

@@ -84,3 +84,13 @@ pub spec fn is_fair(contest: Contest, step: Int, move: Move) -> Bool {
       and contest.leaves_nothing_idle(move.unspent, move.standings)
   }
 }
+
+// If this move drops an applicant that isn't hopeless, then no hopeless one holds any money.
+pub spec fn spares_the_hopeful(contest: Contest, move: Move) -> Bool {
+  :drop(dropped) = move.action else return true
+  dropped < contest.minimums.size
+    and move.standings.size == contest.minimums.size
+    and every i, standing in move.standings {
+      if contest.is_hopeless(i) and standing.received > 0 { contest.is_hopeless(dropped) }
+    }
+}

@@ -82,11 +82,29 @@ fn Model.go_round(edit self) {
   }
 }
 
+// Whether the reviewer could send the applicant a cent that takes it past `cents`.
+fn Model.backs_past(self, reviewer: Size, applicant: Size, cents: Int) -> Bool {
+  opinion = @contest.opinions[reviewer][applicant]
+  not opinion.has_conflict and opinion.curve is some(curve) and height(curve.points, cents) > 0.0
+}
+
+fn Model.is_hopeless(self, applicant: Size) -> Bool {
+  (minimum, donors) = (@contest.minimums[applicant], @contest.donors)
+  supporters = positions(@contest.opinions.size)
+    .filter(each => @backs_past(each, applicant, 0))
+    .filter(each => donors.any(donor => donor.funds > 0 and donor.weights[each] > 0))
+  trusting = donors.filter(donor => supporters.any(each => donor.weights[each] > 0))
+  supporters.all(each => not @backs_past(each, applicant, max(minimum - 1, 0)))
+    or trusting.sum(donor => Int(donor.funds)) < minimum
+}
+
 fn Model.drop_one(edit self) -> Size? {
-  applicant = try positions(@contest.minimums.size)
-    .reversed()
-    .filter(each => 0 < @received(each) < @contest.minimums[each])
-    .min_by(each => F64(@received(each)) / F64(@contest.minimums[each]))
+  holders = positions(@contest.minimums.size).reversed().filter(each => @received(each) > 0)
+  hopeless = holders.filter(each => @is_hopeless(each))
+  short = holders.filter(each => @received(each) < @contest.minimums[each])
+  applicant = try (if hopeless.is_empty() { short } else { hopeless }).min_by(
+    each => F64(@received(each)) / F64(@contest.minimums[each])
+  )
   @out.add(applicant)
   @taken_back += @gifts.filter(gift => gift.applicant == applicant)
   @gifts.retain(gift => gift.applicant != applicant)
