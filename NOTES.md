@@ -1,11 +1,6 @@
 # Notes
 
 ## Open questions about the spec
-1. **Should an applicant that can never reach its minimum be able to knock out one that can?** Today
-   it can. Take $10,000 and one reviewer. Building needs $12,000, and is worth 100 up to $9,000.
-   Clinic needs $5,000, and is worth 50. Mural has no minimum, and is worth 1. Clinic is dropped
-   first, then Building, and Mural gets everything, since a second try sees only unspent money.
-   Dropping such hopeless applicants first would give Clinic the $10,000.
 2. **Should a step depend on its own donor's pledge?** Today it's a ten-thousandth of all the funds,
    even those that can't be spent. In a $1,000,000 round, a $100 pledge is one step, so with equal
    weights all of it follows the reviewer whose name comes first. And a $1 billion pledge that trusts
@@ -40,12 +35,13 @@
 7. Once a round is closed, nothing that went into it changes, and neither do the results it saved.
 8. Closing marks an applicant as dropped exactly when it lost its money for being short of its
    minimum and ended with nothing.
+9. No applicant but a hopeless one is dropped while a hopeless one holds money.
 
 ## Other rules
 - A donor's weights divide that donor's money among reviewers, and each step follows one reviewer's
   curves. The curves are never averaged, so a reviewer gains no influence by drawing larger numbers.
-- Short applicants are dropped one at a time, smallest fraction of its minimum first, since one's
-  money may lift the others. This is greedy, and doesn't search for the best set to fund.
+- Short applicants are dropped one at a time, since one's money may lift the others. Hopeless ones
+  take steps, get second tries and are marked as dropped like any other.
 - Curves and weights stay sealed for good: closing doesn't open them, even to the committee. But the
   grants and the tests of removing a reviewer are worked out from them, so they give hints, and in a
   round with one reviewer the grants are that reviewer's opinion.

@@ -1,6 +1,7 @@
 // Divides the donors' money among the applicants. Everyone is known by their position in a list.
 import ./choices { Opinion, Standing, Weight }
 import ./history { Move }
+import ./hope
 import ./money { Cents }
 
 // `weights` has one for each reviewer.
@@ -100,34 +101,6 @@ pub spec fn Contest.is_unaffordable(self, unspent: [Cents], applicant: Int) -> B
     }) < @minimums[applicant]
 }
 
-// The reviewer sees value in the applicant, has no conflict with it, and is trusted by a donor who
-// has money.
-pub spec fn Contest.supports(self, reviewer: Int, applicant: Int) -> Bool {
-  0 <= reviewer < @opinions.size
-    and 0 <= applicant < @minimums.size
-    and @opinions[reviewer][applicant].wants(Standing {})
-    and any donor in @donors { donor.funds > 0 and donor.weights[reviewer] > 0 }
-}
-
-pub spec fn Contest.trusts_a_supporter(self, donor: Donor, applicant: Int) -> Bool {
-  any reviewer, weight in donor.weights { weight > 0 and @supports(reviewer, applicant) }
-}
-
-// The applicant's minimum is past where every supporter's curve runs out, or is more than all the
-// money of the donors who trust a supporter.
-pub spec fn Contest.is_hopeless(self, applicant: Int) -> Bool {
-  require 0 <= applicant < @minimums.size
-
-  is_past_curves = every reviewer, row in @opinions {
-    if @supports(reviewer, applicant) and row[applicant].curve is some(curve) {
-      curve.reach < @minimums[applicant]
-    }
-  }
-
-  funds = @donors.sum(donor => if @trusts_a_supporter(donor, applicant) { donor.funds } else { 0 })
-  is_past_curves or funds < @minimums[applicant]
-}
-
 // The applicants that were ever sent money are just those that have some or were dropped. Only one
 // with a minimum is dropped, and only one that was dropped and has nothing is out of the running.
 pub spec fn Contest.remembers_drops(self, moves: [Move], standings: [Standing]) -> Bool {
@@ -159,6 +132,11 @@ pub fn allocate(contest: Contest) -> Allocation {
 
   // No applicant but a hopeless one is dropped while a hopeless one holds money.
   claim every move in result.moves { history.spares_the_hopeful(contest, move) }
+
+  // An applicant is only called hopeless if it really can't get a grant.
+  claim every i, standing in result.standings {
+    if hope.is_hopeless(contest, i) { standing.received == 0 }
+  }
 
   // The result came of fair moves, and of nothing else.
   claim every move in result.moves { history.is_fair(contest, result.step, move) }
@@ -194,14 +172,17 @@ pub fn allocate(contest: Contest) -> Allocation {
   }
 
   Ledger { step, gifts, moves, unspent, standings, .. } = take ledger
+  proof hope.hopeless_go_first(contest, step, moves)
+  proof hope.hopeless_are_short(contest, step, moves, unspent, standings)
   Allocation { step, gifts, moves, unspent, standings }
 }
 
 // An allocation in progress. `directed[donor][reviewer]` is how much of that donor's money the
-// reviewer has placed.
+// reviewer has placed, and `hopeless` has a flag for each applicant.
 type Ledger {
   contest: Contest,
   step: Int,
+  hopeless: List<Bool>,
   gifts: List<Gift>,
   moves: ProofOnly<List<Move>>,
   unspent: List<Cents>,
@@ -216,6 +197,7 @@ type Ledger {
   claim @gifts == history.gifts_after(@moves)
   claim @contest.remembers_drops(@moves, @standings)
   claim choices.is_step_for(@step, @contest.donors.sum(donor => donor.funds))
+  claim @hopeless == hope.flags(@contest)
 
 fn Ledger.new(take contest: Contest) -> Ledger {
   claim every standing in result.standings { not standing.is_out and not standing.was_dropped }
@@ -223,6 +205,7 @@ fn Ledger.new(take contest: Contest) -> Ledger {
   unspent = contest.donors.map(donor => donor.funds)
   Ledger {
     step: choices.step_for(unspent.sum(funds => Int(funds))),
+    hopeless: hope.find_hopeless(contest),
     gifts: [],
     moves: proof_only([]),
     unspent,
@@ -246,7 +229,7 @@ fn Ledger.settle(edit self) -> List<Size> {
     decreases @standings.count(standing => not standing.is_out)
 
     @hand_out()
-    applicant = choices.furthest_short(@contest.minimums, @standings) else return dropped
+    applicant = choices.next_to_drop(@contest.minimums, @hopeless, @standings) else return dropped
     @drop(applicant)
     dropped.push(applicant)
   }
@@ -432,7 +415,7 @@ fn Ledger.record(edit self, gift: Gift) {
 
 // Returns an applicant's money to the donors that it came from, and to its reviewers' shares.
 fn Ledger.drop(edit self, applicant: Size) {
-  proved require choices.is_furthest_short(@contest.minimums, @standings, applicant)
+  proved require choices.is_next_to_drop(@contest.minimums, @hopeless, @standings, applicant)
   proved require @contest.leaves_nothing_idle(@unspent, @standings)
   claim identical(@contest, old @contest)
   claim @gifts == (old @gifts).filter(gift => gift.applicant != applicant)

@@ -98,8 +98,8 @@ test "a reviewer directs their released money again" {
   expect allocation.grants() == [0, 500, 500]
 }
 
-test "an applicant that was dropped early gets money that would otherwise be unspent" {
-  // The first has 10% of its minimum and goes first. The second can never reach its own.
+test "a hopeless applicant is dropped first, though another is further short" {
+  // The first has 10% of its minimum. The second has 14%, and can never reach its own.
   allocation = run([10_000, 100_000], [[flat(1, 20_000), flat(2, 14_000)]], [donor(15_000, [1])])
-  expect allocation.grants() == [15_000, 0]
+  expect allocation.grants() == [15_000, 0] and not allocation.standings[0].was_dropped
 }

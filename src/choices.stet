@@ -35,6 +35,11 @@ pub spec fn Opinion.wants(self, standing: Standing) -> Bool {
     and standing.received < curve.reach
 }
 
+// The most that this reviewer would ever bring the applicant to.
+pub fn Opinion.reach(self) -> Cents {
+  if @has_conflict { 0 } else { @curve?.reach else 0 }
+}
+
 pub spec fn wants_nothing(opinions: [Opinion], standings: [Standing]) -> Bool {
   opinions.size == standings.size
     and every i in 0..standings.size { not opinions[i].wants(standings[i]) }
@@ -120,37 +125,48 @@ pub fn next_reviewer(weights: [Weight], directed: [Cents], is_done: [Bool], step
   best
 }
 
-// The chosen applicant has some money but less than its minimum, and no other that's short has a
-// smaller fraction of its own.
-pub spec fn is_furthest_short(minimums: [Cents], standings: [Standing], chosen: Size) -> Bool {
+// The chosen applicant has some money but less than its minimum. Of those that are short, it's
+// hopeless if any is, and no other of its kind has a smaller fraction of its own minimum.
+pub spec fn is_next_to_drop(
+  minimums: [Cents],
+  hopeless: [Bool],
+  standings: [Standing],
+  chosen: Size,
+) -> Bool {
   minimums.size == standings.size
+    and hopeless.size == standings.size
     and chosen < standings.size
     and 0 < standings[chosen].received < minimums[chosen]
     and every i, other in standings {
       if 0 < other.received < minimums[i] {
-        standings[chosen].received * minimums[i] <= other.received * minimums[chosen]
+        if hopeless[i] == hopeless[chosen] {
+          standings[chosen].received * minimums[i] <= other.received * minimums[chosen]
+        } else {
+          hopeless[chosen]
+        }
       }
     }
 }
 
-// Of the applicants that have some money but less than their minimum, the one with the smallest
-// fraction of it. In a tie, it's the later one.
-pub fn furthest_short(minimums: [Cents], standings: [Standing]) -> Size? {
-  require minimums.size == standings.size
+// Of the applicants that have some money but less than their minimum, a hopeless one goes first,
+// and then the one with the smallest fraction of it. In a tie, it's the later one.
+pub fn next_to_drop(minimums: [Cents], hopeless: [Bool], standings: [Standing]) -> Size? {
+  require minimums.size == standings.size and hopeless.size == standings.size
   claim match result {
     none => every i in 0..standings.size {
       standings[i].received == 0 or standings[i].received >= minimums[i]
     }
-    some(chosen) => is_furthest_short(minimums, standings, chosen)
+    some(chosen) => is_next_to_drop(minimums, hopeless, standings, chosen)
   }
 
   var worst: Size? = none
   for applicant, standing in standings {
     if not (0 < standing.received < minimums[applicant]) { continue }
-    if worst is some(other)
-        and i128(standing.received) * minimums[other]
-          > i128(standings[other].received) * minimums[applicant] {
-      continue
+    if worst is some(other) {
+      is_nearer = i128(standing.received) * minimums[other]
+        > i128(standings[other].received) * minimums[applicant]
+      is_safer = if hopeless[applicant] == hopeless[other] { is_nearer } else { hopeless[other] }
+      if is_safer { continue }
     }
 
     worst = applicant

@@ -38,8 +38,15 @@ test "a reviewer who isn't trusted, or is done, directs nothing" {
   expect next_reviewer([0, 1], [0, 0], [false, true], 100) is none
 }
 
-test "the furthest short has the smallest fraction of its minimum" {
-  expect furthest_short([10_000, 500, 900], having([9_000, 100, 0])) == 1
-  expect furthest_short([200, 400], having([100, 200])) == 1
-  expect furthest_short([200, 400], having([200, 0])) is none
+test "the next to drop has the smallest fraction of its minimum" {
+  hopeless = each(false, true)
+  expect next_to_drop([10_000, 500, 900], [hopeless; 3], having([9_000, 100, 0])) == 1
+  expect next_to_drop([200, 400], [hopeless; 2], having([100, 200])) == 1
+  expect next_to_drop([200, 400], [hopeless; 2], having([200, 0])) is none
+}
+
+test "a hopeless applicant is dropped first, if it holds money" {
+  expect next_to_drop([900, 900], [true, false], having([800, 100])) == 0
+  expect next_to_drop([900, 900], [false, true], having([100, 800])) == 1
+  expect next_to_drop([900, 900], [true, false], having([0, 100])) == 1
 }

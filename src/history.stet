@@ -2,6 +2,7 @@
 // history.
 import ./allocation { Contest, Gift }
 import ./choices { Standing }
+import ./hope
 import ./money { Cents }
 
 // An applicant is sent money, loses all that it has, or is let back in for its second try.
@@ -71,15 +72,19 @@ pub spec fn is_due(contest: Contest, step: Int, standings: [Standing], gift: Gif
     and standings[gift.applicant].received + gift.cents <= curve.reach
 }
 
-// An applicant is only dropped while it's the furthest short, and once no more money can be placed.
+// An applicant is only dropped while it's the next to drop, and once no more money can be placed.
 // A second try waits until nobody is short either.
 pub spec fn is_fair(contest: Contest, step: Int, move: Move) -> Bool {
   opaque
 
   match move.action {
     :give(gift) => is_due(contest, step, move.standings, gift)
-    :drop(applicant) => choices.is_furthest_short(contest.minimums, move.standings, applicant)
-      and contest.leaves_nothing_idle(move.unspent, move.standings)
+    :drop(applicant) => choices.is_next_to_drop(
+      contest.minimums,
+      hope.flags(contest),
+      move.standings,
+      applicant,
+    ) and contest.leaves_nothing_idle(move.unspent, move.standings)
     :retry(_) => contest.is_workable(move.standings)
       and contest.leaves_nothing_idle(move.unspent, move.standings)
   }
@@ -91,6 +96,8 @@ pub spec fn spares_the_hopeful(contest: Contest, move: Move) -> Bool {
   dropped < contest.minimums.size
     and move.standings.size == contest.minimums.size
     and every i, standing in move.standings {
-      if contest.is_hopeless(i) and standing.received > 0 { contest.is_hopeless(dropped) }
+      if hope.is_hopeless(contest, i) and standing.received > 0 {
+        hope.is_hopeless(contest, dropped)
+      }
     }
 }

@@ -421,7 +421,7 @@ test "an applicant is marked as dropped whether or not a cent is left for its se
   })
 }
 
-test "an applicant that wins a grant on its second try isn't marked as dropped" with scenarios {
+test "an applicant that gets a hopeless one's money isn't marked as dropped" with scenarios {
   with_server(() => {
     closed = flat_round(
       15_000,
@@ -527,7 +527,7 @@ test "in the test of removing a reviewer, that reviewer isn't a supporter" with 
   })
 }
 
-test "a second try can win when no applicant is hopeless" with scenarios {
+test "an applicant that wins a grant on its second try isn't marked as dropped" with scenarios {
   with_server(() => {
     round = found_round()
     (rita, dan) = (round.add("rita", "reviewer"), round.add("dan", "donor"))

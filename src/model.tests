@@ -167,7 +167,7 @@ fn any_contest(edit rng: random.Rng) -> Contest {
 
 test "every step agrees with the plain model" {
   var rng = random.new(1), with_drops = 0
-  for _ in 0..2_000 {
+  for _ in 0..8_000 {
     contest = any_contest(edit rng)
     (real, model) = (allocation.allocate(contest), modeled(contest))
     expect real.gifts == model.gifts
@@ -176,7 +176,7 @@ test "every step agrees with the plain model" {
     if not model.out.is_empty() and not model.gifts.is_empty() { with_drops += 1 }
   }
 
-  expect with_drops > 500  // The contests really do reach the minimums.
+  expect with_drops > 2_000  // The contests really do reach the minimums.
 }
 
 test "steps of over a dollar agree with the plain model too" {
@@ -200,7 +200,7 @@ test "steps of over a dollar agree with the plain model too" {
 
 test "the results mark just those who had money taken back and end with nothing" {
   var rng = random.new(2), kinds = Map<(Bool, Bool), Int>()
-  for _ in 0..2_000 {
+  for _ in 0..8_000 {
     contest = any_contest(edit rng)
     model = modeled(contest)
     entrants = contest.minimums.map(_ => Entrant { id: "", name: "" })
