@@ -546,6 +546,42 @@ test "an applicant that wins a grant on its second try isn't marked as dropped" 
   })
 }
 
+// A round in which Rita draws only the pantry, and Raj only the clinic. Neither curve runs out.
+fn split_round(dans: (Int, Str), dees: (Int, Str)) -> Spring {
+  round = found_round()
+  (rita, raj) = (round.add("rita", "reviewer"), round.add("raj", "reviewer"))
+  (dan, dee) = (round.add("dan", "donor"), round.add("dee", "donor"))
+  (pantry, clinic) = (round.enter("Pantry"), round.enter("Clinic"))
+  replies = [
+    draw(rita, pantry, 5, 5, 200_000_000),
+    draw(raj, clinic, 5, 5, 200_000_000),
+    round.pledge(dan, dans.0, dans.1),
+    round.pledge(dee, dees.0, dees.1),
+  ]
+  expect replies.all(reply => reply.status() == 204)
+  Spring { round, rita, raj, dan, dee, pantry, clinic }
+}
+
+test "a small donor's money follows their weights in a large round" with scenarios {
+  with_server(() => {
+    Spring { round, dee, .. } =
+      split_round(dans: (99_990_000, `{"rita":1}`), dees: (10_000, `{"rita":1,"raj":1}`))
+    closed = round.close()
+    expect closed.int_at("step_cents") == 10_000 and grants_in(closed) == [99_995_000, 5_000]
+    statement = dee.get("{round.path}/statement")
+    expect [0, 1].map(i => statement.int_at("grants.{i}.cents")) == [5_000, 5_000]
+  })
+}
+
+test "a huge pledge that trusts nobody doesn't upset a small donor's weights" with scenarios {
+  with_server(() => {
+    round = split_round(dans: (100_000_000_000, `{}`), dees: (800_000, `{"rita":3,"raj":1}`)).round
+    closed = round.close()
+    expect closed.int_at("step_cents") == 10_000_100 and grants_in(closed) == [600_000, 200_000]
+    expect closed.int_at("donors.0.unspent_cents") == 100_000_000_000
+  })
+}
+
 test "a conflict that's declared after the curve was drawn still counts" with scenarios {
   with_server(() => {
     Spring { round, clinic, .. } = spring()
