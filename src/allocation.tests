@@ -1,3 +1,4 @@
+import random
 import ./drawing { conflicted, flat, line, silent }
 
 fn donor(funds: Cents, take weights: List<Weight>) -> Donor { Donor { funds, weights } }
@@ -33,6 +34,38 @@ test "weights divide a donor's money, however large a reviewer's numbers are" {
   (loud, quiet) = (flat(1_000_000, 900_000), flat(1, 900_000))
   allocation = run([0, 0], [[loud, silent], [silent, quiet]], [donor(40_000, [1, 3])])
   expect allocation.grants() == [10_000, 30_000]
+}
+
+test "whatever the others pledge, each reviewer directs their share of a donor's money" {
+  var rng = random.new(1)
+  for _ in 0..200 {
+    // Each reviewer backs an applicant of their own. The pledges run from cents to $100 million.
+    // Among two or three, the Sainte-Laguë method always comes within a step of each share.
+    count = 2 + rng.below(2)
+    backed = flat(1, 100_000_000_000)
+    opinions =
+      List.filled_by(count, r => List.filled_by(count, a => if a == r { backed } else { silent }))
+    donors = List.filled_by(3, _ => {
+      donor(
+        rng.below(Int(10).pow(2 + rng.below(9))),
+        List.filled_by(count, _ => Weight(1 + rng.below(9))),
+      )
+    })
+
+    gifts = run(List.filled(count, 0), opinions, donors).gifts
+    for d, Donor { funds, weights } in donors {
+      for r, weight in weights {
+        directed = gifts.sum(gift => if gift.donor == d and gift.reviewer == r {
+          Int(gift.cents)
+        } else {
+          0
+        })
+
+        share = funds * weight / weights.sum(each => Int(each))
+        expect (directed - share).abs() <= funds / 100 + 100
+      }
+    }
+  }
 }
 
 test "a reviewer counts what other reviewers have already sent" {

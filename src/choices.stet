@@ -27,6 +27,13 @@ pub fn step_for(funds: Int) -> Int {
   100 * max(funds.ceil_div(100 * 10_000), 1)
 }
 
+// The amount is at most a hundredth of the pledge, rounded up to a dollar. That is, the last whole
+// dollar below it is less than that hundredth.
+pub spec fn is_small_beside(cents: Int, pledge: Int) -> Bool {
+  dollar_below = (cents - 1).floor_div(100) * 100
+  dollar_below * 100 < pledge
+}
+
 // Whether this reviewer may send the applicant more, and sees value in doing so.
 pub spec fn Opinion.wants(self, standing: Standing) -> Bool {
   not @has_conflict

@@ -62,11 +62,12 @@ pub spec fn is_unbroken(contest: Contest, moves: [Move]) -> Bool {
   is_unbroken(contest, earlier) and lead_to(contest, earlier, last.unspent, last.standings)
 }
 
-// A gift is at most a step. It goes where its reviewer sees the most remaining value, and no
-// further than they see any.
+// A gift is at most the round's step, and is small beside its donor's pledge. It goes where its
+// reviewer sees the most remaining value, and no further than they see any.
 pub spec fn is_due(contest: Contest, step: Int, standings: [Standing], gift: Gift) -> Bool {
   contest.permits(gift)
     and 0 < gift.cents <= step
+    and choices.is_small_beside(gift.cents, contest.donors[gift.donor].funds)
     and choices.values_most(contest.opinions[gift.reviewer], standings, gift.applicant)
     and contest.opinions[gift.reviewer][gift.applicant].curve is some(curve)
     and standings[gift.applicant].received + gift.cents <= curve.reach

@@ -51,12 +51,18 @@ fn Model.step(self) -> Int {
   step
 }
 
+fn Model.own_step(self, funds: Cents) -> Int {
+  var hundredth = 0
+  while hundredth * 100 < funds { hundredth += 100 }
+  min(@step(), hundredth)
+}
+
 fn Model.turn(self, donor: Size) -> Gift? {
   Donor { funds, weights } = @contest.donors[donor]
   left = funds - @total(gift => gift.donor == donor)
   if left == 0 { return none }
 
-  step = @step()
+  step = @own_step(funds)
   reviewer = try positions(weights.size)
     .filter(each => weights[each] > 0 and @pick(each) is not none)
     .min_by(each => {
@@ -180,8 +186,8 @@ test "every step agrees with the plain model" {
 }
 
 test "steps of over a dollar agree with the plain model too" {
-  var rng = random.new(3), steps = Set<Int>()
-  for _ in 0..1_000 {
+  var rng = random.new(3), steps = Set<(Int, Int)>()
+  for _ in 0..2_000 {
     // A large donor who trusts nobody makes the step larger, and gives the model no more to do.
     small = any_contest(edit rng)
     idle = Donor {
@@ -189,13 +195,19 @@ test "steps of over a dollar agree with the plain model too" {
       weights: small.opinions.map(_ => Weight(0)),
     }
 
-    contest = Contest { ..small, donors: small.donors + [idle] }
+    // A donor's own step passes a dollar once they pledge over $100.
+    donors =
+      small.donors.map(donor => Donor { ..donor, funds: donor.funds + 10_000 * rng.below(5) })
+    contest = Contest { ..small, donors: donors + [idle] }
     real = allocation.allocate(contest)
     expect real.gifts == modeled(contest).gifts
-    steps.add(real.step)
+    for gift in real.gifts { steps.add((real.step, gift.cents)) }
   }
 
-  expect steps.has_all(Set.of([200, 300, 400]))
+  // Each of these rounds' steps is reached, and so is every donor's step that's smaller.
+  for step in [200, 300, 400] {
+    for own in 100..=step by 100 { expect steps.has((step, own)) }
+  }
 }
 
 test "the results mark just those who had money taken back and end with nothing" {
