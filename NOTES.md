@@ -1,11 +1,6 @@
 # Notes
 
 ## Open questions about the spec
-2. **Should a step depend on its own donor's pledge?** Today it's a ten-thousandth of all the funds,
-   even those that can't be spent. In a $1,000,000 round, a $100 pledge is one step, so with equal
-   weights all of it follows the reviewer whose name comes first. And a $1 billion pledge that trusts
-   nobody turns another donor's $6,000 and $2,000 into $8,000 and nothing. A step for each donor
-   would mend both, and would change the grants of future rounds.
 3. **May a reviewer with a conflict also manage the applicants?** Today one who's on the committee
    can't lift their own conflict. But they can swap two applicants' names, or enter one again, and
    then direct money to it, since a conflict belongs to an entry. Keeping reviewers off the committee
@@ -36,6 +31,7 @@
 8. Closing marks an applicant as dropped exactly when it lost its money for being short of its
    minimum and ended with nothing.
 9. No applicant but a hopeless one is dropped while a hopeless one holds money.
+10. No step is larger than its donor's step.
 
 ## Other rules
 - A donor's weights divide that donor's money among reviewers, and each step follows one reviewer's

@@ -383,16 +383,17 @@ fn Ledger.next_gift(self, donor: Size, edit is_done: List<Bool>) -> Gift? {
 
   if @unspent[donor] == 0 { return none }
 
+  step = choices.donor_step(@step, @contest.donors[donor].funds)
   loop {
     decreases is_done.count(done => not done)
 
     weights = @contest.donors[donor].weights
-    reviewer = try choices.next_reviewer(weights, @directed[donor], is_done, @step)
+    reviewer = try choices.next_reviewer(weights, @directed[donor], is_done, step)
     opinions = @contest.opinions[reviewer]
     if choices.favorite(opinions, @standings) is some(applicant) {
       curve = opinions[applicant].curve else panic("a favorite has a curve")
       room = curve.reach - @standings[applicant].received
-      return Gift { donor, reviewer, applicant, cents: min(@step, min(@unspent[donor], room)) }
+      return Gift { donor, reviewer, applicant, cents: min(step, min(@unspent[donor], room)) }
     }
 
     is_done[reviewer] = true

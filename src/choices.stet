@@ -13,7 +13,7 @@ pub data Opinion { curve: Curve?, has_conflict: Bool }
 // until its second try, and `was_dropped` stays set.
 pub data Standing { received: Cents = 0, is_out: Bool = false, was_dropped: Bool = false }
 
-// A step is a dollar, or as many whole dollars as it takes to spend `funds` in 10,000 steps.
+// A round's step is a dollar, or as many dollars as it takes to spend `funds` in 10,000 steps.
 pub spec fn is_step_for(step: Int, funds: Int) -> Bool {
   step >= 100
     and step % 100 == 0
@@ -32,6 +32,14 @@ pub fn step_for(funds: Int) -> Int {
 pub spec fn is_small_beside(cents: Int, pledge: Int) -> Bool {
   dollar_below = (cents - 1).floor_div(100) * 100
   dollar_below * 100 < pledge
+}
+
+// A donor's own step, which lets even a small pledge be divided by its weights.
+pub fn donor_step(round_step: Int, pledge: Cents) -> Int {
+  claim result <= round_step and is_small_beside(result, pledge)
+  claim result == round_step or not is_small_beside(result + 1, pledge)
+
+  min(round_step, 100 * pledge.ceil_div(100 * 100))
 }
 
 // Whether this reviewer may send the applicant more, and sees value in doing so.

@@ -7,6 +7,11 @@ test "a step is a dollar, until that would take over 10,000 steps" {
   expect step_for(1_000_001) == 200 and step_for(100_000_000) == 10_000
 }
 
+test "a donor's step is a hundredth of their pledge in whole dollars, or the round's if it's less" {
+  expect donor_step(500, 1) == 100 and donor_step(500, 10_000) == 100
+  expect donor_step(500, 10_001) == 200 and donor_step(500, 50_001) == 500
+}
+
 test "the favorite is the applicant whose next dollar is worth the most" {
   opinions = [line(100, 0, 1_000), flat(40, 5_000)]
   expect favorite(opinions, having([599, 0])) == 0
