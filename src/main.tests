@@ -46,6 +46,8 @@ fn Round.set_roles(self, name: Str, roles: [Str]) -> Int {
   @chair.put("{@path}/people/{name}", body).status()
 }
 
+fn Round.remove(self, name: Str) -> Int { @chair.delete("{@path}/people/{name}").status() }
+
 // Signs someone up, and seats them.
 fn Round.add(self, name: Str, role: Str) -> TestClient {
   client = sign_up(name)
@@ -256,8 +258,7 @@ test "curves go when their reviewer or their applicant does" with scenarios {
     round = found_round()
     (rita, pantry) = (round.add("rita", "reviewer"), round.enter("Pantry"))
     expect draw(rita, pantry, 9, 0, 500).status() == 204
-    expect round.set_roles("rita", ["donor"]) == 204
-      and round.set_roles("rita", ["reviewer"]) == 204
+    expect round.remove("rita") == 204 and round.set_roles("rita", ["reviewer"]) == 204
     expect rita.get("{round.path}/curves").json_at("curves.0.points") == "null"
 
     expect draw(rita, pantry, 9, 0, 500).status() == 204
@@ -287,7 +288,7 @@ test "a donor pledges funds, and weights the round's reviewers" with scenarios {
     expect dan.get(pledge).body == `{"cents":900,"weights":{"raj":0,"rita":3}}`
     expect round.chair.get(pledge).status() == 403
 
-    expect round.set_roles("dan", ["reviewer"]) == 204 and round.set_roles("dan", ["donor"]) == 204
+    expect round.remove("dan") == 204 and round.set_roles("dan", ["donor"]) == 204
     expect dan.get(pledge).int_at("cents") == 0
   })
 }
@@ -579,6 +580,79 @@ test "a huge pledge that trusts nobody doesn't upset a small donor's weights" wi
     closed = round.close()
     expect closed.int_at("step_cents") == 10_000_100 and grants_in(closed) == [600_000, 200_000]
     expect closed.int_at("donors.0.unspent_cents") == 100_000_000_000
+  })
+}
+
+// Rita and Dee have done their work, and then been left with only a place on the committee.
+fn round_with_kept_work() -> Spring {
+  split = split_round(dans: (800_000, `{"rita":1,"raj":1}`), dees: (100_000, `{"raj":1}`))
+  for name in ["rita", "dee"] { expect split.round.set_roles(name, ["committee"]) == 204 }
+  split
+}
+
+fn Round.restore_roles(self) -> List<Int> {
+  [@set_roles("rita", ["reviewer"]), @set_roles("dee", ["donor"])]
+}
+
+test "work is sealed while its owner lacks the role, and returns with the role" with scenarios {
+  with_server(() => {
+    Spring { round, rita, dee, pantry, .. } = round_with_kept_work()
+    (curves, pledge) = ("{round.path}/curves", "{round.path}/pledge")
+    for reply in [
+      rita.get(curves),
+      draw(rita, pantry, 1, 0, 500),
+      rita.delete("{pantry}/curve"),
+      dee.get(pledge),
+      round.pledge(dee, 1, `{}`),
+    ] {
+      expect reply.status() == 403
+    }
+
+    expect round.chair.get("{round.path}/progress").body
+      == `{"reviewers":[{"name":"raj","curves":1}],"donors":[{"name":"dan","pledged_cents":800000}]}`
+
+    kill()
+    start([])
+    expect round.restore_roles() == [204, 204]
+    expect rita.get(curves).json_at("curves.0.points")
+      == `[{"cents":0,"value":5},{"cents":200000000,"value":5}]`
+    expect dee.get(pledge).body == `{"cents":100000,"weights":{"raj":1,"rita":0}}`
+    expect grants_in(round.close()) == [400_000, 500_000]
+  })
+}
+
+test "removing someone from an open round erases their kept work" with scenarios {
+  with_server(() => {
+    Spring { round, rita, dee, .. } = round_with_kept_work()
+    expect round.remove("rita") == 204 and round.remove("dee") == 204
+    expect round.restore_roles() == [204, 204]
+    expect rita.get("{round.path}/curves").json_at("curves.0.points") == "null"
+    expect dee.get("{round.path}/pledge").body == `{"cents":0,"weights":{"raj":0,"rita":0}}`
+  })
+}
+
+test "withdrawing an applicant erases just its own kept curves" with scenarios {
+  with_server(() => {
+    Spring { round, pantry, clinic, .. } = round_with_kept_work()
+    (withdrawn, left) = each((pantry, 0), (clinic, 1))
+    expect round.chair.delete(withdrawn).status() == 204 and round.restore_roles() == [204, 204]
+    progress = round.chair.get("{round.path}/progress")
+    expect progress.text_at("reviewers.1.name") == "rita"
+    expect progress.int_at("reviewers.1.curves") == left
+  })
+}
+
+test "kept work moves no money, and doesn't keep its owner in a closed round" with scenarios {
+  with_server(() => {
+    round = round_with_kept_work().round
+    closed = round.close()
+    expect closed.int_at("supplied_cents") == 800_000 and grants_in(closed) == [0, 800_000]
+    expect closed.json_at("donors") == `[{"donor":"dan","supplied_cents":800000,"unspent_cents":0}]`
+    expect round.restore_roles() == [409, 409]
+
+    expect round.remove("rita") == 204 and round.remove("dee") == 204
+    expect round.chair.get(round.path).json_at("committee") == `["chair"]`
+    expect round.chair.get("{round.path}/results").body == closed.body
   })
 }
 
