@@ -45,25 +45,44 @@ pub fn may_lift_conflicts(before: State, after: State, author: Str) -> Bool {
   })
 }
 
-// Someone else removes a curve only along with its applicant or its reviewer's role.
+// Its reviewer changes a curve only while they have the role. Otherwise it's erased only along with
+// their seat or its applicant, and never by setting roles, even their own.
 pub fn may_change_curves(before: State, after: State, author: Str) -> Bool {
   after.curves.all_changes(before.curves, ((round, reviewer, applicant), _, curve) => {
-    is_in_use =
-      after.has_role(round, reviewer, :reviewer) and after.applicants.has((round, applicant))
+    seat = after.seats.get((round, reviewer))
+    has_applicant = after.applicants.has((round, applicant))
+    is_at_work = reviewer == author
+      and after.has_role(round, reviewer, :reviewer)
+      and seat == before.seats.get((round, reviewer))
     match curve {
-      some(sealed) => reviewer == author and sealed.owner == reviewer and is_in_use
-      none => reviewer == author or not is_in_use
+      some(sealed) => is_at_work and sealed.owner == reviewer and has_applicant
+      none => is_at_work or seat is none or not has_applicant
     }
   })
 }
 
 pub fn may_change_pledges(before: State, after: State, author: Str) -> Bool {
-  after.pledges.all_changes(before.pledges, ((round, donor), _, pledge) => {
-    is_donor = after.has_role(round, donor, :donor)
-    match pledge {
-      some(new) => donor == author and new.trust.owner == donor and is_donor
-      none => not is_donor
-    }
+  after.pledges.all_changes(before.pledges, ((round, donor), _, pledge) => match pledge {
+    some(new) =>
+      donor == author and new.trust.owner == donor and after.has_role(round, donor, :donor)
+    none => not after.seats.has((round, donor))
+  })
+}
+
+// Whoever leaves an open round takes all of their work along, whatever their roles were by then.
+pub fn erases_leavers_work(before: State, after: State) -> Bool {
+  after.seats.all_changes(before.seats, ((round, member), _, seat) => {
+    seat is not none
+      or before.is_sealed(round)
+      or (after.curves.count_under((round, member)) == 0 and not after.pledges.has((round, member)))
+  })
+}
+
+// Nobody in a round keeps a curve for an applicant that's withdrawn, whatever their roles.
+pub fn erases_withdrawn_curves(before: State, after: State) -> Bool {
+  after.applicants.all_changes(before.applicants, ((round, applicant), _, row) => {
+    row is not none or after.seats.keys_in(:under(round))
+      .all(((_, member)) => { not after.curves.has((round, member, applicant)) })
   })
 }
 

@@ -112,6 +112,61 @@ test "only its donor changes a pledge" {
   expect not before.allows("chair", state => state.pledges.remove(("spring", "dan")))
 }
 
+// Rita has drawn a curve and made a pledge, and now has these roles.
+fn round_with_work(roles: [Role]) -> State {
+  var state = open_round()
+  state.draw("rita", owner: "rita")
+  state.pledge("rita", 900)
+  state.set_roles("rita", roles)
+  state
+}
+
+fn State.set_roles(edit self, member: Str, roles: [Role]) {
+  @seats.put(("spring", member), Seat { name: member, roles: copy roles })
+}
+
+fn State.erase_curve(edit self) { @curves.remove(("spring", "rita", "pantry")) }
+
+fn State.erase_pledge(edit self) { @pledges.remove(("spring", "rita")) }
+
+test "setting someone's roles erases nothing, even if they do it themselves" {
+  (before, author) = (round_with_work(Role.all), each("chair", "rita"))
+  roles = [each(Role.all)]
+  expect before.allows(author, state => state.set_roles("rita", roles))
+  expect not before.allows(author, state => {
+    state.set_roles("rita", roles)
+    if each(false, true) { state.erase_curve() } else { state.erase_pledge() }
+  })
+}
+
+test "not even its owner changes kept work" {
+  before = round_with_work([:committee])
+  expect not before.allows("rita", state => state.erase_curve())
+  expect not before.allows("rita", state => state.erase_pledge())
+  expect not before.allows("rita", state => state.pledge("rita", 1))
+}
+
+test "leaving an open round erases one's work" {
+  (keeps_curve, keeps_pledge) = (each(false, true), each(false, true))
+  is_allowed = round_with_work([each(Role.all)]).allows("chair", state => {
+    state.seats.remove(("spring", "rita"))
+    if not keeps_curve { state.erase_curve() }
+    if not keeps_pledge { state.erase_pledge() }
+  })
+
+  expect is_allowed == not (keeps_curve or keeps_pledge)
+}
+
+test "withdrawing an applicant erases its curves" {
+  erases = each(false, true)
+  is_allowed = round_with_work([each(Role.all)]).allows("chair", state => {
+    state.applicants.remove(("spring", "pantry"))
+    if erases { state.erase_curve() }
+  })
+
+  expect is_allowed == erases
+}
+
 fn State.seal(edit self, is_sealed: Bool = true) {
   expect @rounds.update("spring", round => { round.is_sealed = is_sealed })
 }

@@ -123,6 +123,18 @@ pub State is saved_state.Stored {
     )
     proved require kept_pledges
 
+    kept_leaving = tx.keeps_rule(
+      "leaving an open round erases one's work",
+      rules.erases_leavers_work(before, after),
+    )
+    proved require kept_leaving
+
+    kept_withdrawing = tx.keeps_rule(
+      "withdrawing an applicant erases its curves",
+      rules.erases_withdrawn_curves(before, after),
+    )
+    proved require kept_withdrawing
+
     kept_inputs = tx.keeps_rule(
       "nothing that went into a sealed round changes",
       rules.leaves_sealed_rounds_alone(before, after),
