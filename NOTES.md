@@ -10,9 +10,6 @@
    curves are then refused, their rounds stick at `closing`, and only more memory helps. A stranger
    can also seat you as a donor in 1,000 rounds and close them, and you can never leave those. Having
    the operator say who may found rounds would stop both.
-5. **Should taking away a role erase someone's work?** Today it does, at once and for good. Sending
-   `{"roles":["committee"]}` for a reviewer, meaning to add that role, erases all of their curves.
-   They could be kept and ignored instead, as donors' weights for that reviewer are.
 6. **Are the results' hints about weights acceptable?** They can be exact. Where two reviewers back
    different applicants, a donor's shares of $3,000 and $1,000 are their weights of 3 and 1. And the
    money left unspent without a reviewer can be just the pledge of the donor who trusted only them.
@@ -32,6 +29,8 @@
    minimum and ended with nothing.
 9. No applicant but a hopeless one is dropped while a hopeless one holds money.
 10. No step is larger than its donor's step.
+11. Setting someone's roles never erases their curves or pledge, and work whose owner lacks the role
+    moves no money.
 
 ## Other rules
 - A donor's weights divide that donor's money among reviewers, and each step follows one reviewer's
@@ -53,9 +52,12 @@
 - One person may have several roles, and a round always keeps someone on its committee.
 - A missing curve means no value, a missing weight is 0, and a donor who hasn't pledged supplies 0.
 - A reviewer can't draw a curve where they have a conflict. One drawn earlier is kept, and ignored.
-- Losing a role erases that person's curves or pledge, but not their conflicts. Donors' weights for a
-  removed reviewer are ignored, and count again if that reviewer comes back.
-- Withdrawing an applicant erases its curves and conflicts.
+- Removing someone from an open round erases their curves and pledge, kept work included, but not
+  their conflicts. Donors' weights for someone who is no longer a reviewer are ignored, and count again
+  if that reviewer comes back.
+- Someone with only kept work can be removed from a closed round. That work stays stored, as all of a
+  closed round's does, and nobody can ever read it.
+- Withdrawing an applicant erases its conflicts and its curves, including kept ones.
 - A tie in value goes to the applicant with less money, and then to the one entered first. A tie for
   being dropped goes against the one entered last. A tie between reviewers goes by their names.
 - Without a reviewer, their share passes to each donor's other reviewers. The money of a donor who

@@ -78,12 +78,19 @@ fn withdraw(caller: SignedIn<Text>, request: Request, round: Str, applicant: Str
     state.must_be_open(round)
     state.applicants.remove((round, applicant))
     _ = state.conflicts.remove_range(:under((round, applicant)))
-    for reviewer in state.people(round, :reviewer) {
-      state.curves.remove((round, reviewer.id, applicant))
-    }
-
+    erase_curves(edit state, round, applicant)
     http.empty(204)
   })
+}
+
+// This goes through every seat, since someone who is no longer a reviewer may still have a curve.
+fn erase_curves(edit state: State, round: Str, applicant: Str) {
+  seats = state.seats.keys_in(:under(round))
+  for done, (_, member) in seats {
+    invariant every i in 0..done { state.curves.row((round, seats[i].1, applicant)) is none }
+
+    state.curves.remove((round, member, applicant))
+  }
 }
 
 fn declare_conflict(

@@ -134,11 +134,12 @@ fn set_roles(
       state.seats.insert((round, person.id), Seat { name: person.name, roles })
     }
 
-    if was_reviewer and not roles.has(:reviewer) {
+    // Work outlasts its owner's role, but not their seat. A sealed round's stays as it is.
+    if roles.is_empty() and not state.is_sealed(round) {
       _ = state.curves.remove_range(:under((round, person.id)))
+      state.pledges.remove((round, person.id))
     }
 
-    if was_donor and not roles.has(:donor) { state.pledges.remove((round, person.id)) }
     http.empty(204)
   })
 }

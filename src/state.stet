@@ -51,6 +51,7 @@ pub fn Trust.in_reviewer(self, id: Str) -> Weight { @weights.get(id) else 0 }
 pub data Pledge { cents: Cents, trust: Private<Trust> }
 
 // Any module can find, count and save a `Private` row, but only access.stet can look inside one.
+// Curves and pledges are kept while their owners lack the role, so reach them through `people`.
 pub data State {
   rounds: store.Table<Text, Round, store.InMemory, RoundIndexes> = store.Table(),
 
