@@ -85,6 +85,30 @@ test "someone who was seated can leave, but can't remove anyone else" with scena
   })
 }
 
+fn try_founding(founder: TestClient) -> Reply { founder.post("/rounds", `{"title":"Fall"}`) }
+
+fn is_turned_away(reply: Reply) -> Bool {
+  reply.status() == 403 and reply.text_at("error") == "not_a_founder"
+}
+
+test "the operator says who may found rounds, and nothing else is affected" with scenarios {
+  with_server(() => {
+    (zeds, chair) = (found_round("zed"), sign_up("chair"))
+    start(["FOUNDERS=Chair,ann"])
+    founded = try_founding(chair)
+    expect founded.status() == 201 and is_turned_away(try_founding(zeds.chair))
+    expect zeds.chair.get("/rounds").int_at("rounds.size") == 1
+
+    _ = zeds.enter("Pantry")
+    expect zeds.set_roles("chair", ["donor"]) == 204 and zeds.close().status() == 200
+    _ = Round { path: "/rounds/{founded.text_at("id")}", chair }.add("newcomer", "reviewer")
+
+    start(["FOUNDERS="])
+    expect is_turned_away(try_founding(chair))
+    expect anonymous().post("/rounds", `{"title":"Fall"}`).status() == 401
+  })
+}
+
 fn join_as(name: Str, route: Str = "/join") -> Reply {
   anonymous()
     .post(route, json.object().put("name", name).put("password", "a long password").finish())
