@@ -12,6 +12,7 @@ import server/saved_state
 import ./access
 import ./accounts
 import ./applicants
+import ./founders
 import ./pledges
 import ./privacy
 import ./results
@@ -40,11 +41,12 @@ fn main() {
   system.private_file_modes()  // so that this machine's other users can't read what it saves
   host = settings.host("HOST") else "127.0.0.1"
   port = settings.port("PORT") else 8080
+  allowed = founders.from_settings()
   http_config = http.Config { max_body: 65_536 }
 
   // Check the settings first, since opening the data may upgrade it, and that can't be undone.
   http_config.validate(host)
-  with saved_state.Store = database.open() {
+  with settings.Given = settings.give(allowed), saved_state.Store = database.open() {
     cores.each(config.core_count(port), _ => {
       http.serve(
         host,

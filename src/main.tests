@@ -149,9 +149,46 @@ test "whoever can sign up can be named in every route that takes a name" with sc
   })
 }
 
+test "a name in FOUNDERS lets in just the account that it would log in to" with scenarios {
+  with_server(() => {
+    people = ["ann", "anne", "Émile", "straße", "İpek", "mary ann"].map(name => {
+      joined = join_as(name)
+      (joined.text_at("id"), as_user(name).with_login(joined))
+    })
+
+    var found = 0
+    for name in [
+      "ANN", "an", "éMILE", "emile", "STRASSE", "Straße", "ipek", "Mary Ann", "mary", "*",
+    ] {
+      start(["FOUNDERS=nobody, {name} ,"])
+      login = join_as(name, route: "/login")
+      for (id, person) in people {
+        is_listed = login.status() == 200 and login.text_at("id") == id
+        reply = try_founding(person)
+        expect if is_listed { reply.status() == 201 } else { is_turned_away(reply) }
+        if is_listed { found += 1 }
+      }
+    }
+
+    expect found == 4
+  })
+}
+
+test "someone who isn't a founder is turned away whatever they send" with scenarios {
+  with_server(() => {
+    zed = sign_up("zed")
+    keyed = zed.with_header("idempotency-key", "k")
+    expect try_founding(keyed).status() == 201
+    start([each("FOUNDERS=chair", "FOUNDERS=", "FOUNDERS= , ")])
+    expect is_turned_away(try_founding(keyed)) and is_turned_away(zed.post("/rounds", "\{}"))
+    expect zed.get("/rounds").int_at("rounds.size") == 1
+  })
+}
+
 // The server, with one more route that accepts an address as a name, as earlier releases did.
 fn serve_with_old_join() {
-  with saved_state.Store = database.open() {
+  with settings.Given = settings.give(founders.from_settings()),
+      saved_state.Store = database.open() {
     http.serve("127.0.0.1", 8090, http.Config {}, sign_in, http.coded_errors, router => {
       add_routes(edit router)
       router.with(members.slow, group => group.write("POST /old-join", old_join))
@@ -180,6 +217,13 @@ test "a founder who once joined under an email address can leave, or be removed"
     remover = if each(false, true) { ed } else { vice }
     expect remover.delete(seat).status() == 204
     expect ed.get(round.path).status() == 404
+  })
+}
+
+test "an older account under an email address can be listed as a founder" with scenarios {
+  scenarios.run(old_main, settings: ["FOUNDERS=Ed@example.org"], () => {
+    ed = as_user("ed").with_login(join_as("ed@example.org", route: "/old-join"))
+    expect try_founding(ed).status() == 201 and is_turned_away(try_founding(sign_up("zed")))
   })
 }
 

@@ -4,10 +4,18 @@
 //
 // Those that return a Bool are also proved of every route, by `State.rules` in state.stet.
 import server/saved_state { Tx }
+import ./founders
 import ./outcome { Outcome }
 import ./state { Role, State }
 
 pub fn check(before: State, after: State, edit tx: Tx) {
+  tx.guard_rule(
+    "only those whom the operator lists found rounds",
+    after.rounds.all_changes(before.rounds, (_, earlier, _) => {
+      earlier is not none or founders.may_found(tx.members, tx.user_id)
+    }),
+  )
+
   check_outcomes(before, after, edit tx)
   check_sizes(before, after, edit tx)
 }

@@ -1,10 +1,14 @@
 // These tests break each rule on purpose. The routes never break most of them, so nothing else
 // would notice if one were weakened.
+import settings
 import server/private_rows { Private }
 import ./curves { Point, Points }
+import ./founders { Founders }
 import ./money { Cents }
 import ./outcome { Account, Grant, Outcome, Share }
 import ./state { Applicant, Conflict, Drawing, Pledge, Round, Seat, Trust }
+
+with settings.Given = settings.give(Founders { names: none })
 
 fn State.seat(edit self, member: Str, role: Role) {
   @seats.put(("spring", member), Seat { name: member, roles: [role] })
@@ -63,6 +67,15 @@ test "a member founds at most 1,000 rounds" {
   expect open_round().allows("chair", state => for i in 1..1_000 { state.rounds.put("{i}", round) })
   expect not open_round()
     .allows("chair", state => for i in 0..1_000 { state.rounds.put("{i}", round) })
+}
+
+test "only those whom the operator lists found rounds" {
+  round = Round { title: "Another", founder: "chair" }
+  expect open_round().allows("chair", state => state.rounds.put("fall", round))
+  with settings.Given = settings.give(Founders { names: ["ann"] }) {
+    expect not open_round().allows("chair", state => state.rounds.put("fall", round))
+    expect open_round().allows("chair", state => state.seal())
+  }
 }
 
 test "only the committee enters applicants, and at most 200" {

@@ -1,0 +1,15 @@
+// Who the operator lets found rounds.
+import settings
+import server/members
+
+// `names` is none if anyone may.
+pub data Founders { names: List<Text>? }
+
+pub fn from_settings() -> Founders { Founders { names: settings.list("FOUNDERS") } }
+
+// A name means the account that it would log in to. Earlier releases let people join under an
+// email address, so that may be one which `by_name` doesn't find.
+pub fn may_found(everyone: members.Members, id: Str) -> Bool {
+  names = settings.Given<Founders>.get().names else return true
+  names.any(name => everyone.any_by_name(name) is some(member) and member.id == id)
+}
