@@ -5,11 +5,6 @@
    can't lift their own conflict. But they can swap two applicants' names, or enter one again, and
    then direct money to it, since a conflict belongs to an entry. Keeping reviewers off the committee
    would stop that, though not someone with two accounts.
-4. **Should anyone be able to found a round, and seat people without asking them?** Today a stranger
-   can fill the server's memory: one account did that to a 256 MB server in about 2 minutes. Others'
-   curves are then refused, their rounds stick at `closing`, and only more memory helps. A stranger
-   can also seat you as a donor in 1,000 rounds and close them, and you can never leave those. Having
-   the operator say who may found rounds would stop both.
 6. **Are the results' hints about weights acceptable?** They can be exact. Where two reviewers back
    different applicants, a donor's shares of $3,000 and $1,000 are their weights of 3 and 1. And the
    money left unspent without a reviewer can be just the pledge of the donor who trusted only them.
@@ -31,6 +26,7 @@
 10. No step is larger than its donor's step.
 11. Setting someone's roles never erases their curves or pledge, and work whose owner lacks the role
     moves no money.
+12. When `FOUNDERS` is set, only those it lists found rounds.
 
 ## Other rules
 - A donor's weights divide that donor's money among reviewers, and each step follows one reviewer's
@@ -42,8 +38,11 @@
   round with one reviewer the grants are that reviewer's opinion.
 - Removing a reviewer is tested only after closing, and it changes no grant. Earlier, it could be
   used to probe the curves while they can still be answered.
-- Anyone can sign up and found a round. Names aren't verified, so a committee has to learn from each
-  person which name is theirs. Accounts can't be renamed or deleted, and rounds can't be deleted.
+- Anyone can sign up. Names aren't verified, so a committee has to learn from each person which name
+  is theirs. Accounts can't be renamed or deleted, and rounds can't be deleted.
+- `FOUNDERS` is read at startup. Spaces around its names are ignored, and a name with a comma can't be
+  listed. Someone it leaves out still manages their rounds, but gets the 403 for any `POST /rounds`,
+  even a malformed one, or a repeat of one that once succeeded.
 - A name can't look like an email address, with an @ after its first character, since nothing here
   could confirm it. An older account with such a name can't be given a role, and its owner has to
   sign up again. It can be removed from a round that it founded, by its name as the round shows it.

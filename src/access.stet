@@ -4,11 +4,27 @@ import error
 import server/http
 import server/private_rows
 import server/saved_state { Tx }
+import server/verbs
 import ./allocation { Contest, Donor }
 import ./choices { Opinion }
 import ./curves { Curve, Points }
+import ./founders
 import ./outcome { Entrant, Outcome }
-import ./state { Applicant, Person, Role, State, Trust }
+import ./state { Applicant, database, Person, Role, State, Trust }
+
+// A caller who may found rounds. Others are refused before their request is read.
+pub check Founder { pub readonly caller: http.SignedIn<Text> }
+
+pub Founder is verbs.Caller<Text> {
+  checks = ["founder"]
+  fn admit(take by: http.SignedIn<Text>, _given: (), edit _tx: verbs.NoDatabase) -> Founder {
+    if not founders.may_found(database.members(), by.id) {
+      fail error.forbidden("this server doesn't let you found rounds", code: "not_a_founder")
+    }
+
+    Founder { caller: by }
+  }
+}
 
 // Someone with a seat in a round.
 pub check Viewer {

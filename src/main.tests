@@ -103,7 +103,8 @@ test "the operator says who may found rounds, and nothing else is affected" with
     expect zeds.set_roles("chair", ["donor"]) == 204 and zeds.close().status() == 200
     _ = Round { path: "/rounds/{founded.text_at("id")}", chair }.add("newcomer", "reviewer")
 
-    start(["FOUNDERS="])
+    // In a scene, "FOUNDERS=" would unset it. So test/run.stet tries one that's really empty.
+    start(["FOUNDERS=,"])
     expect is_turned_away(try_founding(chair))
     expect anonymous().post("/rounds", `{"title":"Fall"}`).status() == 401
   })
@@ -179,7 +180,7 @@ test "someone who isn't a founder is turned away whatever they send" with scenar
     zed = sign_up("zed")
     keyed = zed.with_header("idempotency-key", "k")
     expect try_founding(keyed).status() == 201
-    start([each("FOUNDERS=chair", "FOUNDERS=", "FOUNDERS= , ")])
+    start([each("FOUNDERS=chair", "FOUNDERS= , ")])
     expect is_turned_away(try_founding(keyed)) and is_turned_away(zed.post("/rounds", "\{}"))
     expect zed.get("/rounds").int_at("rounds.size") == 1
   })

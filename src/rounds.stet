@@ -37,8 +37,8 @@ fn describe(state: State, id: Str) -> RoundReply {
 
 data NewRound is Json { title: Name }
 
-fn create(caller: SignedIn<Text>, request: Request, new: NewRound) -> Response {
-  database.write(request, caller, (state, tx) => {
+fn create(by: access.Founder, request: Request, new: NewRound) -> Response {
+  database.write(request, by.caller, (state, tx) => {
     id = tx.new_id()
     founder = tx.members.get(tx.user_id) else panic("a signed-in caller is a member")
     state.rounds.insert(id, Round { title: new.title, founder: tx.user_id })

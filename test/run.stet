@@ -26,9 +26,15 @@ data Effect { change_cents: Int }
 data Trial is Json { grants: List<Effect> }
 
 // Starts the server, and waits until it says that it's ready.
-fn start() -> exec.Child {
+fn start(founders: Setting) -> exec.Child {
   program = settings.program("PROGRAM") else panic("PROGRAM isn't set")
-  options = exec.Start { output: :pipe, error: :discard, overrides: exec.any_environment() }
+  options = exec.Start {
+    output: :pipe,
+    error: :discard,
+    settings: [exec.EnvVar { name: "FOUNDERS", value: founders }],
+    overrides: exec.any_environment(),
+  }
+
   :started(server) = exec.start(program, options) else panic("the server didn't start")
   if Exec.stream(server, :output)?.next() is none { panic("the server didn't start") }
   server
@@ -95,7 +101,7 @@ fn fill_round(chair: web.Client) -> Text {
 }
 
 fn main() {
-  var server = start()
+  var server = start(founders: "Chair")
   chair = join("chair")
   round = fill_round(chair)
   _ = chair.get("/rounds/{round}/applicants")
@@ -111,11 +117,17 @@ fn main() {
 
   // The round is really on the disk.
   _ = exec.stop(server, :kill, 0s)
-  server = start()
+  server = start(founders: "")
   if chair.get_json<Results>("/rounds/{round}/results") != results { panic("the results are lost") }
 
   trial = chair.get_json<Trial>("/rounds/{round}/results/without/p0")
   if trial.grants.any(effect => effect.change_cents != 0) { panic("the reviewers all agreed") }
+
+  // FOUNDERS is now set and empty, which a scene can't arrange.
+  founding = web.Request { method: "POST", body: :bytes("application/json", `{"title":"Next"}`) }
+  if not (chair.send("/rounds", founding) is :response(reply) and reply.status == 403) {
+    panic("an empty FOUNDERS let someone found a round")
+  }
 
   // On Windows, :term is a kill.
   stopped = exec.stop(server, :term, 10s)
