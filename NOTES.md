@@ -1,14 +1,7 @@
 # Notes
 
 ## Open questions about the spec
-3. **May a reviewer with a conflict also manage the applicants?** Today one who's on the committee
-   can't lift their own conflict. But they can swap two applicants' names, or enter one again, and
-   then direct money to it, since a conflict belongs to an entry. Keeping reviewers off the committee
-   would stop that, though not someone with two accounts.
-6. **Are the results' hints about weights acceptable?** They can be exact. Where two reviewers back
-   different applicants, a donor's shares of $3,000 and $1,000 are their weights of 3 and 1. And the
-   money left unspent without a reviewer can be just the pledge of the donor who trusted only them.
-   Hiding that would take coarser tracing than the spec asks for.
+None.
 
 ## Rules that must always hold
 1. Grants plus unspent money equal the funds supplied, to the cent, for the round and for each donor.
@@ -34,8 +27,8 @@
 - Short applicants are dropped one at a time, since one's money may lift the others. Hopeless ones
   take steps, get second tries and are marked as dropped like any other.
 - Curves and weights stay sealed for good: closing doesn't open them, even to the committee. But the
-  grants and the tests of removing a reviewer are worked out from them, so they give hints, and in a
-  round with one reviewer the grants are that reviewer's opinion.
+  grants and the tests of removing a reviewer are worked out from them, so they may give away a
+  donor's weights, and in a round with one reviewer the grants are that reviewer's opinion.
 - Removing a reviewer is tested only after closing, and it changes no grant. Earlier, it could be
   used to probe the curves while they can still be answered.
 - Anyone can sign up. Names aren't verified, so a committee has to learn from each person which name
@@ -46,14 +39,15 @@
 - A name can't look like an email address, with an @ after its first character, since nothing here
   could confirm it. An older account with such a name can't be given a role, and its owner has to
   sign up again. It can be removed from a round that it founded, by its name as the round shows it.
-- Applicants have no accounts. The committee enters them, and states their minimums for them.
+- Applicants have no accounts. The committee enters them, and states their minimums for them. It's
+  trusted with those entries, even if one of its members is a reviewer with a conflict.
 - A pledge is only a record. No payment is taken.
 - One person may have several roles, and a round always keeps someone on its committee.
 - A missing curve means no value, a missing weight is 0, and a donor who hasn't pledged supplies 0.
 - A reviewer can't draw a curve where they have a conflict. One drawn earlier is kept, and ignored.
 - Removing someone from an open round erases their curves and pledge, kept work included, but not
   their conflicts. Donors' weights for someone who is no longer a reviewer are ignored, and count again
-  if that reviewer comes back.
+  if that reviewer comes back, unless the donor has pledged anew in between.
 - Someone with only kept work can be removed from a closed round. That work stays stored, as all of a
   closed round's does, and nobody can ever read it.
 - Withdrawing an applicant erases its conflicts and its curves, including kept ones.
@@ -63,7 +57,8 @@
   trusted only them is unspent. The test shows no amounts by donor.
 - Results never say which reviewer directed what.
 - If closing is interrupted, the round stays `closing` and takes no more changes, until the committee
-  asks to close it again. A closed round can't be reopened, but its committee can still change.
+  asks to close it again, and is then allocated by the rules of the release that's running. A closed
+  round can't be reopened, but its committee can still change.
 - After closing, a request that would change the round gets a 409. One that only repeats what's
   already saved still succeeds, unless an open round would refuse it too. A pledge is a repeat if it
   has the same amount, and the same weight for each of the round's reviewers.
