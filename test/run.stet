@@ -11,7 +11,8 @@ import web
 const people = 50
 const applicants = 200
 const billion_dollars = 100_000_000_000
-const pledge = 1_999_999_999  // All of the pledges together are just short of a billion dollars.
+const funds = billion_dollars - 1
+const small_pledge = 1_000_000
 
 data Login is Json { name: Text, password: Text }
 data Joined is Json { token: Text }
@@ -73,6 +74,11 @@ fn curve_for(applicant: Int) -> Curve {
   }
 }
 
+// One donor takes nearly all of the round's 10,000 steps, and each of the others 100 smaller ones.
+fn pledge_of(donor: Int) -> Int {
+  if donor == 0 { funds - (people - 1) * small_pledge } else { small_pledge }
+}
+
 // Returns the round's id. Everyone but the chair is both a reviewer and a donor.
 fn fill_round(chair: web.Client) -> Text {
   round = chair.post_json<Added>("/rounds", `{"title":"Largest"}`).id
@@ -88,8 +94,9 @@ fn fill_round(chair: web.Client) -> Text {
   }
 
   weights = Map.of_pairs(List.filled_by(people, i => ("p{i}", 1_000_000 - i)))
-  _ = tasks.map(members, member => {
-    put(member, "/rounds/{round}/pledge", json.encode(Offer { cents: pledge, weights }))
+  _ = tasks.map_index(people, p => {
+    member = members[p]
+    put(member, "/rounds/{round}/pledge", json.encode(Offer { cents: pledge_of(p), weights }))
     for i, id in ids {
       put(member, "/rounds/{round}/applicants/{id}/curve", json.encode(curve_for(i)))
     }
@@ -109,7 +116,7 @@ fn main() {
   began = Clock.monotonic()
   results = chair.post_json<Results>("/rounds/{round}/close", "\{}")
   Console.print("closing took {Clock.monotonic() - began}")
-  if results.grants.sum(grant => grant.cents) != people * pledge { panic("money was left over") }
+  if results.grants.sum(grant => grant.cents) != funds { panic("money was left over") }
   for i, grant in results.grants {
     if (grant.cents == 0) != has_minimum(i) { panic("the wrong applicants were funded") }
     if grant.is_dropped != has_minimum(i) { panic("the wrong applicants are marked as dropped") }
