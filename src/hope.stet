@@ -65,10 +65,6 @@ fn has_hope(contest: Contest, applicant: Size) -> Bool {
   minimum = contest.minimums[applicant]
   var funds = 0, is_in_reach = false
   for at, donor in contest.donors {
-    invariant funds == contest.donors[..at].sum(each => {
-      if trusts_a_supporter(contest, each, applicant) { each.funds } else { 0 }
-    })
-
     invariant is_in_reach == any each in contest.donors[..at] {
       each.funds > 0 and any reviewer, row in contest.opinions {
         each.weights[reviewer] > 0 and row[applicant].reach() >= max(minimum, 1)

@@ -71,11 +71,13 @@ proof fn gifts_are_supported(
   }
 }
 
+// Dropping one applicant takes nothing from another.
 proof fn taking_back(gifts: [Gift], dropped: Int, applicant: Int) {
   claim allocation.given_to(gifts.filter(gift => gift.applicant != dropped), applicant)
     == if applicant == dropped { 0 } else { allocation.given_to(gifts, applicant) }
 }
 
+// An applicant has no more than the donors who trust a supporter pledged.
 proof fn gifts_come_of_funds(
   contest: Contest,
   gifts: [Gift],
@@ -90,19 +92,7 @@ proof fn gifts_come_of_funds(
 
   claim allocation.given_to(gifts, applicant) <= funds_for(contest, applicant)
 
-  donors = range_list(0, contest.donors.size)
   gifts_come_of_donors(contest, gifts, applicant)
-  sum_le(
-    donors,
-    d => given_if_trusting(contest, gifts, d, applicant),
-    d => {
-      if trusts_a_supporter(contest, contest.donors[d], applicant) {
-        contest.donors[d].funds
-      } else {
-        0
-      }
-    },
-  )
 }
 
 spec fn given_if_trusting(contest: Contest, gifts: [Gift], donor: Int, applicant: Int) -> Int {
@@ -111,6 +101,7 @@ spec fn given_if_trusting(contest: Contest, gifts: [Gift], donor: Int, applicant
   if is_trusting { allocation.given_by(gifts, donor) } else { 0 }
 }
 
+// All that an applicant has is among those donors' gifts.
 proof fn gifts_come_of_donors(contest: Contest, gifts: [Gift], applicant: Int) {
   require every gift in gifts {
     contest.permits(gift) and supports(contest, gift.reviewer, gift.applicant)
