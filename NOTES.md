@@ -4,22 +4,33 @@
 None.
 
 ## Rules that must always hold
+Rules 1 to 5, 9 and 10 hold of closing and of every amendment.
+
 1. Grants plus unspent money equal the funds supplied, to the cent, for the round and for each donor.
 2. A reviewer never directs money to an applicant they have a conflict with.
 3. An applicant gets at least its workable minimum, or nothing.
 4. Released money is allocated again: a donor's money isn't left unspent while a reviewer they trust
-   sees value in an applicant that's still in the running. An applicant is dropped only while it's
-   short, gets a second try, and isn't turned away while its backers have its minimum left.
+   sees value in an applicant that's still in the running, and under any limit that it has. An
+   applicant is dropped only while it's short, gets a second try, and isn't turned away while its
+   backers have its minimum left, unless its limit is 0.
 5. A donor's money goes only where a reviewer they trust sees the most remaining value.
 6. Nobody else can read or write my curves or my weights.
 7. Once a round is closed, nothing that went into it changes, and neither do the results it saved.
 8. Closing marks an applicant as dropped exactly when it lost its money for being short of its
    minimum and ended with nothing.
-9. No applicant but a hopeless one is dropped while a hopeless one holds money.
+9. No applicant but a hopeless one is dropped while a hopeless one holds money. In an amendment, one
+   that already has a grant has met its minimum, so it can't be hopeless for that.
 10. No step is larger than its donor's step.
 11. Setting someone's roles never erases their curves or pledge, and work whose owner lacks the role
     moves no money.
 12. When `FOUNDERS` is set, only those it lists found rounds.
+13. An amendment never lowers a grant, or any donor's share of it, unless it sets that applicant's
+    limit below its grant.
+14. No grant is ever above its limit, and limits only go down.
+15. Only the committee amends a round, and only once it's closed. An amendment is saved whole or not
+    at all, two sent at once act as if one followed the other, and past ones never change.
+16. The awards mark an applicant as dropped exactly when it has nothing, its limit isn't 0, and it was
+    marked in the results or lost money for being short in an amendment.
 
 ## Other rules
 - A donor's weights divide that donor's money among reviewers, and each step follows one reviewer's
@@ -59,8 +70,17 @@ None.
 - If closing is interrupted, the round stays `closing` and takes no more changes, until the committee
   asks to close it again, and is then allocated by the rules of the release that's running. A closed
   round can't be reopened, but its committee can still change.
-- After closing, a request that would change the round gets a 409. One that only repeats what's
-  already saved still succeeds, unless an open round would refuse it too. A pledge is a repeat if it
-  has the same amount, and the same weight for each of the round's reviewers.
+- After closing, a request that would change what went into the round gets a 409. One that only
+  repeats what's already saved still succeeds, unless an open round would refuse it too. A pledge is a
+  repeat if it has the same amount, and the same weight for each of the round's reviewers.
+- An amendment with several faults gets the first of these that applies to any of its limits: the 400,
+  the 404, `not_closed`, `below_minimum`, `limit_raised`, and the 409 for being the 201st. One that
+  only repeats saved limits isn't a new amendment, so it succeeds even after the 200th.
+- Any amendment that's saved hands on all unspent money by the rules of the release that's running,
+  even if it cuts nothing. So it may fund an applicant that closing dropped.
+- In an amendment, a tie in value goes by all that each applicant has, old and new. Ties for a cut's
+  leftover cents go by donors' names as turns do, ignoring the case of A to Z.
+- A round's amendments are worked out one at a time. One that can't get its turn within two minutes
+  gets a 503, and saves nothing.
 - A member can found 1,000 rounds, an applicant can have 200 conflicts, and a title or an applicant's
   name can have 200 characters.
