@@ -6,7 +6,7 @@ import server/private_rows
 import server/saved_state { Tx }
 import server/verbs
 import ./allocation { Contest, Donor }
-import ./choices { Opinion }
+import ./choices { Opening, Opinion }
 import ./curves { Curve, Points }
 import ./founders
 import ./outcome { Entrant, Outcome }
@@ -134,6 +134,7 @@ fn gather(state: State, round: Str, without: Str?) -> Gathered {
 
   // All that they stored reaches the contest, at their own positions.
   claim result.contest.minimums == result.applicants.map(((_, applicant)) => applicant.minimum)
+  claim every opening in result.contest.openings { opening == Opening {} }
   claim result.contest.opinions.size == result.reviewers.size
   claim every r, reviewer in result.reviewers {
     every a, (applicant, _) in result.applicants {
@@ -151,6 +152,7 @@ fn gather(state: State, round: Str, without: Str?) -> Gathered {
   donors = state.people(round, :donor)
   contest = Contest {
     minimums: applicants.map(((_, applicant)) => applicant.minimum),
+    openings: List.filled(applicants.size, Opening {}),
     opinions: reviewers.map(reviewer => applicants.map(((applicant, _)) => Opinion {
       curve: unseal_curve(state, round, reviewer.id, applicant).map(points => Curve(points)),
       has_conflict: state.conflicts.has((round, applicant, reviewer.id)),

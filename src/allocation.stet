@@ -1,5 +1,5 @@
 // Divides the donors' money among the applicants. Everyone is known by their position in a list.
-import ./choices { Opinion, Standing, Weight }
+import ./choices { Opening, Opinion, Standing, Weight }
 import ./history { Move }
 import ./hope
 import ./money { Cents }
@@ -7,10 +7,17 @@ import ./money { Cents }
 // `weights` has one for each reviewer.
 pub data Donor { funds: Cents, weights: List<Weight> }
 
-// All that goes into an allocation. `minimums` has one for each applicant, and `opinions` has a
-// list for each reviewer, with one for each applicant. Donors take turns in this order.
-pub data Contest { minimums: List<Cents>, opinions: List<List<Opinion>>, donors: List<Donor> }
-  where opinions.all(row => row.size == minimums.size)
+// All that goes into an allocation. `minimums` and `openings` have one for each applicant, and a
+// minimum is what it needs on top of what it holds. `opinions` has a list for each reviewer, with
+// one for each applicant. Donors take turns in this order.
+pub data Contest {
+  minimums: List<Cents>,
+  openings: List<Opening>,
+  opinions: List<List<Opinion>>,
+  donors: List<Donor>,
+}
+  where openings.size == minimums.size
+    and opinions.all(row => row.size == minimums.size)
     and donors.all(donor => donor.weights.size == opinions.size)
 
 // One step: a reviewer sends some of a donor's money to an applicant.
@@ -68,19 +75,28 @@ pub spec fn Contest.is_workable(self, standings: [Standing]) -> Bool {
   }
 }
 
+// No applicant is sent money that takes it past its limit.
+pub spec fn Contest.keeps_limits(self, standings: [Standing]) -> Bool {
+  standings.size == @minimums.size and every i, standing in standings {
+    if standing.received > 0 and @openings[i].limit is some(limit) {
+      @openings[i].held + standing.received <= limit
+    }
+  }
+}
+
 // A donor has money left only if none of their reviewers sees any value in placing it.
 pub spec fn Contest.leaves_nothing_idle(self, unspent: [Cents], standings: [Standing]) -> Bool {
   unspent.size == @donors.size and every donor in 0..@donors.size {
     every reviewer in 0..@opinions.size {
       if unspent[donor] > 0 and @donors[donor].weights[reviewer] > 0 {
-        choices.wants_nothing(@opinions[reviewer], standings)
+        choices.wants_nothing(@opinions[reviewer], @openings, standings)
       }
     }
   }
 }
 
-// The donor trusts a reviewer who may send the applicant money, and sees value in all of its
-// minimum.
+// The donor trusts a reviewer who may send the applicant all of its minimum, and sees value in
+// doing so.
 pub spec fn Contest.backs(self, donor: Int, applicant: Int) -> Bool {
   require 0 <= donor < @donors.size and 0 <= applicant < @minimums.size
 
@@ -88,7 +104,7 @@ pub spec fn Contest.backs(self, donor: Int, applicant: Int) -> Bool {
     @donors[donor].weights[reviewer] > 0
       and not row[applicant].has_conflict
       and row[applicant].curve is some(curve)
-      and curve.reach >= @minimums[applicant]
+      and @openings[applicant].has_room(curve, @minimums[applicant])
   }
 }
 
@@ -116,6 +132,7 @@ pub fn allocate(contest: Contest) -> Allocation {
   claim contest.is_balanced(result.gifts, result.unspent, result.standings)
   claim every gift in result.gifts { contest.permits(gift) }
   claim contest.is_workable(result.standings)
+  claim contest.keeps_limits(result.standings)
   claim contest.leaves_nothing_idle(result.unspent, result.standings)
   claim choices.is_step_for(result.step, contest.donors.sum(donor => donor.funds))
   claim terminates
@@ -196,6 +213,7 @@ type Ledger {
   claim every i, standing in @standings { standing.is_out == history.is_out_after(@moves, i) }
   claim @gifts == history.gifts_after(@moves)
   claim @contest.remembers_drops(@moves, @standings)
+  claim @contest.keeps_limits(@standings)
   claim choices.is_step_for(@step, @contest.donors.sum(donor => donor.funds))
   claim @hopeless == hope.flags(@contest)
 
@@ -347,14 +365,17 @@ spec fn Ledger.has_only_added(
     and gifts.is_prefix_of(@gifts)
     and every gift in @gifts[gifts.size..] {
       unspent[gift.donor] > 0
-        and @contest.opinions[gift.reviewer][gift.applicant].wants(standings[gift.applicant])
+        and @contest.opinions[gift.reviewer][gift.applicant].wants(
+          @contest.openings[gift.applicant],
+          standings[gift.applicant],
+        )
     }
 }
 
 spec fn Ledger.are_done(self, is_done: [Bool]) -> Bool {
   is_done.size == @contest.opinions.size and every reviewer in 0..is_done.size {
     if is_done[reviewer] {
-      choices.wants_nothing(@contest.opinions[reviewer], @standings)
+      choices.wants_nothing(@contest.opinions[reviewer], @contest.openings, @standings)
     }
   }
 }
@@ -390,9 +411,9 @@ fn Ledger.next_gift(self, donor: Size, edit is_done: List<Bool>) -> Gift? {
     weights = @contest.donors[donor].weights
     reviewer = try choices.next_reviewer(weights, @directed[donor], is_done, step)
     opinions = @contest.opinions[reviewer]
-    if choices.favorite(opinions, @standings) is some(applicant) {
+    if choices.favorite(opinions, @contest.openings, @standings) is some(applicant) {
       curve = opinions[applicant].curve else panic("a favorite has a curve")
-      room = curve.reach - @standings[applicant].received
+      room = @contest.openings[applicant].room(curve) - @standings[applicant].received
       return Gift { donor, reviewer, applicant, cents: min(step, min(@unspent[donor], room)) }
     }
 

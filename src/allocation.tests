@@ -8,7 +8,7 @@ fn run(
   take opinions: List<List<Opinion>>,
   take donors: List<Donor>,
 ) -> Allocation {
-  allocate(Contest { minimums, opinions, donors })
+  allocate(Contest { openings: minimums.map(_ => Opening {}), minimums, opinions, donors })
 }
 
 fn Allocation.grants(self) -> List<Cents> { @standings.map(standing => standing.received) }
@@ -135,4 +135,28 @@ test "a hopeless applicant is dropped first, though another is further short" {
   // The first has 10% of its minimum. The second has 14%, and can never reach its own.
   allocation = run([10_000, 100_000], [[flat(1, 20_000), flat(2, 14_000)]], [donor(15_000, [1])])
   expect allocation.grants() == [15_000, 0] and not allocation.standings[0].was_dropped
+}
+
+// What each applicant is sent, where one reviewer directs one donor's money.
+fn sent_after(
+  take openings: List<Opening>,
+  take opinions: List<Opinion>,
+  funds: Cents,
+) -> List<Cents> {
+  minimums = openings.map(_ => Cents(0))
+  allocate(Contest { minimums, openings, opinions: [opinions], donors: [donor(funds, [1])] })
+    .grants()
+}
+
+test "a curve is read from what its applicant already holds" {
+  opinions = [line(100, 0, 1_000_000), line(50, 0, 1_000_000)]
+  expect sent_after([Opening { held: 500_000 }, Opening {}], opinions, 300_000)
+    == [100_000, 200_000]
+  expect sent_after([Opening { held: 2_000_000 }, Opening {}], opinions, 300_000) == [0, 300_000]
+}
+
+test "a step stops at a limit, which counts what's already held" {
+  openings: List<Opening> = [Opening { held: 100, limit: 351 }, Opening { limit: 0 }, Opening {}]
+  expect sent_after(openings, [flat(9, 9_000), flat(5, 9_000), flat(1, 9_000)], 1_000)
+    == [251, 0, 749]
 }

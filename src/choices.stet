@@ -9,8 +9,24 @@ pub type Weight = Int where 0 <= it <= 1_000_000
 // What one reviewer thinks of one applicant.
 pub data Opinion { curve: Curve?, has_conflict: Bool }
 
-// How one applicant stands so far. Being dropped sets both flags. `is_out` keeps money from it
-// until its second try, and `was_dropped` stays set.
+// What an applicant already holds when an allocation begins, and the most that it may have in all.
+// At closing it holds nothing, and has no limit.
+pub data Opening { held: Cents = 0, limit: Cents? = none }
+
+// The applicant could be sent this much without passing its limit, or where the curve runs out.
+pub spec fn Opening.has_room(self, curve: Curve, cents: Int) -> Bool {
+  @held + cents <= curve.reach and if @limit is some(limit) { @held + cents <= limit }
+}
+
+// The most that the applicant could be sent along this curve. It's negative if it holds more.
+pub fn Opening.room(self, curve: Curve) -> Int {
+  claim @has_room(curve, result) and not @has_room(curve, result + 1)
+
+  min(curve.reach, @limit else curve.reach) - @held
+}
+
+// How one applicant stands so far. `received` leaves out what it held at the start. Being dropped
+// sets both flags. `is_out` keeps money from it until its second try, and `was_dropped` stays set.
 pub data Standing { received: Cents = 0, is_out: Bool = false, was_dropped: Bool = false }
 
 // A round's step is a dollar, or as many dollars as it takes to spend `funds` in 10,000 steps.
@@ -43,11 +59,11 @@ pub fn donor_step(round_step: Int, pledge: Cents) -> Int {
 }
 
 // Whether this reviewer may send the applicant more, and sees value in doing so.
-pub spec fn Opinion.wants(self, standing: Standing) -> Bool {
+pub spec fn Opinion.wants(self, opening: Opening, standing: Standing) -> Bool {
   not @has_conflict
     and not standing.is_out
     and @curve is some(curve)
-    and standing.received < curve.reach
+    and opening.has_room(curve, standing.received + 1)
 }
 
 // The most that this reviewer would ever bring the applicant to.
@@ -55,57 +71,67 @@ pub fn Opinion.reach(self) -> Cents {
   if @has_conflict { 0 } else { @curve?.reach else 0 }
 }
 
-pub spec fn wants_nothing(opinions: [Opinion], standings: [Standing]) -> Bool {
+pub spec fn wants_nothing(opinions: [Opinion], openings: [Opening], standings: [Standing]) -> Bool {
   opinions.size == standings.size
-    and every i in 0..standings.size { not opinions[i].wants(standings[i]) }
+    and openings.size == standings.size
+    and every i in 0..standings.size { not opinions[i].wants(openings[i], standings[i]) }
 }
 
 // What the applicant's next dollar is worth, or none if this reviewer can't or wouldn't send it.
-fn Opinion.worth(self, standing: Standing) -> Worth? {
-  claim (result is not none) == @wants(standing)
+fn Opinion.worth(self, opening: Opening, standing: Standing) -> Worth? {
+  claim (result is not none) == @wants(opening, standing)
   claim if result is not none {
-    @curve is some(curve) and result == curve.worth_at(standing.received)
+    @curve is some(curve) and result == curve.worth_at(opening.held + standing.received)
   }
 
   if @has_conflict or standing.is_out { return none }
-  (try @curve).worth_at(standing.received)
+  curve = try @curve
+  if standing.received >= opening.room(curve) { return none }
+  curve.worth_at(opening.held + standing.received)
 }
 
 // This reviewer may send the chosen applicant more, and sees no greater value in any other.
-pub spec fn values_most(opinions: [Opinion], standings: [Standing], chosen: Size) -> Bool {
+pub spec fn values_most(
+  opinions: [Opinion],
+  openings: [Opening],
+  standings: [Standing],
+  chosen: Size,
+) -> Bool {
   opinions.size == standings.size
+    and openings.size == standings.size
     and chosen < standings.size
-    and opinions[chosen].worth(standings[chosen]) is some(most)
+    and opinions[chosen].worth(openings[chosen], standings[chosen]) is some(most)
     and every i in 0..standings.size {
-      if opinions[i].worth(standings[i]) is some(other) {
+      if opinions[i].worth(openings[i], standings[i]) is some(other) {
         other.numerator * most.denominator <= most.numerator * other.denominator
       }
     }
 }
 
 // The applicant in which a reviewer sees the most remaining value. A tie goes to the one that has
-// received less, and then to the earlier one.
-pub fn favorite(opinions: [Opinion], standings: [Standing]) -> Size? {
-  require opinions.size == standings.size
-  claim (result is none) == wants_nothing(opinions, standings)
-  claim if result is some(chosen) { values_most(opinions, standings, chosen) }
+// less in all, and then to the earlier one.
+pub fn favorite(opinions: [Opinion], openings: [Opening], standings: [Standing]) -> Size? {
+  require opinions.size == standings.size and openings.size == standings.size
+  claim (result is none) == wants_nothing(opinions, openings, standings)
+  claim if result is some(chosen) { values_most(opinions, openings, standings, chosen) }
 
   var best: (Size, Worth)? = none
   for applicant, standing in standings {
     invariant match best {
-      none => every i in 0..applicant { not opinions[i].wants(standings[i]) }
+      none => every i in 0..applicant { not opinions[i].wants(openings[i], standings[i]) }
       some((chosen, most)) => chosen < applicant
-        and opinions[chosen].worth(standings[chosen]) == some(most)
+        and opinions[chosen].worth(openings[chosen], standings[chosen]) == some(most)
         and every i in 0..applicant {
-          if opinions[i].worth(standings[i]) is some(other) {
+          if opinions[i].worth(openings[i], standings[i]) is some(other) {
             other.numerator * most.denominator <= most.numerator * other.denominator
           }
         }
     }
 
-    worth = opinions[applicant].worth(standing) else continue
+    worth = opinions[applicant].worth(openings[applicant], standing) else continue
     if best is some((leader, to_beat)) {
-      wins_tie = standing.received < standings[leader].received
+      wins_tie = openings[applicant].held + standing.received
+        < openings[leader].held + standings[leader].received
       if to_beat.exceeds(worth) or not (worth.exceeds(to_beat) or wins_tie) { continue }
     }
 

@@ -2,6 +2,11 @@ import ./drawing { conflicted, flat, line, silent }
 
 fn having(amounts: [Cents]) -> List<Standing> { amounts.map(received => Standing { received }) }
 
+// The favorite where nobody held anything at the start, or has a limit.
+fn first_favorite(opinions: [Opinion], standings: [Standing]) -> Size? {
+  favorite(opinions, opinions.map(_ => Opening {}), standings)
+}
+
 test "a step is a dollar, until that would take over 10,000 steps" {
   expect step_for(0) == 100 and step_for(1_000_000) == 100
   expect step_for(1_000_001) == 200 and step_for(100_000_000) == 10_000
@@ -14,21 +19,22 @@ test "a donor's step is a hundredth of their pledge in whole dollars, or the rou
 
 test "the favorite is the applicant whose next dollar is worth the most" {
   opinions = [line(100, 0, 1_000), flat(40, 5_000)]
-  expect favorite(opinions, having([599, 0])) == 0
-  expect favorite(opinions, having([601, 0])) == 1
-  expect favorite(opinions, having([1_000, 5_000])) is none
+  expect first_favorite(opinions, having([599, 0])) == 0
+  expect first_favorite(opinions, having([601, 0])) == 1
+  expect first_favorite(opinions, having([1_000, 5_000])) is none
 }
 
 test "a tie goes to the applicant with less, and then to the earlier one" {
   opinions = [flat(5, 1_000), flat(5, 1_000)]
-  expect favorite(opinions, having([100, 0])) == 1
-  expect favorite(opinions, having([100, 100])) == 0
+  expect first_favorite(opinions, having([100, 0])) == 1
+  expect first_favorite(opinions, having([100, 100])) == 0
+  expect favorite(opinions, [Opening { held: 101 }, Opening {}], having([0, 100])) == 1
 }
 
 test "a conflict, a missing curve or being dropped rules an applicant out" {
   opinions = [conflicted(flat(9, 1_000)), silent, flat(8, 1_000), flat(1, 1_000)]
   standings = [Standing {}, Standing {}, Standing { is_out: true }, Standing {}]
-  expect favorite(opinions, standings) == 3
+  expect first_favorite(opinions, standings) == 3
 }
 
 test "the next reviewer is the one furthest behind their share" {

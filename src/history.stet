@@ -63,14 +63,23 @@ pub spec fn is_unbroken(contest: Contest, moves: [Move]) -> Bool {
 }
 
 // A gift is at most the round's step, and is small beside its donor's pledge. It goes where its
-// reviewer sees the most remaining value, and no further than they see any.
+// reviewer sees the most remaining value, and no further than they see any, or than the
+// applicant's limit.
 pub spec fn is_due(contest: Contest, step: Int, standings: [Standing], gift: Gift) -> Bool {
   contest.permits(gift)
     and 0 < gift.cents <= step
     and choices.is_small_beside(gift.cents, contest.donors[gift.donor].funds)
-    and choices.values_most(contest.opinions[gift.reviewer], standings, gift.applicant)
+    and choices.values_most(
+      contest.opinions[gift.reviewer],
+      contest.openings,
+      standings,
+      gift.applicant,
+    )
     and contest.opinions[gift.reviewer][gift.applicant].curve is some(curve)
-    and standings[gift.applicant].received + gift.cents <= curve.reach
+    and contest.openings[gift.applicant].has_room(
+      curve,
+      standings[gift.applicant].received + gift.cents,
+    )
 }
 
 // An applicant is only dropped while it's the next to drop, and once no more money can be placed.

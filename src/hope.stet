@@ -1,8 +1,9 @@
-// Which applicants could never reach their minimums, whatever became of the others.
+// Which applicants could never reach their minimums, whatever became of the others. Openings play
+// no part: one that holds a grant needs no more, and a limit is either 0 or at least the minimum.
 part proofs/hope
 
 import ./allocation { Contest, Donor, Gift }
-import ./choices { Standing }
+import ./choices { Opening, Standing }
 import ./history { Move }
 import ./money { Cents }
 
@@ -11,7 +12,7 @@ import ./money { Cents }
 pub spec fn supports(contest: Contest, reviewer: Int, applicant: Int) -> Bool {
   0 <= reviewer < contest.opinions.size
     and 0 <= applicant < contest.minimums.size
-    and contest.opinions[reviewer][applicant].wants(Standing {})
+    and contest.opinions[reviewer][applicant].wants(Opening {}, Standing {})
     and any donor in contest.donors { donor.funds > 0 and donor.weights[reviewer] > 0 }
 }
 

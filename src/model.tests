@@ -2,7 +2,7 @@
 // keeps only the gifts and who was dropped, works the rest out, and calls none of the real code.
 import random
 import ./allocation { Contest, Donor, Gift }
-import ./choices { Opinion, Weight }
+import ./choices { Opening, Opinion, Weight }
 import ./curves { Curve, Point, Points, Value }
 import ./money { Cents }
 import ./outcome { Entrant }
@@ -20,6 +20,10 @@ fn Model.total(self, counts: fn(Gift) -> Bool) -> Int {
 
 fn Model.received(self, applicant: Size) -> Int { @total(gift => gift.applicant == applicant) }
 
+fn Model.in_all(self, applicant: Size) -> Int {
+  @contest.openings[applicant].held + @received(applicant)
+}
+
 // The numbers here are small enough that equal fractions give equal floats, and no others do.
 fn height(points: [Point], cents: Int) -> F64 {
   for i in 1..points.size {
@@ -36,13 +40,14 @@ fn height(points: [Point], cents: Int) -> F64 {
 fn Model.value(self, reviewer: Size, applicant: Size, cents: Int) -> F64 {
   opinion = @contest.opinions[reviewer][applicant]
   if opinion.has_conflict or @out.has(applicant) { return 0.0 }
+  if @contest.openings[applicant].limit is some(limit) and cents >= limit { return 0.0 }
   height((opinion.curve else return 0.0).points, cents)
 }
 
 fn Model.pick(self, reviewer: Size) -> Size? {
   positions(@contest.minimums.size)
-    .filter(applicant => @value(reviewer, applicant, @received(applicant)) > 0.0)
-    .min_by(applicant => (-@value(reviewer, applicant, @received(applicant)), @received(applicant)))
+    .filter(applicant => @value(reviewer, applicant, @in_all(applicant)) > 0.0)
+    .min_by(applicant => (-@value(reviewer, applicant, @in_all(applicant)), @in_all(applicant)))
 }
 
 fn Model.step(self) -> Int {
@@ -71,7 +76,7 @@ fn Model.turn(self, donor: Size) -> Gift? {
     })
 
   applicant = try @pick(reviewer)
-  had = @received(applicant)
+  had = @in_all(applicant)
   var cents = 0
   while cents < min(step, left) and @value(reviewer, applicant, had + cents) > 0.0 { cents += 1 }
   Gift { donor, reviewer, applicant, cents }
@@ -160,6 +165,7 @@ fn any_contest(edit rng: random.Rng) -> Contest {
   (applicants, reviewers) = (1 + rng.below(5), 1 + rng.below(3))
   Contest {
     minimums: List.filled_by(applicants, _ => any_cents(edit rng, 8)),
+    openings: List.filled(applicants, Opening {}),
     opinions: List.filled_by(
       reviewers,
       _ => List.filled_by(applicants, _ => any_opinion(edit rng)),
@@ -226,4 +232,29 @@ test "the results mark just those who had money taken back and end with nothing"
 
   // The contests reach all four kinds of applicant, including one that wins on its second try.
   expect kinds.size == 4 and kinds.all((_, count) => count >= 10)
+}
+
+test "steps from what's already held, and up to limits, agree with the plain model" {
+  var rng = random.new(4), at_limits = 0
+  for _ in 0..4_000 {
+    fresh = any_contest(edit rng)
+    contest = Contest {
+      ..fresh,
+      openings: fresh.minimums.map(_ => Opening {
+        held: if rng.below(2) == 0 { 0 } else { any_cents(edit rng, 4) },
+        limit: if rng.below(2) == 0 { none } else { any_cents(edit rng, 8) },
+      }),
+    }
+
+    model = modeled(contest)
+    expect allocation.allocate(contest).gifts == model.gifts
+    if model.gifts.any(
+      gift => contest.openings[gift.applicant].limit is some(limit)
+        and limit == model.in_all(gift.applicant)
+    ) {
+      at_limits += 1
+    }
+  }
+
+  expect at_limits > 200  // Limits really do stop steps.
 }

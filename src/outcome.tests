@@ -1,9 +1,11 @@
 import ./allocation { Donor }
+import ./choices { Opening }
 import ./drawing { flat, silent }
 
 test "each grant is traced to the donors whose money it is" {
   contest = Contest {
     minimums: [0, 0, 9_000],
+    openings: List.filled(3, Opening {}),
     opinions: [[flat(9, 400), flat(1, 250), silent], [flat(9, 400), silent, flat(1, 9_000)]],
     donors: [Donor { funds: 1_000, weights: [1, 0] }, Donor { funds: 700, weights: [0, 1] }],
   }
