@@ -1,7 +1,8 @@
-// Compares the allocation with a slow, plain one that's written from README.md's steps. The model
-// keeps only the gifts and who was dropped, works the rest out, and calls none of the real code.
+// Compares the allocation and amendments with slow, plain ones that are written from README.md's
+// steps. The models keep as little as they can, work the rest out, and call none of the real code.
 import random
 import ./allocation { Contest, Donor, Gift }
+import ./awards { Awards, Limit, Limits }
 import ./choices { Opening, Opinion, Weight }
 import ./curves { Curve, Point, Points, Value }
 import ./money { Cents }
@@ -257,4 +258,114 @@ test "steps from what's already held, and up to limits, agree with the plain mod
   }
 
   expect at_limits > 200  // Limits really do stop steps.
+}
+
+// A closed round. `shares[applicant][donor]` is who has whose money, and `ever_dropped` has each
+// applicant that closing marked, or that an amendment took money from for being short.
+data Books {
+  closing: Contest,
+  shares: List<List<Int>>,
+  limits: List<Cents?>,
+  ever_dropped: Set<Size> = Set(),
+}
+
+fn Books.grant(self, applicant: Size) -> Int { @shares[applicant].sum() }
+
+fn Books.unspent(self, donor: Size) -> Int {
+  @closing.donors[donor].funds - @shares.sum(row => row[donor])
+}
+
+fn Books.is_dropped(self, applicant: Size) -> Bool {
+  @grant(applicant) == 0 and @limits[applicant] != 0 and @ever_dropped.has(applicant)
+}
+
+fn Books.limit(edit self, applicant: Size, cents: Cents) {
+  @limits[applicant] = cents
+  (shares, whole) = (copy @shares[applicant], @grant(applicant))
+  if whole <= cents { return }
+
+  cut = whole - cents
+  for donor, share in shares { @shares[applicant][donor] -= share * cut / whole }
+  ranked = positions(shares.size).sorted_by(donor => -(shares[donor] * cut % whole))
+  leftover = @grant(applicant) - cents
+  for donor in ranked[..leftover] { @shares[applicant][donor] -= 1 }
+}
+
+fn Books.hand_on(edit self) {
+  applicants = positions(@shares.size)
+  model = modeled(Contest {
+    minimums: applicants.map(a => Cents(if @grant(a) > 0 { 0 } else { @closing.minimums[a] })),
+    openings: applicants.map(a => Opening { held: @grant(a), limit: @limits[a] }),
+    opinions: @closing.opinions,
+    donors: positions(@closing.donors.size)
+      .map(d => Donor { ..@closing.donors[d], funds: @unspent(d) }),
+  })
+
+  for gift in model.gifts { @shares[gift.applicant][gift.donor] += gift.cents }
+  for gift in model.taken_back { @ever_dropped.add(gift.applicant) }
+}
+
+// Closing is the same as handing on all the money, when nobody has any.
+fn closed_books(closing: Contest) -> Books {
+  var books = Books {
+    closing,
+    shares: closing.minimums.map(_ => List.filled(closing.donors.size, 0)),
+    limits: List<Cents?>.filled(closing.minimums.size, none),
+  }
+
+  books.hand_on()
+  books.ever_dropped = Set.of(positions(books.shares.size).filter(a => books.is_dropped(a)))
+  books
+}
+
+// Any limit that the route would accept.
+fn Books.any_limit(self, edit rng: random.Rng, applicant: Size) -> Cents {
+  cents = min(any_cents(edit rng, 10), @limits[applicant] else 1_000)
+  if cents < @closing.minimums[applicant] { 0 } else { cents }
+}
+
+test "a run of amendments agrees with the plain model" {
+  var rng = random.new(5), seen = Map<Text, Int>()
+  for _ in 0..4_000 {
+    // An idle donor makes the round's step larger, so that each donor's own step matters.
+    small = any_contest(edit rng)
+    idle = Donor { funds: 1_000_000 * rng.below(3), weights: small.opinions.map(_ => Weight(0)) }
+    donors = small.donors.map(donor => Donor { ..donor, funds: donor.funds + 9_500 * rng.below(2) })
+    closing = Contest { ..small, donors: donors + [idle] }
+    applicants = positions(closing.minimums.size)
+    names = positions(closing.donors.size).map(donor => "{donor}")
+    results = outcome.decide(closing, applicants.map(a => Entrant { id: "{a}", name: "" }), names)
+    var real = Awards { outcome: results }, books = closed_books(closing)
+    for _ in 0..3 {
+      var listed = List<Limit>()
+      for a in applicants {
+        if rng.below(3) > 0 { continue }
+        cents = books.any_limit(edit rng, a)
+        listed.push(Limit { applicant: "{a}", cents })
+        books.limit(a, cents)
+      }
+
+      before = real.outcome.grants
+      real = real.amended(Limits.of(listed) else continue, closing)
+      books.hand_on()
+
+      expect real.outcome.step_cents == results.step_cents
+      for d, account in real.outcome.donors { expect account.unspent_cents == books.unspent(d) }
+      for a, grant in real.outcome.grants {
+        expect grant.cents == books.grant(a) and grant.is_dropped == books.is_dropped(a)
+        expect names.map(name => grant.share_of(name)) == books.shares[a]
+        expect real.limits.get(grant.applicant) == books.limits[a]
+
+        if 0 < grant.cents < before[a].cents and grant.shares.size > 1 {
+          seen.increment("shared cut")
+        }
+
+        if 0 < before[a].cents < grant.cents { seen.increment("topped up") }
+        if before[a].is_dropped and grant.cents > 0 { seen.increment("revived") }
+        if grant.is_dropped and not before[a].is_dropped { seen.increment("newly dropped") }
+      }
+    }
+  }
+
+  expect seen.size == 4 and seen.all((_, count) => count >= 10)
 }
