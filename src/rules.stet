@@ -4,9 +4,10 @@
 //
 // Those that return a Bool are also proved of every route, by `State.rules` in state.stet.
 import server/saved_state { Tx }
+import ./awards { Awards }
 import ./founders
 import ./outcome { Outcome }
-import ./state { Role, State }
+import ./state { max_amendments, Role, State }
 
 pub fn check(before: State, after: State, edit tx: Tx) {
   tx.guard_rule(
@@ -17,6 +18,7 @@ pub fn check(before: State, after: State, edit tx: Tx) {
   )
 
   check_outcomes(before, after, edit tx)
+  check_awards(before, after, edit tx)
   check_sizes(before, after, edit tx)
 }
 
@@ -123,20 +125,41 @@ pub fn saves_outcomes_once(before: State, after: State) -> Bool {
   )
 }
 
+pub fn may_amend(before: State, after: State, author: Str) -> Bool {
+  after.amendments.all_changes(before.amendments, ((round, _), earlier, _) => {
+    earlier is none and before.outcomes.has(round) and before.has_role(round, author, :committee)
+  })
+}
+
+pub fn records_changes_to_awards(before: State, after: State) -> Bool {
+  after.awards.all_changes(before.awards, (round, _, saved) => {
+    next = (round, before.amendments.count_under(round) + 1)
+    saved is not none and after.amendments.has(next) and not before.amendments.has(next)
+  })
+}
+
+// Whether each outcome that this change saves, by closing or by amending, passes the test.
+fn all_new_outcomes(before: State, after: State, passes: fn(Str, Outcome) -> Bool) -> Bool {
+  after.outcomes.all_changes(before.outcomes, (round, _, saved) => {
+    saved is some(outcome) and passes(round, outcome)
+  })
+    and after.awards.all_changes(before.awards, (round, _, saved) => {
+      saved is some(amended) and passes(round, amended.outcome)
+    })
+}
+
 // The allocation knows people only by their positions. These compare what comes out of it with the
 // stored pledges and applicants, by name and by id.
 fn check_outcomes(before: State, after: State, edit tx: Tx) {
   tx.guard_rule(
     "grants plus unspent money equal the funds supplied",
-    after.outcomes.all_changes(before.outcomes, (round, _, saved) => {
-      saved is some(outcome) and is_balanced(after, round, outcome)
-    }),
+    all_new_outcomes(before, after, (round, outcome) => is_balanced(after, round, outcome)),
   )
 
   tx.guard_rule(
     "an applicant gets its minimum or nothing",
-    after.outcomes.all_changes(before.outcomes, (round, _, saved) => {
-      saved is some(outcome) and outcome.grants.all(grant => {
+    all_new_outcomes(before, after, (round, outcome) => {
+      outcome.grants.all(grant => {
         after.applicants.get((round, grant.applicant)) is some(applicant)
           and (grant.cents == 0 or grant.cents >= applicant.minimum)
       })
@@ -157,6 +180,39 @@ fn is_balanced(state: State, round: Str, outcome: Outcome) -> Bool {
   outcome.granted() + outcome.unspent() == pledged
     and each_donor_adds_up
     and outcome.grants.all(grant => grant.shares.sum(share => share.cents) == grant.cents)
+}
+
+fn check_awards(before: State, after: State, edit tx: Tx) {
+  tx.guard_rule(
+    "no grant is above its limit, and limits only go down",
+    after.awards.all_changes(before.awards, (round, _, saved) => {
+      saved is some(now) and before.awards_in(round) is some(was) and keeps_limits(was, now)
+    }),
+  )
+
+  tx.guard_rule(
+    "only a limit below a grant lowers it, or any share of it",
+    after.awards.all_changes(before.awards, (round, _, saved) => {
+      saved is some(now) and before.awards_in(round) is some(was) and keeps_grants(was, now)
+    }),
+  )
+}
+
+fn keeps_limits(was: Awards, now: Awards) -> Bool {
+  was.limits.all((id, earlier) => now.limits.get(id) is some(limit) and limit <= earlier)
+    and now.outcome.grants.all(grant => {
+      not (now.limits.get(grant.applicant) is some(limit) and grant.cents > limit)
+    })
+}
+
+fn keeps_grants(was: Awards, now: Awards) -> Bool {
+  was.outcome.grants.all(earlier => {
+    grant =
+      now.outcome.grants.first_where(it => it.applicant == earlier.applicant) else return false
+    if now.limits.get(grant.applicant) is some(limit) and limit < earlier.cents { return true }
+    grant.cents >= earlier.cents
+      and earlier.shares.all(share => grant.share_of(share.donor) >= share.cents)
+  })
 }
 
 // These limits bound what one member can store, and how long an allocation takes.
@@ -197,5 +253,12 @@ fn check_sizes(before: State, after: State, edit tx: Tx) {
       after.conflicts.count_under((round, applicant)) <= 200
     }),
     message: "An applicant can have at most 200 conflicts.",
+  )
+
+  tx.guard_rule(
+    "a round has at most 200 amendments",
+    after.amendments.all_changes(before.amendments, ((round, _), _, _) => {
+      after.amendments.count_under(round) <= max_amendments
+    }),
   )
 }

@@ -2,11 +2,12 @@
 // would notice if one were weakened.
 import settings
 import server/private_rows { Private }
+import ./awards { Limit, Limits }
 import ./curves { Point, Points }
 import ./founders { Founders }
 import ./money { Cents }
 import ./outcome { Account, Grant, Outcome, Share }
-import ./state { Applicant, Conflict, Drawing, Pledge, Round, Seat, Trust }
+import ./state { Amendment, Applicant, Conflict, Drawing, Name, Pledge, Round, Seat, Trust }
 
 with settings.Given = settings.give(Founders { names: none })
 
@@ -236,13 +237,16 @@ test "a sealed round stays sealed, and gets one outcome" {
   }))
 }
 
-// Whether this outcome can be saved, where Dan and Dee each pledged 900 and the pantry needs 500.
-fn can_save(granted: Cents, shares: (Int, Int), unspent: (Cents, Cents)) -> Bool {
-  var before = open_round()
-  before.seat("dee", :donor)
-  for donor in ["dan", "dee"] { before.pledge(donor, 900) }
-  before.seal()
+// Dan and Dee have each pledged 900, and the pantry needs 500.
+fn sealed_round() -> State {
+  var state = open_round()
+  state.seat("dee", :donor)
+  for donor in ["dan", "dee"] { state.pledge(donor, 900) }
+  state.seal()
+  state
+}
 
+fn outcome_of(granted: Cents, shares: (Int, Int), unspent: (Cents, Cents)) -> Outcome {
   grant = Grant {
     applicant: "pantry",
     name: "Pantry",
@@ -256,11 +260,38 @@ fn can_save(granted: Cents, shares: (Int, Int), unspent: (Cents, Cents)) -> Bool
     Account { donor: "dan", supplied_cents: 900, unspent_cents: unspent.0 },
     Account { donor: "dee", supplied_cents: 900, unspent_cents: unspent.1 },
   ]
-  before.allows("chair", state => state.outcomes.put("spring", Outcome {
-    step_cents: 100,
-    grants: [grant],
-    donors,
-  }))
+  Outcome { step_cents: 100, grants: [grant], donors }
+}
+
+// The pantry has this much from Dan and from Dee, and the money balances.
+fn awards_of(dans: Cents, dees: Cents, limit: Cents? = none) -> Awards {
+  var limits = Map<Text, Cents>()
+  if limit is some(cents) { limits["pantry"] = cents }
+  Awards { outcome: outcome_of(dans + dees, (dans, dees), (900 - dans, 900 - dees)), limits }
+}
+
+fn closed_round(dans: Cents = 0, dees: Cents = 0) -> State {
+  var state = sealed_round()
+  state.outcomes.put("spring", awards_of(dans, dees).outcome)
+  state
+}
+
+fn State.record(edit self, number: Int, reason: Name = "Declined") {
+  limits = Limits.of([Limit { applicant: "pantry", cents: 0 }]) else panic("there's one limit")
+  @amendments.put(("spring", number), Amendment { by: "chair", reason, limits, changes: [] })
+}
+
+fn State.amend(edit self, take amended: Awards) {
+  @record(@amendments.size() + 1)
+  @awards.put("spring", amended)
+}
+
+// Whether closing can save this outcome. An amendment has to be given the same answer.
+fn can_save(granted: Cents, shares: (Int, Int), unspent: (Cents, Cents)) -> Bool {
+  outcome = outcome_of(granted, shares, unspent)
+  can_close = sealed_round().allows("chair", state => state.outcomes.put("spring", outcome))
+  expect closed_round().allows("chair", state => state.amend(Awards { outcome })) == can_close
+  can_close
 }
 
 test "grants plus unspent money equal the funds supplied" {
@@ -273,4 +304,38 @@ test "grants plus unspent money equal the funds supplied" {
 test "an applicant gets its minimum or nothing" {
   expect can_save(0, shares: (0, 0), unspent: (900, 900))
   expect not can_save(499, shares: (300, 199), unspent: (600, 701))
+}
+
+test "only the committee amends a round, once it's closed, and at most 200 times" {
+  expect closed_round().allows("chair", state => for i in 1..=200 { state.record(i) })
+  expect not closed_round().allows("chair", state => for i in 1..=201 { state.record(i) })
+  expect not closed_round().allows(each("rita", "dan", "stranger"), state => state.record(1))
+  expect not sealed_round().allows("chair", state => state.record(1))
+}
+
+test "past amendments never change, and the awards change only along with a new one" {
+  var before = closed_round()
+  before.amend(awards_of(0, 0))
+  expect before.allows("chair", state => state.amend(awards_of(500, 0)))
+  expect not before.allows("chair", state => state.awards.put("spring", awards_of(500, 0)))
+  expect not before.allows("chair", state => state.awards.remove("spring"))
+  expect not before.allows("chair", state => state.record(1, reason: "Rewritten"))
+  expect not before.allows("chair", state => state.amendments.remove(("spring", 1)))
+}
+
+test "no grant is above its limit, and limits only go down" {
+  var before = closed_round()
+  expect not before.allows("chair", state => state.amend(awards_of(600, 0, limit: 599)))
+  before.amend(awards_of(0, 0, limit: 600))
+  expect before.allows("chair", state => state.amend(awards_of(600, 0, limit: 600)))
+  expect not before.allows("chair", state => state.amend(awards_of(600, 0, limit: 601)))
+  expect not before.allows("chair", state => state.amend(awards_of(600, 0)))
+}
+
+test "only a limit below a grant lowers it, or any share of it" {
+  before = closed_round(400, 200)
+  expect before.allows("chair", state => state.amend(awards_of(399, 200, limit: 599)))
+  expect before.allows("chair", state => state.amend(awards_of(400, 300)))
+  expect not before.allows("chair", state => state.amend(awards_of(399, 200, limit: 600)))
+  expect not before.allows("chair", state => state.amend(awards_of(399, 300)))
 }

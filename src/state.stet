@@ -4,6 +4,7 @@ import json { Json }
 import server/private_rows { Private }
 import server/saved_state { Tx }
 import server/store
+import ./awards { Awards, Limits }
 import ./choices { Weight }
 import ./curves { Points }
 import ./money { Cents }
@@ -50,6 +51,14 @@ pub fn Trust.in_reviewer(self, id: Str) -> Weight { @weights.get(id) else 0 }
 
 pub data Pledge { cents: Cents, trust: Private<Trust> }
 
+// A grant whose amount an amendment changed.
+pub data Change { applicant: Text, before_cents: Cents, after_cents: Cents }
+
+// `by` is the sender's name.
+pub data Amendment { by: Text, reason: Name, limits: Limits, changes: List<Change> }
+
+pub const max_amendments = 200
+
 // Any module can find, count and save a `Private` row, but only access.stet can look inside one.
 // Curves and pledges are kept while their owners lack the role, so reach them through `people`.
 pub data State {
@@ -72,6 +81,12 @@ pub data State {
 
   // by round
   outcomes: store.Table<Text, Outcome> = store.Table(),
+
+  // by round and number, from 1
+  amendments: store.Table<(Text, Int), Amendment> = store.Table(),
+
+  // by round, for those that have been amended. Read them through `awards_in`.
+  awards: store.Table<Text, Awards> = store.Table(),
 }
 
 pub State is store.Tables
@@ -81,8 +96,17 @@ pub State is saved_state.Stored {
 
   fn rules(before: State, after: State, edit tx: Tx) {
     // A new table won't compile until it's listed here. Give it its rules in rules.stet.
-    State { rounds: _, seats: _, applicants: _, conflicts: _, curves: _, pledges: _, outcomes: _ } =
-      after
+    State {
+      rounds: _,
+      seats: _,
+      applicants: _,
+      conflicts: _,
+      curves: _,
+      pledges: _,
+      outcomes: _,
+      amendments: _,
+      awards: _,
+    } = after
 
     kept_seats = tx.keeps_rule(
       "only the committee seats people",
@@ -151,6 +175,18 @@ pub State is saved_state.Stored {
     )
     proved require kept_outcomes
 
+    kept_amendments = tx.keeps_rule(
+      "only the committee amends a closed round, and past amendments never change",
+      rules.may_amend(before, after, tx.user_id),
+    )
+    proved require kept_amendments
+
+    kept_awards = tx.keeps_rule(
+      "the awards change only along with a new amendment",
+      rules.records_changes_to_awards(before, after),
+    )
+    proved require kept_awards
+
     rules.check(before, after, edit tx)
   }
 }
@@ -178,6 +214,11 @@ pub Status is Json
 
 pub fn State.status(self, round: Str) -> Status {
   if @outcomes.has(round) { :closed } else if @is_sealed(round) { :closing } else { :open }
+}
+
+// How a round's grants stand now, or none if it isn't closed.
+pub fn State.awards_in(self, round: Str) -> Awards? {
+  @awards.get(round) else @outcomes.get(round).map(outcome => Awards { outcome })
 }
 
 pub fn State.has_role(self, round: Str, member: Str, role: Role) -> Bool {
