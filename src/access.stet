@@ -6,6 +6,7 @@ import server/private_rows
 import server/saved_state { Tx }
 import server/verbs
 import ./allocation { Contest, Donor }
+import ./awards { Awards, Limits }
 import ./choices { Opening, Opinion }
 import ./curves { Curve, Points }
 import ./founders
@@ -113,6 +114,16 @@ pub fn allocate(state: State, viewer: Viewer, without: Str? = none) -> Outcome {
   gather(state, viewer.round, without).decide()
 }
 
+// Amends a closed round's awards. This opens everyone's curves and weights too, and only the awards
+// leave it.
+pub fn amend(state: State, viewer: Viewer, before: Awards, listed: Limits) -> Awards {
+  require viewer.roles.has(:committee) and state.is_sealed(viewer.round)
+
+  gathered = gather(state, viewer.round, without: none)
+  if not gathered.lines_up_with(before.outcome) { panic("a closed round keeps its order") }
+  before.amended(listed, gathered.contest)
+}
+
 // A round's contest, and who is at each of its positions.
 data Gathered {
   applicants: List<(Text, Applicant)>,
@@ -124,6 +135,11 @@ data Gathered {
 fn Gathered.decide(self) -> Outcome {
   entrants = @applicants.map(((id, applicant)) => Entrant { id, name: applicant.name })
   outcome.decide(@contest, entrants, @donors.map(donor => donor.name))
+}
+
+fn Gathered.lines_up_with(self, saved: Outcome) -> Bool {
+  saved.grants.map(grant => grant.applicant) == @applicants.map(((id, _)) => id)
+    and saved.donors.map(account => account.donor) == @donors.map(donor => donor.name)
 }
 
 fn gather(state: State, round: Str, without: Str?) -> Gathered {

@@ -21,6 +21,16 @@ fn lists_each_once(limits: [Limit]) -> Bool {
 // `limits` is by applicants' ids. Before any amendment it's empty, and `outcome` is closing's.
 pub data Awards { outcome: Outcome, limits: Map<Text, Cents> = Map() }
 
+pub fn Awards.is_below_minimum(self, limit: Limit) -> Bool {
+  @outcome.grants.any(
+    grant => grant.applicant == limit.applicant and 0 < limit.cents < grant.minimum_cents
+  )
+}
+
+pub fn Awards.is_raised_by(self, limit: Limit) -> Bool {
+  @limits.get(limit.applicant) is some(saved) and limit.cents > saved
+}
+
 // `closing` is the round's contest, whose applicants and donors are in the outcome's order.
 pub fn Awards.amended(self, listed: Limits, closing: Contest) -> Awards {
   require closing.minimums.size == @outcome.grants.size

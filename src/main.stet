@@ -11,6 +11,7 @@ import server/private_rows
 import server/saved_state
 import ./access
 import ./accounts
+import ./amendments
 import ./applicants
 import ./founders
 import ./pledges
@@ -21,7 +22,12 @@ import ./rounds
 import ./state { database }
 
 // Only these functions can open a sealed row, whichever route calls them.
-claim never uses private_rows.read_as except [access.own_curve, access.own_trust, access.allocate]
+claim never uses private_rows.read_as except [
+  access.own_curve,
+  access.own_trust,
+  access.allocate,
+  access.amend,
+]
 
 fn add_routes(edit router: http.Router<Text>) {
   accounts.add_routes(edit router)
@@ -30,6 +36,7 @@ fn add_routes(edit router: http.Router<Text>) {
   reviews.add_routes(edit router)
   pledges.add_routes(edit router)
   results.add_routes(edit router)
+  amendments.add_routes(edit router)
   router.health("/healthz", () => true)
 }
 

@@ -6,6 +6,7 @@ import server/http { SignedIn }
 import server/members
 import server/private_rows { Private }
 import ./access
+import ./amendments
 import ./applicants
 import ./money { Cents }
 import ./pledges
@@ -52,6 +53,7 @@ data Replies {
   pledge: Answer<pledges.Offer>,
   results: Answer<results.ResultsReply>,
   statement: Answer<results.StatementReply>,
+  awards: Answer<amendments.AwardsReply>,
 }
 
 fn replies(state: State, caller: SignedIn<Text>, round: Str, cursor: Str) -> Replies {
@@ -64,11 +66,12 @@ fn replies(state: State, caller: SignedIn<Text>, round: Str, cursor: Str) -> Rep
     pledge: answer(() => pledges.pledge_for(state, caller, round)),
     results: answer(() => results.results_for(state, caller, round)),
     statement: answer(() => results.statement_for(state, caller, round)),
+    awards: answer(() => amendments.awards_for(state, caller, round)),
   }
 }
 
-// Someone else's secret makes no difference to any of those replies. A closed round's results and
-// statements come only of the outcome that it saved.
+// Someone else's secret makes no difference to any of those replies. A closed round's results,
+// awards and statements come only of what it saved.
 pub fn secret_changes_no_reply(
   edit state: State,
   caller: SignedIn<Text>,

@@ -7,15 +7,17 @@ import server/members
 import server/verbs { Verbs }
 import ./access
 import ./accounts
+import ./awards { Awards }
 import ./outcome { Account, Grant, Outcome }
 import ./state { database, Person, State }
+
+// The largest round can take seconds to allocate.
+pub const time_to_allocate = 120s
 
 pub fn add_routes(edit router: http.Router<Text>) {
   router.read("GET /rounds/:round/results", show)
   router.read("GET /rounds/:round/statement", show_statement)
-
-  // The largest round can take seconds to allocate.
-  router.with(http.Options { time_limit: 120s }, group => {
+  router.with(http.Options { time_limit: time_to_allocate }, group => {
     group.write("POST /rounds/:round/close", close)
     group.read("GET /rounds/:round/results/without/:name", try_without)
   })
@@ -46,9 +48,17 @@ fn describe(outcome: Outcome) -> ResultsReply {
   }
 }
 
+fn not_closed() -> error.Error {
+  error.conflict("this round isn't closed yet", code: "not_closed")
+}
+
+// What closing gave, whatever has been amended since.
 fn saved_outcome(state: State, round: Str) -> Outcome {
-  state.outcomes.get(round)
-    else fail error.conflict("this round isn't closed yet", code: "not_closed")
+  state.outcomes.get(round) else fail not_closed()
+}
+
+pub fn current_awards(state: State, round: Str) -> Awards {
+  state.awards_in(round) else fail not_closed()
 }
 
 // An allocation is too long for a change, which holds up every other writer. So one change seals
@@ -95,7 +105,7 @@ pub data StatementReply is Json {
   grants: List<StatementLine>,
 }
 
-// Shows a donor where their own money went.
+// Shows a donor where their own money is, after any amendments.
 fn show_statement(caller: SignedIn<Text>, request: Request, round: Str) -> StatementReply {
   database.read(request, state => statement_for(state, caller, round))
 }
@@ -103,7 +113,7 @@ fn show_statement(caller: SignedIn<Text>, request: Request, round: Str) -> State
 pub fn statement_for(state: State, caller: SignedIn<Text>, round: Str) -> StatementReply {
   viewer = access.viewer_for(state, caller, round)
   viewer.must_be(:donor)
-  itemize(saved_outcome(state, round), viewer.name)
+  itemize(current_awards(state, round).outcome, viewer.name)
 }
 
 fn itemize(saved: Outcome, donor: Str) -> StatementReply {

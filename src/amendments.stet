@@ -1,0 +1,137 @@
+// The routes that amend a closed round's awards, and show how they stand.
+import error
+import format
+import json { Json }
+import server/http { Request, Response, SignedIn }
+import server/slots
+import server/verbs { Verbs }
+import ./access
+import ./awards { Awards, Limit, Limits }
+import ./money { Cents }
+import ./outcome { Account, Grant, Outcome }
+import ./results
+import ./state { Amendment, Change, database, max_amendments, Name, State }
+
+pub fn add_routes(edit router: http.Router<Text>) {
+  router.read("GET /rounds/:round/awards", show_awards)
+  router.with(http.Options { time_limit: results.time_to_allocate }, group => {
+    group.write("POST /rounds/:round/amendments", amend)
+  })
+}
+
+data Award { grant: format.Flat<Grant>, limit_cents: Cents? }
+Award is Json { writes_null = true }
+
+pub data AwardsReply is Json {
+  supplied_cents: Int,
+  granted_cents: Int,
+  unspent_cents: Int,
+  step_cents: Int,
+  grants: List<Award>,
+  donors: List<Account>,
+}
+
+fn describe(current: Awards) -> AwardsReply {
+  AwardsReply {
+    supplied_cents: current.outcome.supplied(),
+    granted_cents: current.outcome.granted(),
+    unspent_cents: current.outcome.unspent(),
+    step_cents: current.outcome.step_cents,
+    grants: current.outcome.grants.map(grant => Award {
+      grant: format.Flat(grant),
+      limit_cents: current.limits.get(grant.applicant),
+    }),
+    donors: current.outcome.donors,
+  }
+}
+
+fn show_awards(caller: SignedIn<Text>, request: Request, round: Str) -> AwardsReply {
+  database.read(request, state => awards_for(state, caller, round))
+}
+
+pub fn awards_for(state: State, caller: SignedIn<Text>, round: Str) -> AwardsReply {
+  access.viewer_for(state, caller, round).must_be(:committee)
+  describe(results.current_awards(state, round))
+}
+
+data NewAmendment is Json { reason: Name, limits: Limits }
+
+// Handing money on is too long for a change, which holds up every other writer. So a round's
+// amendments take turns, and each is worked out from the last one's awards, and then saved.
+fn amend(caller: SignedIn<Text>, request: Request, round: Str, new: NewAmendment) -> Response {
+  // This comes first so that nobody else can queue for a turn, or be sent a stored reply.
+  access.viewer_for(database.state(), caller, round).must_be(:committee)
+
+  slots.run_when_free("amending {round}", () => 1, results.time_to_allocate, () => {
+    plan = database.read(request, state => plan_for(state, caller, round, new)) catch refusal {
+      // If this repeats the idempotency key of one that succeeded, `write` sends that one's reply.
+      return database.write(request, caller, (_, _) => fail refusal)
+    }
+
+    database.write(request, caller, (state, tx) => {
+      access.writer_for(state, tx, round).must_be(:committee)
+      if plan.amendment is some(amendment) {
+        if not state.outcomes.has(round) { panic("a closed round stays closed") }
+
+        // A request that was stopped while it saved may have given up its turn too soon.
+        if state.amendments.count_under(round) + 1 != plan.number { fail busy() }
+        state.amendments.insert((round, plan.number), amendment)
+        state.awards.put(round, plan.awards)
+      }
+
+      http.json_of(200, describe(plan.awards))
+    })
+  }) else fail busy()
+}
+
+fn busy() -> error.Error {
+  error.new(503, "another amendment of this round was in the way")
+}
+
+// What to save, and the awards after it. `amendment` is none if the limits are all saved already.
+data Plan { number: Int, amendment: Amendment?, awards: Awards }
+
+fn plan_for(state: State, caller: SignedIn<Text>, round: Str, new: NewAmendment) -> Plan {
+  viewer = access.viewer_for(state, caller, round)
+  viewer.must_be(:committee)
+  for limit in new.limits { state.must_have_applicant(round, limit.applicant) }
+  before = results.current_awards(state, round)
+  must_be_allowed(before, new.limits)
+
+  number = state.amendments.count_under(round) + 1
+  if new.limits.all(limit => before.limits.get(limit.applicant) == limit.cents) {
+    return Plan { number, amendment: none, awards: before }
+  }
+
+  if number > max_amendments {
+    fail error.conflict("A round can have at most 200 amendments.")
+  }
+
+  after = access.amend(state, viewer, before, new.limits)
+  changes = changes_between(before.outcome, after.outcome)
+  amendment = Amendment { by: viewer.name, reason: new.reason, limits: new.limits, changes }
+  Plan { number, amendment, awards: after }
+}
+
+fn must_be_allowed(before: Awards, listed: [Limit]) {
+  if listed.any(limit => before.is_below_minimum(limit)) {
+    fail error.conflict(
+      "a limit has to be 0, or at least its applicant's minimum",
+      code: "below_minimum",
+    )
+  }
+
+  if listed.any(limit => before.is_raised_by(limit)) {
+    fail error.conflict("limits only go down", code: "limit_raised")
+  }
+}
+
+fn changes_between(before: Outcome, after: Outcome) -> List<Change> {
+  all = List.filled_by(before.grants.size, i => Change {
+    applicant: before.grants[i].applicant,
+    before_cents: before.grants[i].cents,
+    after_cents: after.grants[i].cents,
+  })
+
+  all.filter(change => change.before_cents != change.after_cents)
+}
