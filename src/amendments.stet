@@ -14,6 +14,7 @@ import ./state { Amendment, Change, database, max_amendments, Name, State }
 
 pub fn add_routes(edit router: http.Router<Text>) {
   router.read("GET /rounds/:round/awards", show_awards)
+  router.read("GET /rounds/:round/amendments", list)
   router.with(http.Options { time_limit: results.time_to_allocate }, group => {
     group.write("POST /rounds/:round/amendments", amend)
   })
@@ -52,6 +53,43 @@ fn show_awards(caller: SignedIn<Text>, request: Request, round: Str) -> AwardsRe
 pub fn awards_for(state: State, caller: SignedIn<Text>, round: Str) -> AwardsReply {
   access.viewer_for(state, caller, round).must_be(:committee)
   describe(results.current_awards(state, round))
+}
+
+data ChangeReply { applicant: Text, name: Text, before_cents: Int, after_cents: Int }
+
+data AmendmentReply {
+  number: Int,
+  by: Text,
+  reason: Text,
+  limits: List<Limit>,
+  changes: List<ChangeReply>,
+}
+
+pub data AmendmentsReply is Json { amendments: List<AmendmentReply> }
+
+fn list(caller: SignedIn<Text>, request: Request, round: Str) -> AmendmentsReply {
+  database.read(request, state => amendments_for(state, caller, round))
+}
+
+pub fn amendments_for(state: State, caller: SignedIn<Text>, round: Str) -> AmendmentsReply {
+  access.viewer_for(state, caller, round).must_be(:committee)
+  grants = results.saved_outcome(state, round).grants
+  names = Map.of(grants, grant => (grant.applicant, grant.name))
+  rows = state.amendments.all().under(round).to_list()
+  AmendmentsReply {
+    amendments: rows.map((((_, number), amendment)) => AmendmentReply {
+      number,
+      by: amendment.by,
+      reason: amendment.reason,
+      limits: amendment.limits,
+      changes: amendment.changes.map(change => ChangeReply {
+        applicant: change.applicant,
+        name: names.get(change.applicant) else panic("a change is to one of the round's grants"),
+        before_cents: change.before_cents,
+        after_cents: change.after_cents,
+      }),
+    }),
+  }
 }
 
 data NewAmendment is Json { reason: Name, limits: Limits }

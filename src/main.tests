@@ -960,6 +960,8 @@ fn Round.amend(self, body: Str) -> Reply { @chair.post("{@path}/amendments", bod
 
 fn Round.awards(self) -> Reply { @chair.get("{@path}/awards") }
 
+fn Round.amendments(self) -> Reply { @chair.get("{@path}/amendments") }
+
 // Each limit has an applicant's name.
 fn Town.amendment(self, limits: [(Str, Int)]) -> Text {
   amendment(limits.map(((name, cents)) => (@applicants[name][..], cents)))
@@ -976,6 +978,7 @@ test "the awards start as the results, with no limits" with scenarios {
     shown = round.awards()
     for i in 0..4 { expect shown.json_at("grants.{i}.limit_cents") == "null" }
     expect shown.body.replace(`,"limit_cents":null`, "") == round.close().body
+    expect round.amendments().body == `{"amendments":[]}`
   })
 }
 
@@ -991,23 +994,62 @@ test "a declined grant is handed on, and only the awards and statements show it"
     expect first.int_at("grants.0.limit_cents") == 0 and first.body == round.awards().body
     again = town.limit("Pantry", 0)
     expect again.status() == 200 and again.body == first.body
+    expect round.amendments().int_at("amendments.size") == 1
 
     last = town.limit("Clinic", 0)
     expect grants_in(last) == [0, 0, 400_000, 150_000] and dropped_in(last) == none_dropped
     expect last.int_at("unspent_cents") == 450_000 and last.int_at("granted_cents") == 550_000
 
+    listed = round.amendments()
     if each(false, true) {
       power_loss()
       start([])
     }
 
-    expect round.awards().body == last.body
+    expect round.awards().body == last.body and round.amendments().body == listed.body
     statement = dan.get("{round.path}/statement")
     expect grants_in(statement) == [400_000, 150_000]
       and statement.int_at("unspent_cents") == 450_000
     expect [0, 1].map(i => statement.text_at("grants.{i}.name")) == ["Library", "Mural"]
     expect round.chair.get(results).body == closed.body and round.close().body == closed.body
     expect round.chair.get(without).body == trial.body
+  })
+}
+
+fn Town.change(self, name: Str, before: Int, after: Int) -> Text {
+  json.object()
+    .put("applicant", id_in(@applicants[name]))
+    .put("name", name)
+    .put("before_cents", before)
+    .put("after_cents", after)
+    .finish()
+}
+
+test "the amendments say who sent what, and which grants changed" with scenarios {
+  with_server(() => {
+    town = closed_town()
+    vice = Round { ..town.round, chair: town.round.add("Vice", "committee") }
+    expect town.limit("Pantry", 0).status() == 200
+    first = town.round.amendments().json_at("amendments.0")
+    changes = [
+      town.change("Pantry", 600_000, 0),
+      town.change("Clinic", 0, 500_000),
+      town.change("Mural", 0, 100_000),
+    ]
+    expect first
+      == `{"number":1,"by":"chair","reason":"Declined","limits":`
+        + "[\{\"applicant\":\"{id_in(town.applicants["Pantry"])}\",\"cents\":0}],"
+        + "\"changes\":[{changes.join(",")}]}"
+
+    // These aren't in the order entered, and one of them is already saved.
+    body = town.amendment([("Mural", 70_000), ("Pantry", 0), ("Library", 350_000)])
+    expect vice.amend(body).status() == 200 and town.round.remove("Vice") == 204
+    listed = town.round.amendments()
+    expect listed.json_at("amendments.0") == first
+    expect listed.int_at("amendments.1.number") == 2 and listed.text_at("amendments.1.by") == "Vice"
+    expect body.ends_with("\"limits\":{listed.json_at("amendments.1.limits")}}")
+    expect listed.json_at("amendments.1.changes")
+      == "[{town.change("Library", 400_000, 350_000)},{town.change("Mural", 100_000, 70_000)}]"
   })
 }
 
@@ -1034,6 +1076,7 @@ test "a limit on an applicant that has nothing holds when money is freed later" 
     town = closed_town()
     first = town.round.amend(town.amendment([("Clinic", 0), ("Mural", 120_050)]))
     expect grants_in(first) == [600_000, 0, 400_000, 0] and dropped_in(first) == none_dropped
+    expect town.round.amendments().json_at("amendments.0.changes") == "[]"
 
     second = town.limit("Pantry", 0)
     expect grants_in(second) == [0, 0, 400_000, 120_050]

@@ -54,6 +54,7 @@ data Replies {
   results: Answer<results.ResultsReply>,
   statement: Answer<results.StatementReply>,
   awards: Answer<amendments.AwardsReply>,
+  amendments: Answer<amendments.AmendmentsReply>,
 }
 
 fn replies(state: State, caller: SignedIn<Text>, round: Str, cursor: Str) -> Replies {
@@ -67,11 +68,12 @@ fn replies(state: State, caller: SignedIn<Text>, round: Str, cursor: Str) -> Rep
     results: answer(() => results.results_for(state, caller, round)),
     statement: answer(() => results.statement_for(state, caller, round)),
     awards: answer(() => amendments.awards_for(state, caller, round)),
+    amendments: answer(() => amendments.amendments_for(state, caller, round)),
   }
 }
 
 // Someone else's secret makes no difference to any of those replies. A closed round's results,
-// awards and statements come only of what it saved.
+// awards, amendments and statements come only of what it saved.
 pub fn secret_changes_no_reply(
   edit state: State,
   caller: SignedIn<Text>,

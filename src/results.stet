@@ -53,7 +53,7 @@ fn not_closed() -> error.Error {
 }
 
 // What closing gave, whatever has been amended since.
-fn saved_outcome(state: State, round: Str) -> Outcome {
+pub fn saved_outcome(state: State, round: Str) -> Outcome {
   state.outcomes.get(round) else fail not_closed()
 }
 
