@@ -67,8 +67,9 @@ data AmendmentReply {
 
 pub data AmendmentsReply is Json { amendments: List<AmendmentReply> }
 
-fn list(caller: SignedIn<Text>, request: Request, round: Str) -> AmendmentsReply {
-  database.read(request, state => amendments_for(state, caller, round))
+// The list can run to tens of megabytes, so it's encoded inside the read, which lets others run.
+fn list(caller: SignedIn<Text>, request: Request, round: Str) -> Response {
+  database.read(request, state => http.json_of(200, amendments_for(state, caller, round)))
 }
 
 pub fn amendments_for(state: State, caller: SignedIn<Text>, round: Str) -> AmendmentsReply {

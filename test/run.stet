@@ -1,4 +1,4 @@
-// Takes the largest and slowest round that the limits allow through the built server, with real
+// Takes the largest and slowest rounds that the limits allow through the built server, with real
 // sockets and files. It runs in an empty folder, with the program's path in PROGRAM, a free port in
 // PORT, and its address in URL.
 import exec
@@ -10,6 +10,7 @@ import web
 
 const people = 50
 const applicants = 200
+const amendments = 200
 const billion_dollars = 100_000_000_000
 const funds = billion_dollars - 1
 const small_pledge = 1_000_000
@@ -21,10 +22,15 @@ data Application is Json { name: Text, minimum_cents: Int }
 data Point { cents: Int, value: Int }
 data Curve is Json { points: List<Point> }
 data Offer is Json { cents: Int, weights: Map<Text, Int> }
-data Grant { cents: Int, is_dropped: Bool }
+data Grant { applicant: Text, cents: Int, is_dropped: Bool }
 data Results is Json { grants: List<Grant> }
 data Effect { change_cents: Int }
 data Trial is Json { grants: List<Effect> }
+data Limit { applicant: Text, cents: Int }
+data NewAmendment is Json { reason: Text, limits: List<Limit> }
+data Change { after_cents: Int }
+data Amendment { changes: List<Change> }
+data Amendments is Json { amendments: List<Amendment> }
 
 // Starts the server, and waits until it says that it's ready.
 fn start(founders: Setting) -> exec.Child {
@@ -80,7 +86,7 @@ fn pledge_of(donor: Int) -> Int {
 }
 
 // Returns the round's id. Everyone but the chair is both a reviewer and a donor.
-fn fill_round(chair: web.Client) -> Text {
+fn fill_round(chair: web.Client, members: [web.Client]) -> Text {
   round = chair.post_json<Added>("/rounds", `{"title":"Largest"}`).id
   ids = List.filled_by(applicants, i => {
     minimum_cents = if has_minimum(i) { billion_dollars } else { 0 }
@@ -88,7 +94,6 @@ fn fill_round(chair: web.Client) -> Text {
     chair.post_json<Added>("/rounds/{round}/applicants", json.encode(application)).id
   })
 
-  members = List.filled_by(people, i => join("p{i}"))
   for i in 0..people {
     put(chair, "/rounds/{round}/people/p{i}", `{"roles":["reviewer","donor"]}`)
   }
@@ -107,10 +112,72 @@ fn fill_round(chair: web.Client) -> Text {
   round
 }
 
+fn amend(chair: web.Client, round: Str, take limits: List<Limit>) -> Results {
+  body = json.encode(NewAmendment { reason: "é".repeat(200), limits })
+  chair.post_json<Results>("/rounds/{round}/amendments", body)
+}
+
+// Only the first grant is cut, so the others are all still in the running. The applicants that have
+// minimums each take that money and release it, in about as many steps as at closing.
+fn amend_slowly(chair: web.Client, round: Str, results: Results) -> Results {
+  limits = List.filled_by(applicants, i => Limit {
+    applicant: results.grants[i].applicant,
+    cents: if i == 0 { 1 } else { billion_dollars },
+  })
+
+  began = Clock.monotonic()
+  awards = amend(chair, round, limits)
+  Console.print("amending took {Clock.monotonic() - began}")
+  if awards.grants[0].cents != 1 { panic("the grant wasn't cut") }
+  if awards.grants.sum(grant => grant.cents) != funds { panic("the money wasn't handed on") }
+  for i, grant in awards.grants {
+    if grant.is_dropped != has_minimum(i) { panic("the wrong awards are marked as dropped") }
+  }
+
+  awards
+}
+
+// In this round every donor has a share of every grant, every amendment changes every grant, and
+// the names are as long as JSON can make them.
+fn amend_often(chair: web.Client, members: [web.Client]) {
+  round = chair.post_json<Added>("/rounds", `{"title":"Longest"}`).id
+  for p, member in members {
+    put(chair, "/rounds/{round}/people/p{p}", `{"roles":["reviewer","donor"]}`)
+    offer = Offer { cents: 100 * applicants, weights: Map.of_pairs([("p0", 1)]) }
+    put(member, "/rounds/{round}/pledge", json.encode(offer))
+  }
+
+  grant = 100 * people
+  ids = List.filled_by(applicants, i => {
+    application = Application { name: "\u{1}".repeat(200), minimum_cents: 0 }
+    id = chair.post_json<Added>("/rounds/{round}/applicants", json.encode(application)).id
+    curve = Curve { points: [0, grant].map(cents => Point { cents, value: 1 + i }) }
+    put(members[0], "/rounds/{round}/applicants/{id}/curve", json.encode(curve))
+    id
+  })
+
+  _ = chair.post_json<Results>("/rounds/{round}/close", "\{}")
+  for number in 1..=amendments {
+    _ = amend(chair, round, ids.map(applicant => Limit { applicant, cents: grant - number }))
+  }
+
+  began = Clock.monotonic()
+  body = chair.request("/rounds/{round}/amendments", web.Request { max_body: 100 << 20 }).body
+  Console.print("listing the amendments took {Clock.monotonic() - began}, for {body.size} bytes")
+  listed = json.decode<Amendments>(body).amendments
+  if listed.size != amendments { panic("an amendment is lost") }
+  for i, Amendment { changes } in listed {
+    if changes.count(change => change.after_cents == grant - 1 - i) != applicants {
+      panic("a change is lost")
+    }
+  }
+}
+
 fn main() {
   var server = start(founders: "Chair")
   chair = join("chair")
-  round = fill_round(chair)
+  members = List.filled_by(people, i => join("p{i}"))
+  round = fill_round(chair, members)
   _ = chair.get("/rounds/{round}/applicants")
 
   began = Clock.monotonic()
@@ -122,10 +189,15 @@ fn main() {
     if grant.is_dropped != has_minimum(i) { panic("the wrong applicants are marked as dropped") }
   }
 
+  awards = amend_slowly(chair, round, results)
+  amend_often(chair, members)
+
   // The round is really on the disk.
   _ = exec.stop(server, :kill, 0s)
   server = start(founders: "")
   if chair.get_json<Results>("/rounds/{round}/results") != results { panic("the results are lost") }
+  if chair.get_json<Results>("/rounds/{round}/awards") != awards { panic("the awards are lost") }
+  _ = members[0].get("/rounds/{round}/statement")
 
   trial = chair.get_json<Trial>("/rounds/{round}/results/without/p0")
   if trial.grants.any(effect => effect.change_cents != 0) { panic("the reviewers all agreed") }
