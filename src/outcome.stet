@@ -44,6 +44,20 @@ pub spec fn Outcome.balances_by_name(self) -> Bool {
   }
 }
 
+pub spec fn Outcome.names(self) -> [Text] { @donors.map(account => account.donor) }
+
+// The grant is its minimum or nothing, and is made of these donors' shares.
+pub spec fn Grant.is_sound(self, donors: [Text]) -> Bool {
+  (@cents == 0 or @cents >= @minimum_cents)
+    and @shares.sum(share => share.cents) == @cents
+    and every share in @shares { share.cents > 0 and donors.has(share.donor) }
+}
+
+// What closing gives, and every amendment keeps.
+pub spec fn Outcome.is_sound(self) -> Bool {
+  @balances_by_name() and every grant in @grants { grant.is_sound(@names()) }
+}
+
 pub fn Grant.share_of(self, donor: Str) -> Int {
   claim result == credited(@shares, donor)
 
@@ -116,6 +130,7 @@ pub fn decide(contest: Contest, entrants: [Entrant], donors: [Text]) -> Outcome 
   }
 
   claim result.balances_by_name()
+  claim result.is_sound()
 
   // The results report the allocation, and put nobody's money under another name.
   claim reports(result, allocation.allocate(contest), donors)
@@ -157,6 +172,7 @@ pub fn decide(contest: Contest, entrants: [Entrant], donors: [Text]) -> Outcome 
 
   // A donor's shares, added up over the grants, are all of that donor's gifts.
   prove reports(decided, allocated, donors)
+  prove decided.names() == donors
   prove every d, account in decided.donors {
     decided.grants.sum(grant => credited(grant.shares, account.donor))
       == allocation.given_by(allocated.gifts, d)
