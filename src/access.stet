@@ -118,6 +118,15 @@ pub fn allocate(state: State, viewer: Viewer, without: Str? = none) -> Outcome {
 // leave it.
 pub fn amend(state: State, viewer: Viewer, before: Awards, listed: Limits) -> Awards {
   require viewer.roles.has(:committee) and state.is_sealed(viewer.round)
+  proved require every limit in listed {
+    not before.is_below_minimum(limit) and not before.is_raised_by(limit)
+  }
+
+  // It's amended by the same stored curves, weights and conflicts as closing was.
+  claim identical(
+    result,
+    before.amended(listed, gather(state, viewer.round, without: none).contest),
+  )
 
   gathered = gather(state, viewer.round, without: none)
   if not gathered.lines_up_with(before.outcome) { panic("a closed round keeps its order") }

@@ -153,6 +153,12 @@ fn plan_for(state: State, caller: SignedIn<Text>, round: Str, new: NewAmendment)
 }
 
 fn must_be_allowed(before: Awards, listed: [Limit]) {
+  claim succeeds == every limit in listed {
+    (every grant in before.outcome.grants {
+      grant.applicant != limit.applicant or limit.cents == 0 or limit.cents >= grant.minimum_cents
+    }) and if before.limits.get(limit.applicant) is some(saved) { limit.cents <= saved }
+  }
+
   if listed.any(limit => before.is_below_minimum(limit)) {
     fail error.conflict(
       "a limit has to be 0, or at least its applicant's minimum",

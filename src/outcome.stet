@@ -102,7 +102,7 @@ pub spec fn reports(outcome: Outcome, allocated: Allocation, donors: [Text]) -> 
 
 pub data Entrant { id: Text, name: Text }
 
-fn are_distinct(names: [Text]) -> Bool {
+pub fn are_distinct(names: [Text]) -> Bool {
   every j in 0..names.size {
     every i in 0..j { names[i] != names[j] }
   }

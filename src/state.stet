@@ -218,6 +218,12 @@ pub fn State.status(self, round: Str) -> Status {
 
 // How a round's grants stand now, or none if it isn't closed.
 pub fn State.awards_in(self, round: Str) -> Awards? {
+  // The rules and the routes both call this, so only these claims would notice a mistake in it.
+  claim if @awards.row(round) is some(saved) { result is some(found) and identical(found, saved) }
+  claim if @awards.row(round) is none {
+    result?.outcome == @outcomes.row(round) and if result is some(found) { found.limits.is_empty() }
+  }
+
   @awards.get(round) else @outcomes.get(round).map(outcome => Awards { outcome })
 }
 
