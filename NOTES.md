@@ -19,7 +19,7 @@ Rules 1 to 5, 9 and 10 hold of closing and of every amendment.
 8. Closing marks an applicant as dropped exactly when it lost its money for being short of its
    minimum and ended with nothing.
 9. No applicant but a hopeless one is dropped while a hopeless one holds money. In an amendment, one
-   that already has a grant has met its minimum, so it can't be hopeless for that.
+   that already has a grant has met its minimum, so it's never short, and doesn't count as hopeless.
 10. No step is larger than its donor's step.
 11. Setting someone's roles never erases their curves or pledge, and work whose owner lacks the role
     moves no money.
