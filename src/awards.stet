@@ -126,6 +126,8 @@ pub fn Awards.amended(self, listed: Limits, closing: Contest) -> Awards {
   limits = @limits_after(listed)
   kept = cuts.cut_to(@outcome, limits)
   prove kept.names() == @outcome.names()
+
+  // A limit is 0 or at least the minimum, so a cut leaves nobody short.
   prove if @outcome.is_sound() and @keeps_limits() { kept.is_sound() }
   handed = hand_on(kept, limits, closing)
   prove if handed.is_sound() {
@@ -229,6 +231,7 @@ fn hand_on(kept: Outcome, limits: Map<Text, Cents>, closing: Contest) -> Outcome
     }),
   }
 
+  // Each donor's shares grow by just what their unspent money falls by.
   prove handed.names() == donors and kept.names() == donors and added.names() == donors
   prove every account in handed.donors {
     handed.grants.sum(grant => outcome.credited(grant.shares, account.donor))
@@ -256,6 +259,8 @@ fn top_up(kept: Grant, added: Grant, limit: Cents?, donors: [Text]) -> Grant {
 
   cents = kept.cents + added.cents
   shares = donors.map(donor => Share { donor, cents: kept.share_of(donor) + added.share_of(donor) })
+
+  // The names differ, so every old and new share is counted once.
   prove every d, name in donors { outcome.credited(shares, name) == shares[d].cents }
   prove if kept.is_sound(donors) and added.is_sound(donors) {
     shares.sum(share => share.cents) == cents

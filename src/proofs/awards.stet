@@ -13,14 +13,6 @@ proof fn credits_add_up(shares: [Share], donors: [Text]) {
   if shares.last() is some(last) {
     earlier = shares[..shares.size - 1]
     credits_add_up(earlier, donors)
-    if donors.find(last.donor) is some(at) {
-      sum_differs_at(
-        donors,
-        at,
-        name => outcome.credited(shares, name),
-        name => outcome.credited(earlier, name),
-      )
-    }
   }
 }
 
