@@ -2,17 +2,18 @@
 import ./money { Cents }
 import ./outcome { Account, Grant, Outcome, Share }
 
+// The refund is less than a cent from this share's exact part of the cut.
+spec fn is_in_proportion(refund: Int, share: Int, cut: Int, whole: Int) -> Bool {
+  -whole < share * cut - refund * whole < whole
+}
+
 // Divides a cut in proportion to the shares, rounding down. The leftover cents go one each to the
 // largest remainders, and in a tie to the earlier share.
 fn refunds(shares: [Cents], cut: Cents) -> List<Int> {
   require 0 < cut <= shares.sum(share => Int(share))
   claim result.size == shares.size and result.sum() == cut
   claim every i, refund in result { 0 <= refund <= shares[i] }
-
-  // Each refund is less than a cent from its exact proportion.
-  claim every i, refund in result {
-    -shares.sum() < shares[i] * cut - refund * shares.sum() < shares.sum()
-  }
+  claim every i, refund in result { is_in_proportion(refund, shares[i], cut, shares.sum()) }
 
   whole = shares.sum(share => Int(share))
   var refunded = shares.map(share => Int(i128(share) * cut / whole))
@@ -49,12 +50,19 @@ proof fn parts_add_up(shares: [Cents], cut: Int, whole: Int, quotients: [Int], r
   }
 }
 
-// A grant that's above its limit is brought down to it, and no share rises. Any other is untouched.
+// A grant that's above its limit is brought down to it. Each share falls in proportion, and is left
+// out if nothing remains of it. Any other grant is untouched.
 pub spec fn is_cut(before: Grant, limit: Cents?, after: Grant) -> Bool {
   if limit is some(cents) and cents < before.cents {
+    (cut, whole) = (before.cents - cents, before.shares.sum(share => share.cents))
     after == Grant { ..before, cents, shares: after.shares }
-      and after.shares.sum(share => share.cents)
-        == before.shares.sum(share => share.cents) - (before.cents - cents)
+      and after.shares.sum(share => share.cents) == whole - cut
+      and (every earlier in before.shares {
+        is_in_proportion(earlier.cents, earlier.cents, cut, whole) or any share in after.shares {
+          share.donor == earlier.donor
+            and is_in_proportion(earlier.cents - share.cents, earlier.cents, cut, whole)
+        }
+      })
       and (every share in after.shares {
         share.cents > 0 and any earlier in before.shares { earlier.donor == share.donor }
       })
