@@ -14,7 +14,8 @@ Rules 1 to 5, 9 and 10 hold of closing and of every amendment.
    applicant is dropped only while it's short, gets a second try, and isn't turned away while its
    backers have its minimum left, unless its limit is 0.
 5. A donor's money goes only where a reviewer they trust sees the most remaining value.
-6. Nobody else can read or write my curves or my weights.
+6. Nobody else can read or write my curves or my weights. A merge only moves my curve, unopened, from
+   the duplicate to the kept entry, or erases it if I have one there.
 7. Once a round is closed, nothing that went into it changes, and neither do the results it saved.
 8. Closing marks an applicant as dropped exactly when it lost its money for being short of its
    minimum and ended with nothing.
@@ -31,6 +32,12 @@ Rules 1 to 5, 9 and 10 hold of closing and of every amendment.
     at all, two sent at once act as if one followed the other, and past ones never change.
 16. The awards mark an applicant as dropped exactly when it has nothing, its limit isn't 0, and it was
     marked in the results or lost money for being short in an amendment.
+17. A merge never loses a reviewer's only curve for the two entries, alters a curve's points, or shows
+    a curve to anyone but its owner. That goes for kept curves too.
+18. Only the committee merges applicants, and only in an open round. A merge is saved whole or not at
+    all, and leaves all other applicants, with their curves and conflicts, as they were.
+19. A merge never lifts a conflict. Whoever had one with either entry has one with the kept entry, even
+    if they've left the round, since rule 2 is about the applicant and not its entry.
 
 ## Other rules
 - A donor's weights divide that donor's money among reviewers, and each step follows one reviewer's
@@ -62,6 +69,11 @@ Rules 1 to 5, 9 and 10 hold of closing and of every amendment.
 - Someone with only kept work can be removed from a closed round. That work stays stored, as all of a
   closed round's does, and nobody can ever read it.
 - Withdrawing an applicant erases its conflicts and its curves, including kept ones.
+- In a merge, the curve of a reviewer who has a conflict with either entry is moved or kept like any
+  other, and ignored until the conflict is lifted.
+- A merge that would give the kept entry more than 200 conflicts is a 409, until some are lifted.
+- A merge with several faults gets the first of these: the 400 for a malformed body, the 404 or 403 for
+  its caller, the 400 for naming one entry twice, the 404 for an applicant, and a 409.
 - A tie in value goes to the applicant with less money, and then to the one entered first. A tie for
   being dropped goes against the one entered last. A tie between reviewers goes by their names.
 - Without a reviewer, their share passes to each donor's other reviewers. The money of a donor who
