@@ -55,8 +55,9 @@ pub fn may_lift_conflicts(before: State, after: State, author: Str) -> Bool {
   })
 }
 
-// Its reviewer changes a curve only while they have the role. Otherwise it's erased only along with
-// their seat or its applicant, and never by setting roles, even their own.
+// Its reviewer changes a curve only while they have the role. Otherwise it's moved only by a merge,
+// and erased only along with their seat or its applicant. Setting roles, even their own, does
+// neither.
 pub fn may_change_curves(before: State, after: State, author: Str) -> Bool {
   after.curves.all_changes(before.curves, ((round, reviewer, applicant), _, curve) => {
     seat = after.seats.get((round, reviewer))
@@ -65,10 +66,25 @@ pub fn may_change_curves(before: State, after: State, author: Str) -> Bool {
       and after.has_role(round, reviewer, :reviewer)
       and seat == before.seats.get((round, reviewer))
     match curve {
-      some(sealed) => is_at_work and sealed.owner == reviewer and has_applicant
+      some(sealed) => has_applicant
+        and ((is_at_work and sealed.owner == reviewer)
+          or (seat is not none and is_moved_curve(before, after, round, reviewer, applicant)))
       none => is_at_work or seat is none or not has_applicant
     }
   })
+}
+
+// The reviewer had no curve for `kept`, and now has just the one that they had for an applicant
+// that this change removes. Any conflict that they had with that applicant has come along.
+fn is_moved_curve(before: State, after: State, round: Str, reviewer: Str, kept: Str) -> Bool {
+  not before.curves.has((round, reviewer, kept))
+    and before.applicants.keys_in(:under(round)).any(((_, duplicate)) => {
+      not after.applicants.has((round, duplicate))
+        and after.curves.get((round, reviewer, kept))
+          == before.curves.get((round, reviewer, duplicate))
+        and (after.conflicts.has((round, kept, reviewer))
+          or not before.conflicts.has((round, duplicate, reviewer)))
+    })
 }
 
 pub fn may_change_pledges(before: State, after: State, author: Str) -> Bool {

@@ -3,7 +3,7 @@
 import settings
 import server/private_rows { Private }
 import ./awards { Limit, Limits }
-import ./curves { Point, Points }
+import ./curves { Point, Points, Value }
 import ./founders { Founders }
 import ./money { Cents }
 import ./outcome { Account, Grant, Outcome, Share }
@@ -23,10 +23,10 @@ fn State.declare(edit self, applicant: Str, reviewer: Str) {
   @conflicts.put(("spring", applicant, reviewer), Conflict { reviewer_name: reviewer })
 }
 
-fn State.draw(edit self, reviewer: Str, owner: Str) {
-  points = Points.of([Point { cents: 0, value: 9 }, Point { cents: 900, value: 0 }])
+fn State.draw(edit self, reviewer: Str, owner: Str, applicant: Str = "pantry", value: Value = 9) {
+  points = Points.of([Point { cents: 0, value }, Point { cents: 900, value: 0 }])
   drawing = Drawing { points: points else panic("the points fall") }
-  @curves.put(("spring", reviewer, "pantry"), Private(owner, drawing))
+  @curves.put(("spring", reviewer, applicant), Private(owner, drawing))
 }
 
 fn State.pledge(edit self, donor: Str, cents: Cents) {
@@ -179,6 +179,58 @@ test "withdrawing an applicant erases its curves" {
   })
 
   expect is_allowed == erases
+}
+
+// Rita has these roles, and has drawn a curve for the pantry but not for its twin.
+fn round_with_twin(roles: [Role] = [:reviewer]) -> State {
+  var state = round_with_work(roles)
+  state.enter("twin")
+  state
+}
+
+// Withdraws the pantry, and gives this reviewer a curve for `kept`. The defaults make a true merge.
+fn State.merge_pantry(
+  edit self,
+  kept: Str = "twin",
+  reviewer: Str = "rita",
+  owner: Str = "rita",
+  value: Value = 9,
+) {
+  @applicants.remove(("spring", "pantry"))
+  @erase_curve()
+  @draw(reviewer, owner, kept, value)
+}
+
+test "a merge moves a curve whatever its owner's roles, but can't alter it or give it away" {
+  before = round_with_twin([each(Role.all)])
+  expect before.allows("chair", state => state.merge_pantry())
+  expect not before.allows("dan", state => state.merge_pantry())
+  expect not before.allows("chair", state => state.merge_pantry(value: 8))
+  expect not before.allows("chair", state => state.merge_pantry(owner: "chair"))
+  expect not before.allows("chair", state => state.merge_pantry(reviewer: "dan"))
+  expect not before.allows("chair", state => state.merge_pantry(kept: "nobody"))
+}
+
+test "a curve moves only from an applicant that's removed, and never replaces another" {
+  var before = round_with_twin()
+  expect not before.allows("chair", state => state.draw("rita", "rita", "twin"))
+
+  before.draw("rita", "rita", "twin", value: 8)
+  expect not before.allows("chair", state => state.merge_pantry())
+  expect before.allows("chair", state => state.merge_pantry(value: 8))
+}
+
+test "a curve that moves can't leave its reviewer's conflict behind" {
+  var before = round_with_twin()
+  before.declare("pantry", "rita")
+  carries = each(false, true)
+  is_allowed = before.allows("chair", state => {
+    state.merge_pantry()
+    state.conflicts.remove(("spring", "pantry", "rita"))
+    if carries { state.declare("twin", "rita") }
+  })
+
+  expect is_allowed == carries
 }
 
 fn State.seal(edit self, is_sealed: Bool = true) {

@@ -137,7 +137,7 @@ pub State is saved_state.Stored {
     proved require kept_lifting
 
     kept_curves = tx.keeps_rule(
-      "only its reviewer changes a curve",
+      "only its reviewer changes a curve, though a merge may move it",
       rules.may_change_curves(before, after, tx.user_id),
     )
     proved require kept_curves
