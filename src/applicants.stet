@@ -13,6 +13,7 @@ pub fn add_routes(edit router: http.Router<Text>) {
   router.write("POST /rounds/:round/applicants", create)
   router.write("PUT /rounds/:round/applicants/:applicant", revise)
   router.write("DELETE /rounds/:round/applicants/:applicant", withdraw)
+  router.write("POST /rounds/:round/applicants/:applicant/merge", merge)
   router.write("PUT /rounds/:round/applicants/:applicant/conflicts/:name", declare_conflict)
   router.write("DELETE /rounds/:round/applicants/:applicant/conflicts/:name", lift_conflict)
 }
@@ -76,11 +77,15 @@ fn withdraw(caller: SignedIn<Text>, request: Request, round: Str, applicant: Str
     access.writer_for(state, tx, round).must_be(:committee)
     state.must_have_applicant(round, applicant)
     state.must_be_open(round)
-    state.applicants.remove((round, applicant))
-    _ = state.conflicts.remove_range(:under((round, applicant)))
-    erase_curves(edit state, round, applicant)
+    remove_entry(edit state, round, applicant)
     http.empty(204)
   })
+}
+
+fn remove_entry(edit state: State, round: Str, applicant: Str) {
+  state.applicants.remove((round, applicant))
+  _ = state.conflicts.remove_range(:under((round, applicant)))
+  erase_curves(edit state, round, applicant)
 }
 
 // This goes through every seat, since someone who is no longer a reviewer may still have a curve.
@@ -90,6 +95,55 @@ fn erase_curves(edit state: State, round: Str, applicant: Str) {
     invariant every i in 0..done { state.curves.row((round, seats[i].1, applicant)) is none }
 
     state.curves.remove((round, member, applicant))
+  }
+}
+
+data Merger is Json { duplicate: Text }
+
+fn merge(
+  caller: SignedIn<Text>,
+  request: Request,
+  round: Str,
+  applicant: Str,
+  merger: Merger,
+) -> Response {
+  database.write(request, caller, (state, tx) => {
+    access.writer_for(state, tx, round).must_be(:committee)
+    if merger.duplicate == applicant {
+      fail error.bad_request("an applicant can't be merged into itself")
+    }
+
+    state.must_have_applicant(round, applicant)
+    state.must_have_applicant(round, merger.duplicate)
+    state.must_be_open(round)
+    merge_entries(edit state, round, applicant, merger.duplicate)
+    kept = state.applicants.get((round, applicant)) else panic("a merge keeps this entry")
+    http.json_of(200, describe(state, round, applicant, kept))
+  })
+}
+
+// Gives `kept` the curves and conflicts that only `duplicate` has, and then removes `duplicate`.
+fn merge_entries(edit state: State, round: Str, kept: Str, duplicate: Str) {
+  require kept != duplicate
+
+  copy_conflicts(edit state, round, kept, duplicate)
+  copy_curves(edit state, round, kept, duplicate)
+  remove_entry(edit state, round, duplicate)
+}
+
+// This doesn't go through the seats, since a conflict outlasts its reviewer's.
+fn copy_conflicts(edit state: State, round: Str, kept: Str, duplicate: Str) {
+  for ((_, _, reviewer), conflict) in state.conflicts.all().under((round, duplicate)).to_list() {
+    state.conflicts.put((round, kept, reviewer), conflict)
+  }
+}
+
+// The curves stay sealed. As in `erase_curves`, anyone with a seat may have one.
+fn copy_curves(edit state: State, round: Str, kept: Str, duplicate: Str) {
+  for (_, member) in state.seats.keys_in(:under(round)) {
+    if state.curves.has((round, member, kept)) { continue }
+    sealed = state.curves.get((round, member, duplicate)) else continue
+    state.curves.put((round, member, kept), sealed)
   }
 }
 

@@ -1306,6 +1306,184 @@ test "an amendment that repeats its idempotency key gets its first reply, if its
   })
 }
 
+// A round in which the pantry was entered twice. Rita drew `pantry`, and Raj drew `food_pantry`.
+data Twice {
+  round: Round,
+  rita: TestClient,
+  raj: TestClient,
+  dan: TestClient,
+  pantry: Text,
+  clinic: Text,
+  food_pantry: Text,
+}
+
+fn twice() -> Twice {
+  round = found_round()
+  (rita, raj) = (round.add("rita", "reviewer"), round.add("raj", "reviewer"))
+  dan = round.add("dan", "donor")
+  (pantry, clinic) = (round.enter("Pantry", 300_000), round.enter("Clinic"))
+  food_pantry = round.enter("Food Pantry", 250_000)
+  replies = [
+    draw(rita, pantry, 9, 9, 400_000),
+    draw(rita, clinic, 5, 5, 1_000_000),
+    draw(raj, food_pantry, 8, 8, 500_000),
+    draw(raj, clinic, 2, 2, 1_000_000),
+    round.pledge(dan, 1_000_000, `{"rita":1,"raj":1}`),
+  ]
+  expect replies.all(reply => reply.status() == 204)
+  Twice { round, rita, raj, dan, pantry, clinic, food_pantry }
+}
+
+// Both applicants are given by their paths.
+fn merge(sender: TestClient, duplicate: Str, into: Str) -> Reply {
+  sender.post("{into}/merge", json.object().put("duplicate", id_in(duplicate)).finish())
+}
+
+fn Round.applicants(self) -> Reply { @chair.get("{@path}/applicants") }
+
+fn Round.applicant_names(self) -> List<Text> {
+  listed = @applicants()
+  List.filled_by(listed.int_at("applicants.size"), i => listed.text_at("applicants.{i}.name"))
+}
+
+// The JSON of this reviewer's points for each applicant, in the order entered.
+fn Round.curves_of(self, reviewer: TestClient) -> List<Text> {
+  shown = reviewer.get("{@path}/curves")
+  List.filled_by(shown.int_at("curves.size"), i => shown.json_at("curves.{i}.points"))
+}
+
+// How many curves each reviewer has, in order of their names.
+fn Round.curve_counts(self) -> List<Int> {
+  shown = @chair.get("{@path}/progress")
+  List.filled_by(shown.int_at("reviewers.size"), i => shown.int_at("reviewers.{i}.curves"))
+}
+
+fn flat(value: Int, cents: Int) -> Text {
+  "[\{\"cents\":0,\"value\":{value}},\{\"cents\":{cents},\"value\":{value}}]"
+}
+
+test "a merge gives the kept entry a curve that was drawn only for the duplicate" with scenarios {
+  with_server(() => {
+    Twice { round, raj, pantry, food_pantry, .. } = twice()
+    merged = merge(round.chair, food_pantry, into: pantry)
+    expect merged.status() == 200 and merged.text_at("id") == id_in(pantry)
+    expect merged.text_at("name") == "Pantry" and merged.int_at("minimum_cents") == 300_000
+    if each(false, true) {
+      power_loss()
+      start([])
+    }
+
+    expect round.applicant_names() == ["Pantry", "Clinic"]
+    expect round.applicants().json_at("applicants.0") == merged.body
+    expect round.curves_of(raj) == [flat(8, 500_000), flat(2, 1_000_000)]
+    expect round.curve_counts() == [2, 2]
+    expect grants_in(round.close()) == [500_000, 500_000]
+    trial = round.chair.get("{round.path}/results/without/raj")
+    expect [0, 1].map(i => trial.int_at("grants.{i}.without_cents")) == [400_000, 600_000]
+  })
+}
+
+test "a reviewer who drew both entries keeps the kept entry's curve" with scenarios {
+  with_server(() => {
+    Twice { round, rita, pantry, food_pantry, .. } = twice()
+    expect draw(rita, food_pantry, 9, 9, 900_000).status() == 204
+    expect merge(round.chair, food_pantry, into: pantry).status() == 200
+    expect round.curves_of(rita) == [flat(9, 400_000), flat(5, 1_000_000)]
+    expect round.curve_counts() == [2, 2] and grants_in(round.close()) == [500_000, 500_000]
+  })
+}
+
+test "the later entry can be the kept one, with its own place and minimum" with scenarios {
+  with_server(() => {
+    Twice { round, rita, pantry, food_pantry, .. } = twice()
+    expect draw(rita, food_pantry, 9, 9, 900_000).status() == 204
+    expect merge(round.chair, pantry, into: food_pantry).int_at("minimum_cents") == 250_000
+    expect round.applicant_names() == ["Clinic", "Food Pantry"]
+    expect grants_in(round.close()) == [250_000, 750_000]
+  })
+}
+
+test "a merge moves a kept curve, which is still its owner's to erase" with scenarios {
+  with_server(() => {
+    Twice { round, raj, pantry, food_pantry, .. } = twice()
+    expect round.set_roles("raj", ["donor"]) == 204
+    expect merge(round.chair, food_pantry, into: pantry).status() == 200
+    expect round.set_roles("raj", ["reviewer"]) == 204
+    expect round.curves_of(raj) == [flat(8, 500_000), flat(2, 1_000_000)]
+    expect raj.delete("{pantry}/curve").status() == 204
+    expect grants_in(round.close()) == [400_000, 600_000]
+  })
+}
+
+test "the kept entry can be merged again" with scenarios {
+  with_server(() => {
+    Twice { round, rita, raj, pantry, food_pantry, .. } = twice()
+    the_pantry = round.enter("The Pantry")
+    expect merge(round.chair, food_pantry, into: pantry).status() == 200
+    expect merge(round.chair, pantry, into: the_pantry).status() == 200
+    expect round.applicant_names() == ["Clinic", "The Pantry"]
+    expect round.curves_of(rita)[1] == flat(9, 400_000)
+      and round.curves_of(raj)[1] == flat(8, 500_000)
+    expect grants_in(round.close()) == [500_000, 500_000]
+  })
+}
+
+test "only the committee merges, and only two of the round's own applicants" with scenarios {
+  with_server(() => {
+    Twice { round, rita, raj, dan, pantry, food_pantry, .. } = twice()
+    for (client, status) in [(rita, 403), (dan, 403), (sign_up("zed"), 404)] {
+      expect merge(client, food_pantry, into: pantry).status() == status
+      expect merge(client, pantry, into: pantry).status() == status
+    }
+
+    for body in [`{}`, `{"duplicate":7}`, `{"duplicate":null}`] {
+      expect round.chair.post("{pantry}/merge", body).status() == 400
+    }
+
+    expect merge(round.chair, pantry, into: pantry).status() == 400
+    foreign = id_in(found_round("other").enter("Pantry"))
+    for id in [foreign, "", "\u{0}", "x".repeat(60_000)] {
+      expect merge(round.chair, "/{id}", into: pantry).status() == 404
+    }
+
+    expect merge(round.chair, pantry, into: "{round.path}/applicants/{foreign}").status() == 404
+    expect round.applicant_names() == ["Pantry", "Clinic", "Food Pantry"]
+
+    expect merge(round.chair, food_pantry, into: pantry).status() == 200
+    expect merge(round.chair, food_pantry, into: pantry).status() == 404
+    expect draw(raj, food_pantry, 8, 8, 500_000).status() == 404
+  })
+}
+
+test "a closed round's applicants can't be merged" with scenarios {
+  with_server(() => {
+    Twice { round, pantry, food_pantry, .. } = twice()
+    expect round.close().status() == 200
+    expect merge(round.chair, food_pantry, into: pantry).status() == 409
+    expect grants_in(round.chair.get("{round.path}/results")) == [400_000, 100_000, 500_000]
+  })
+}
+
+test "a conflict with either entry keeps a reviewer from funding the merged applicant"
+    with scenarios {
+  with_server(() => {
+    Twice { round, rita, raj, pantry, food_pantry, .. } = twice()
+    declared = each(pantry, food_pantry)
+    expect rita.put("{declared}/conflicts/rita", "").status() == 204
+    expect raj.put("{declared}/conflicts/raj", "").status() == 204
+    expect merge(round.chair, food_pantry, into: pantry).json_at("conflicts") == `["raj","rita"]`
+    expect is_refused(draw(raj, pantry, 8, 8, 900_000), "conflict_of_interest")
+
+    // His curve has moved all the same, and counts once the conflict is lifted.
+    is_lifted = each(false, true)
+    if is_lifted {
+      expect round.chair.delete("{pantry}/conflicts/raj").status() == 204
+    }
+
+    expect grants_in(round.close()) == if is_lifted { [500_000, 500_000] } else { [0, 1_000_000] }
+  })
+}
+
 // A foundation with a closed round and an open one, so that every route has something to work on.
 fn set_up_foundation(name: Str) -> Customer {
   Spring { round, rita, raj, dan, pantry, .. } = spring(name)
@@ -1326,6 +1504,7 @@ fn set_up_foundation(name: Str) -> Customer {
   expect draw(rita, zoo, 9, 0, 500).status() == 204 and rita.delete("{zoo}/curve").status() == 204
   expect rita.put("{zoo}/conflicts/{rita.name}", "").status() == 204
   expect round.chair.delete("{zoo}/conflicts/{rita.name}").status() == 204
+  expect merge(round.chair, fall.enter("{name} zoo again"), into: zoo).status() == 200
   expect round.chair.delete(zoo).status() == 204
 
   spare = fall.add("{name}spare", "committee")
