@@ -1484,6 +1484,115 @@ test "a conflict with either entry keeps a reviewer from funding the merged appl
   })
 }
 
+test "a merge carries the conflict of someone who has lost the role, or left" with scenarios {
+  with_server(() => {
+    Twice { round, raj, pantry, food_pantry, .. } = twice()
+    expect raj.put("{food_pantry}/conflicts/raj", "").status() == 204
+    status = if each(false, true) { round.remove("raj") } else { round.set_roles("raj", ["donor"]) }
+    expect status == 204 and merge(round.chair, food_pantry, into: pantry).status() == 200
+    expect round.set_roles("raj", ["reviewer"]) == 204
+    expect is_refused(draw(raj, pantry, 8, 8, 500_000), "conflict_of_interest")
+  })
+}
+
+test "someone on the committee can't shed their own conflict by a merge" with scenarios {
+  with_server(() => {
+    Twice { round, raj, pantry, food_pantry, .. } = twice()
+    expect round.set_roles("raj", ["committee", "reviewer"]) == 204
+    expect raj.put("{food_pantry}/conflicts/raj", "").status() == 204
+    expect merge(raj, food_pantry, into: pantry).json_at("conflicts") == `["raj"]`
+  })
+}
+
+test "a merge that would make over 200 conflicts is refused whole" with scenarios {
+  with_server(() => {
+    Twice { round, raj, pantry, food_pantry, .. } = twice()
+    for i in 0..=200 {
+      _ = round.add("r{i}", "reviewer")
+      if i <= 100 {
+        expect round.chair.put("{pantry}/conflicts/r{i}", "").status() == 204
+      }
+
+      if i >= 50 {
+        expect round.chair.put("{food_pantry}/conflicts/r{i}", "").status() == 204
+      }
+
+      expect round.remove("r{i}") == 204
+    }
+
+    (listed, drawn) = (round.applicants().body, round.curves_of(raj))
+    expect merge(round.chair, food_pantry, into: pantry).status() == 409
+    expect round.applicants().body == listed and round.curves_of(raj) == drawn
+
+    expect round.chair.delete("{pantry}/conflicts/r0").status() == 204
+    expect merge(round.chair, food_pantry, into: pantry).int_at("conflicts.size") == 200
+  })
+}
+
+test "two entries that are merged both ways at once become one, with both curves" with scenarios {
+  with_server(() => {
+    Twice { round, rita, raj, pantry, food_pantry, .. } = twice()
+    (senders, entries) = ([round.chair, round.add("vice", "committee")], [pantry, food_pantry])
+    statuses = simulate(only: [], () => {
+      tasks.map_index(2, i => merge(senders[i], entries[1 - i], into: entries[i]).status())
+    })
+
+    expect statuses.sorted() == [200, 404] and round.applicant_names().size == 2
+    kept = if statuses[0] == 200 { 0 } else { 1 }
+    expect round.curves_of(rita)[kept] == flat(9, 400_000)
+    expect round.curves_of(raj)[kept] == flat(8, 500_000)
+  })
+}
+
+test "a curve or a conflict that races a merge is carried over if it's accepted, and only then"
+    with scenarios {
+  with_server(() => {
+    Twice { round, rita, raj, pantry, food_pantry, .. } = twice()
+    statuses = simulate(only: [], () => tasks.map_index(3, i => match i {
+      0 => draw(raj, food_pantry, 7, 7, 100).status()
+      1 => merge(round.chair, food_pantry, into: pantry).status()
+      else => rita.put("{food_pantry}/conflicts/rita", "").status()
+    }))
+
+    expect statuses is [204 | 404, 200, 204 | 404]
+    expect round.curves_of(raj)[0]
+      == if statuses[0] == 204 { flat(7, 100) } else { flat(8, 500_000) }
+    expect round.applicants().json_at("applicants.0.conflicts")
+      == if statuses[2] == 204 { `["rita"]` } else { "[]" }
+  })
+}
+
+test "a merge that races closing counts if it's accepted, and only then" with scenarios {
+  with_server(() => {
+    Twice { round, pantry, food_pantry, .. } = twice()
+    replies = simulate(only: [], () => tasks.map_index(2, i => {
+      if i == 0 { round.close() } else { merge(round.chair, food_pantry, into: pantry) }
+    }))
+
+    expect (replies[1].status(), grants_in(replies[0])) is (200, [500_000, 500_000])
+      | (409, [400_000, 100_000, 500_000])
+  })
+}
+
+test "whatever fails, a merge is saved whole or not at all, and its idempotency key repeats it"
+    with scenarios {
+  with_server(() => {
+    Twice { round, rita, raj, pantry, food_pantry, .. } = twice()
+    expect rita.put("{food_pantry}/conflicts/rita", "").status() == 204
+    seen = [round.applicants().body] + round.curves_of(raj)
+    keyed = round.chair.with_header("idempotency-key", "k")
+    first = simulate(() => merge(keyed, food_pantry, into: pantry))
+    seen_next = [round.applicants().body] + round.curves_of(raj)
+
+    again = merge(keyed, food_pantry, into: pantry)
+    expect again.status() == 200 and again.json_at("conflicts") == `["rita"]`
+    expect round.curves_of(raj) == [flat(8, 500_000), flat(2, 1_000_000)]
+    is_saved = seen_next == [round.applicants().body] + round.curves_of(raj)
+    expect is_saved or seen_next == seen
+    if first.end is :status(200) { expect is_saved and again.body == first.body }
+  })
+}
+
 // A foundation with a closed round and an open one, so that every route has something to work on.
 fn set_up_foundation(name: Str) -> Customer {
   Spring { round, rita, raj, dan, pantry, .. } = spring(name)
@@ -1552,6 +1661,26 @@ test "nobody else can tell what a reviewer drew" with scenarios {
       () => draw(ann, pantry, 3, 2, 600),
     )
 
+    expect is_refused(round.amend(amendment([(pantry, 600)])), "not_closed")
+  })
+}
+
+test "a merge shows nobody else the curve that it moves" with scenarios {
+  set_time_limit(5m)
+  two_worlds.run(with_server, except: ["POST /rounds/:round/close"], worlds => {
+    (round, ann) = round_with_ann()
+    (pantry, twin) = (round.enter("Pantry"), round.enter("Twin"))
+
+    // In one world her curve is the same as the chair's, which a comparison would give away.
+    expect draw(round.chair, pantry, 7, 0, 800).status() == 204
+    _ = worlds.secretly_either(
+      owner: ann,
+      outsiders: [round.chair],
+      () => draw(ann, twin, 7, 0, 800),
+      () => draw(ann, twin, 3, 2, 600),
+    )
+
+    expect merge(round.chair, twin, into: pantry).status() == 200
     expect is_refused(round.amend(amendment([(pantry, 600)])), "not_closed")
   })
 }
