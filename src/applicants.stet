@@ -2,11 +2,12 @@
 import error
 import json { Json }
 import server/http { Created, Reply, Request, Response, SignedIn }
+import server/private_rows { Private }
 import server/verbs { Verbs }
 import ./access
 import ./accounts
 import ./money { Cents }
-import ./state { Applicant, Conflict, database, Name, State }
+import ./state { Applicant, Conflict, database, Drawing, Name, State }
 
 pub fn add_routes(edit router: http.Router<Text>) {
   router.read("GET /rounds/:round/applicants", list)
@@ -88,11 +89,30 @@ fn remove_entry(edit state: State, round: Str, applicant: Str) {
   erase_curves(edit state, round, applicant)
 }
 
+// The key is that of a curve for this applicant, by someone who has a seat in its round.
+spec fn is_seated_curve(state: State, key: (Text, Text, Text), round: Str, applicant: Str) -> Bool {
+  key.0 == round and key.2 == applicant and state.seats.row((round, key.1)) is not none
+}
+
 // This goes through every seat, since someone who is no longer a reviewer may still have a curve.
 fn erase_curves(edit state: State, round: Str, applicant: Str) {
+  claim identical(state, State { ..old state, curves: state.curves })
+  claim every key: (Text, Text, Text) {
+    state.curves.row(key)
+      == if is_seated_curve(state, key, round, applicant) {
+        none
+      } else {
+        (old state).curves.row(key)
+      }
+  }
+
   seats = state.seats.keys_in(:under(round))
   for done, (_, member) in seats {
     invariant every i in 0..done { state.curves.row((round, seats[i].1, applicant)) is none }
+    invariant every key: (Text, Text, Text) {
+      is_seated_curve(state, key, round, applicant)
+        or state.curves.row(key) == (old state).curves.row(key)
+    }
 
     state.curves.remove((round, member, applicant))
   }
@@ -126,6 +146,49 @@ fn merge(
 fn merge_entries(edit state: State, round: Str, kept: Str, duplicate: Str) {
   require kept != duplicate
 
+  // The duplicate goes, and every other applicant stays as it was, including the kept one.
+  claim state.applicants.row((round, duplicate)) is none
+  claim state.applicants.differs_only_at(old state.applicants, (round, duplicate))
+
+  // Whatever their roles, everyone ends with their curve for the kept entry, or else the other.
+  claim every member: Text {
+    if state.seats.row((round, member)) is not none {
+      state.curves.row((round, member, duplicate)) is none
+        and state.curves.row((round, member, kept))
+          == ((old state).curves.row((round, member, kept))
+            else (old state).curves.row((round, member, duplicate)))
+    }
+  }
+
+  // No conflict is lost or made up, even for someone who has left the round.
+  claim every reviewer: Text {
+    state.conflicts.row((round, duplicate, reviewer)) is none
+      and (state.conflicts.row((round, kept, reviewer)) is not none)
+        == ((old state).conflicts.row((round, kept, reviewer)) is not none
+          or (old state).conflicts.row((round, duplicate, reviewer)) is not none)
+  }
+
+  // Nothing else changes.
+  claim every key: (Text, Text, Text) {
+    if not is_seated_curve(state, key, round, kept)
+        and not is_seated_curve(state, key, round, duplicate) {
+      state.curves.row(key) == (old state).curves.row(key)
+    }
+  }
+
+  claim every key: (Text, Text, Text) {
+    if key.0 != round or (key.1 != kept and key.1 != duplicate) {
+      state.conflicts.row(key) == (old state).conflicts.row(key)
+    }
+  }
+
+  claim identical(state, State {
+    ..old state,
+    applicants: state.applicants,
+    conflicts: state.conflicts,
+    curves: state.curves,
+  })
+
   copy_conflicts(edit state, round, kept, duplicate)
   copy_curves(edit state, round, kept, duplicate)
   remove_entry(edit state, round, duplicate)
@@ -133,18 +196,69 @@ fn merge_entries(edit state: State, round: Str, kept: Str, duplicate: Str) {
 
 // This doesn't go through the seats, since a conflict outlasts its reviewer's.
 fn copy_conflicts(edit state: State, round: Str, kept: Str, duplicate: Str) {
-  for ((_, _, reviewer), conflict) in state.conflicts.all().under((round, duplicate)).to_list() {
+  claim identical(state, State { ..old state, conflicts: state.conflicts })
+  claim every key: (Text, Text, Text) {
+    (key.0 == round
+        and key.1 == kept
+        and (old state).conflicts.row((round, duplicate, key.2)) is not none)
+      or state.conflicts.row(key) == (old state).conflicts.row(key)
+  }
+
+  claim every reviewer: Text {
+    if (old state).conflicts.row((round, duplicate, reviewer)) is not none {
+      state.conflicts.row((round, kept, reviewer)) is not none
+    }
+  }
+
+  conflicts = state.conflicts.all().under((round, duplicate)).to_list()
+  for done, ((_, _, reviewer), conflict) in conflicts {
+    invariant every i in 0..done {
+      state.conflicts.row((round, kept, conflicts[i].0.2)) is not none
+    }
+
     state.conflicts.put((round, kept, reviewer), conflict)
   }
 }
 
 // The curves stay sealed. As in `erase_curves`, anyone with a seat may have one.
 fn copy_curves(edit state: State, round: Str, kept: Str, duplicate: Str) {
-  for (_, member) in state.seats.keys_in(:under(round)) {
+  claim identical(state, State { ..old state, curves: state.curves })
+  claim every key: (Text, Text, Text) {
+    state.curves.row(key)
+      == if is_seated_curve(state, key, round, kept) {
+        merged_curve(old state, round, key.1, kept, duplicate)
+      } else {
+        (old state).curves.row(key)
+      }
+  }
+
+  seats = state.seats.keys_in(:under(round))
+  for done, (_, member) in seats {
+    invariant every i in 0..done {
+      state.curves.row((round, seats[i].1, kept))
+        == merged_curve(old state, round, seats[i].1, kept, duplicate)
+    }
+
+    invariant every key: (Text, Text, Text) {
+      state.curves.row(key) == (old state).curves.row(key)
+        or (is_seated_curve(state, key, round, kept)
+          and state.curves.row(key) == merged_curve(old state, round, key.1, kept, duplicate))
+    }
+
     if state.curves.has((round, member, kept)) { continue }
     sealed = state.curves.get((round, member, duplicate)) else continue
     state.curves.put((round, member, kept), sealed)
   }
+}
+
+spec fn merged_curve(
+  state: State,
+  round: Str,
+  member: Str,
+  kept: Str,
+  duplicate: Str,
+) -> Private<Drawing>? {
+  state.curves.row((round, member, kept)) else state.curves.row((round, member, duplicate))
 }
 
 fn declare_conflict(

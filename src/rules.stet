@@ -77,13 +77,16 @@ pub fn may_change_curves(before: State, after: State, author: Str) -> Bool {
 // The reviewer had no curve for `kept`, and now has just the one that they had for an applicant
 // that this change removes. Any conflict that they had with that applicant has come along.
 fn is_moved_curve(before: State, after: State, round: Str, reviewer: Str, kept: Str) -> Bool {
+  // `all_changes` is false if any applicant that changed is the one that the curve came from.
   not before.curves.has((round, reviewer, kept))
-    and before.applicants.keys_in(:under(round)).any(((_, duplicate)) => {
-      not after.applicants.has((round, duplicate))
+    and not after.applicants.all_changes(before.applicants, ((its_round, duplicate), _, row) => {
+      is_source = its_round == round
+        and row is none
         and after.curves.get((round, reviewer, kept))
           == before.curves.get((round, reviewer, duplicate))
         and (after.conflicts.has((round, kept, reviewer))
           or not before.conflicts.has((round, duplicate, reviewer)))
+      not is_source
     })
 }
 
