@@ -107,8 +107,7 @@ fn erase_curves(edit state: State, round: Str, applicant: Str) {
   }
 
   seats = state.seats.keys_in(:under(round))
-  for done, (_, member) in seats {
-    invariant every i in 0..done { state.curves.row((round, seats[i].1, applicant)) is none }
+  for (_, member) in seats {
     invariant every key: (Text, Text, Text) {
       is_seated_curve(state, key, round, applicant)
         or state.curves.row(key) == (old state).curves.row(key)
