@@ -11,6 +11,7 @@ import web
 const people = 50
 const applicants = 200
 const amendments = 200
+const conflicts = 200
 const billion_dollars = 100_000_000_000
 const funds = billion_dollars - 1
 const small_pledge = 1_000_000
@@ -31,6 +32,10 @@ data NewAmendment is Json { reason: Text, limits: List<Limit> }
 data Change { after_cents: Int }
 data Amendment { changes: List<Change> }
 data Amendments is Json { amendments: List<Amendment> }
+data Merger is Json { duplicate: Text }
+data Merged is Json { conflicts: List<Text> }
+data Drawn { points: List<Point>? }
+data Curves is Json { curves: List<Drawn> }
 
 // Starts the server, and waits until it says that it's ready.
 fn start(founders: Setting) -> exec.Child {
@@ -173,6 +178,41 @@ fn amend_often(chair: web.Client, members: [web.Client]) {
   }
 }
 
+// Every seat but the chair's has a curve to move, and those who left bring the duplicate's
+// conflicts up to their limit.
+fn merge_largest(chair: web.Client, members: [web.Client]) {
+  round = chair.post_json<Added>("/rounds", `{"title":"Twice"}`).id
+  ids = List.filled_by(applicants, _ => {
+    application = Application { name: "é".repeat(200), minimum_cents: 0 }
+    chair.post_json<Added>("/rounds/{round}/applicants", json.encode(application)).id
+  })
+
+  (kept, duplicate) = (ids[0], ids[applicants - 1])
+  for p in reverse 0..conflicts {
+    member = if p < people { members[p] } else { join("p{p}") }
+    put(chair, "/rounds/{round}/people/p{p}", `{"roles":["reviewer"]}`)
+    put(member, "/rounds/{round}/applicants/{duplicate}/curve", json.encode(curve_for(p)))
+    put(member, "/rounds/{round}/applicants/{duplicate}/conflicts/p{p}", "")
+    if p >= 3 * people - 1 {
+      _ = chair.request("/rounds/{round}/people/p{p}", web.Request { method: "DELETE" })
+    } else if p >= people {
+      role = if p < 2 * people { "donor" } else { "committee" }
+      put(chair, "/rounds/{round}/people/p{p}", "\{\"roles\":[\"{role}\"]}")
+    }
+  }
+
+  began = Clock.monotonic()
+  body = json.encode(Merger { duplicate })
+  merged = chair.post_json<Merged>("/rounds/{round}/applicants/{kept}/merge", body)
+  Console.print("merging took {Clock.monotonic() - began}")
+  if merged.conflicts.size != conflicts { panic("a conflict is lost") }
+  for p, member in members {
+    curves = member.get_json<Curves>("/rounds/{round}/curves").curves
+    if curves.size != applicants - 1 { panic("the duplicate is still listed") }
+    if curves[0].points != curve_for(p).points { panic("a curve is lost") }
+  }
+}
+
 fn main() {
   var server = start(founders: "Chair")
   chair = join("chair")
@@ -191,6 +231,7 @@ fn main() {
 
   awards = amend_slowly(chair, round, results)
   amend_often(chair, members)
+  merge_largest(chair, members)
 
   // The round is really on the disk.
   _ = exec.stop(server, :kill, 0s)
