@@ -1593,6 +1593,89 @@ test "whatever fails, a merge is saved whole or not at all, and its idempotency 
   })
 }
 
+// Rita values the clinic most, then the pantry, and then the choir. Each could use all Dan's money.
+fn small_town() -> Town {
+  town_of(1_000_000, [
+    ("Pantry", Bid { minimum: 0, value: 5, reach: 1_000_000 }),
+    ("Clinic", Bid { minimum: 0, value: 9, reach: 1_000_000 }),
+    ("Choir", Bid { minimum: 0, value: 1, reach: 1_000_000 }),
+  ])
+}
+
+// The path of someone's conflict with an applicant.
+fn Town.conflict(self, name: Str, applicant: Str) -> Text {
+  "{@applicants[applicant]}/conflicts/{name}"
+}
+
+// The JSON of the `conflicts` and the `late_conflicts` of the applicant in this place.
+fn Round.conflicts_at(self, place: Int) -> List<Text> {
+  listed = @applicants()
+  ["conflicts", "late_conflicts"].map(kind => listed.json_at("applicants.{place}.{kind}"))
+}
+
+test "a conflict that's found after closing counts in later amendments" with scenarios {
+  with_server(() => {
+    town = small_town()
+    Town { round, rita, dan, .. } = town
+    (closed, conflict) = (round.close(), town.conflict("rita", "Pantry"))
+    awards = round.awards()
+    for _ in 0..2 {
+      expect rita.put(conflict, "").status() == 204
+      expect round.conflicts_at(0) == ["[]", `["rita"]`] and round.awards().body == awards.body
+    }
+
+    expect dan.put(conflict, "").status() == 403 and rita.delete(conflict).status() == 403
+    expect round.chair.delete(conflict).status() == 409
+    curves = rita.get("{round.path}/curves")
+    expect [0, 1].map(i => curves.json_at("curves.{i}.has_conflict")) == ["true", "false"]
+    expect is_refused(
+      draw(rita, town.applicants["Pantry"], 5, 5, 1_000_000),
+      "conflict_of_interest",
+    )
+
+    power_loss()
+    start([])
+    expect grants_in(town.limit("Clinic", 0)) == [0, 0, 1_000_000]
+    expect grants_in(closed) == [0, 1_000_000, 0]
+    expect round.chair.get("{round.path}/results").body == closed.body
+  })
+}
+
+// Dan trusts Raj as much as Rita. Raj values the clinic most too, and the pantry only up to $2,000.
+fn closed_town_with_raj() -> Town {
+  town = small_town()
+  raj = town.round.add("raj", "reviewer")
+  replies = [
+    draw(raj, town.applicants["Clinic"], 9, 9, 1_000_000),
+    draw(raj, town.applicants["Pantry"], 5, 5, 200_000),
+    town.round.pledge(town.dan, 1_000_000, `{"rita":1,"raj":1}`),
+  ]
+  expect replies.all(reply => reply.status() == 204)
+  expect grants_in(town.round.close()) == [0, 1_000_000, 0]
+  town
+}
+
+test "a late conflict doesn't keep other reviewers from funding its applicant" with scenarios {
+  with_server(() => {
+    town = closed_town_with_raj()
+    expect town.round.chair.put(town.conflict("rita", "Pantry"), "").status() == 204
+    expect grants_in(town.limit("Clinic", 0)) == [200_000, 0, 800_000]
+  })
+}
+
+test "a late conflict takes back no grant, and the test of removing a reviewer ignores it"
+    with scenarios {
+  with_server(() => {
+    town = closed_town_with_raj()
+    round = town.round
+    expect round.chair.put(town.conflict("rita", "Clinic"), "").status() == 204
+    expect grants_in(round.close()) == [0, 1_000_000, 0]
+    trial = round.chair.get("{round.path}/results/without/raj")
+    expect [0, 1, 2].map(i => trial.int_at("grants.{i}.without_cents")) == [0, 1_000_000, 0]
+    expect grants_in(town.limit("Choir", 0)) == [0, 1_000_000, 0]
+  })
+}
+
 // A foundation with a closed round and an open one, so that every route has something to work on.
 fn set_up_foundation(name: Str) -> Customer {
   Spring { round, rita, raj, dan, pantry, .. } = spring(name)
