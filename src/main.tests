@@ -1676,6 +1676,81 @@ test "a late conflict takes back no grant, and the test of removing a reviewer i
   })
 }
 
+type OneOfTwo = Int where 0 <= it < 2
+type OneOfThree = Int where 0 <= it < 3
+
+// Something that happens to a reviewer or an applicant, which are given by their positions.
+type Event =
+  | declare(reviewer: OneOfTwo, applicant: OneOfThree)
+  | lift(reviewer: OneOfTwo, applicant: OneOfThree)
+  | decline(OneOfThree)
+
+// Each reviewer directs one donor's whole pledge. `holders` says which applicant has each of those.
+data Tally {
+  conflicts: Set<(Int, Int)> = Set(),
+  declined: Set<Int> = Set(),
+  holders: List<Int?> = [none, none],
+}
+
+const preferences: List<List<Int>> = [[0, 1, 2], [1, 0, 2]]
+const pledged: List<Int> = [100, 200]
+
+// Returns the grants, once each pledge that's free has gone to the best applicant that it may.
+fn Tally.hand_out(edit self) -> List<Int> {
+  for reviewer, liked in preferences {
+    if @holders[reviewer] is some(holder) and not @declined.has(holder) { continue }
+    @holders[reviewer] =
+      liked.first_where(it => { not @declined.has(it) and not @conflicts.has((reviewer, it)) })
+  }
+
+  [0, 1, 2].map(applicant => [0, 1].sum(i => if @holders[i] == applicant { pledged[i] } else { 0 }))
+}
+
+fn Round.play(self, event: Event, applicants: [Text], is_closed: Bool, edit tally: Tally) {
+  match event {
+    :declare(reviewer, applicant) => {
+      expect @chair.put("{applicants[applicant]}/conflicts/r{reviewer}", "").status() == 204
+      tally.conflicts.add((reviewer, applicant))
+    }
+    :lift(reviewer, applicant) => {
+      status = @chair.delete("{applicants[applicant]}/conflicts/r{reviewer}").status()
+      stands = tally.conflicts.has((reviewer, applicant))
+      expect status == if not stands { 404 } else if is_closed { 409 } else { 204 }
+      if status == 204 { _ = tally.conflicts.swap_remove((reviewer, applicant)) }
+    }
+    :decline(applicant) => if is_closed {
+      tally.declined.add(applicant)
+      expect grants_in(@amend(amendment([(applicants[applicant], 0)]))) == tally.hand_out()
+    }
+  }
+}
+
+test "a conflict can always be declared, and all money that moves afterwards respects it" (
+  while_open: List<Event>,
+  once_closed: List<Event>,
+) with scenarios {
+  with_server(() => {
+    round = found_round()
+    applicants = ["Pantry", "Clinic", "Choir"].map(name => round.enter(name))
+    for i, liked in preferences {
+      (reviewer, donor) = (round.add("r{i}", "reviewer"), round.add("d{i}", "donor"))
+      expect round.pledge(donor, pledged[i], json.object().put("r{i}", 1).finish()).status() == 204
+      for rank, applicant in liked {
+        expect draw(reviewer, applicants[applicant], 9 - rank, 9 - rank, 1_000).status() == 204
+      }
+    }
+
+    var tally = Tally {}
+    for event in while_open { round.play(event, applicants, is_closed: false, edit tally) }
+    expect grants_in(round.close()) == tally.hand_out()
+
+    // These last two move whatever money the drawn events left in place.
+    for event in once_closed + [Event.decline(0), Event.decline(1)] {
+      round.play(event, applicants, is_closed: true, edit tally)
+    }
+  })
+}
+
 // A foundation with a closed round and an open one, so that every route has something to work on.
 fn set_up_foundation(name: Str) -> Customer {
   Spring { round, rita, raj, dan, pantry, .. } = spring(name)
