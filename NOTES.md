@@ -7,7 +7,8 @@ None.
 Rules 1 to 5, 9 and 10 hold of closing and of every amendment.
 
 1. Grants plus unspent money equal the funds supplied, to the cent, for the round and for each donor.
-2. A reviewer never directs money to an applicant they have a conflict with.
+2. A reviewer never directs money to an applicant they have a conflict with. Once it's declared, and
+   while it stands, that binds every closing or amendment that's saved, even one already under way.
 3. An applicant gets at least its workable minimum, or nothing.
 4. Released money is allocated again: a donor's money isn't left unspent while a reviewer they trust
    sees value in an applicant that's still in the running, and under any limit that it has. An
@@ -16,7 +17,8 @@ Rules 1 to 5, 9 and 10 hold of closing and of every amendment.
 5. A donor's money goes only where a reviewer they trust sees the most remaining value.
 6. Nobody else can read or write my curves or my weights. A merge only moves my curve, unopened, from
    the duplicate to the kept entry, or erases it if I have one there.
-7. Once a round is closed, nothing that went into it changes, and neither do the results it saved.
+7. Once a round is closed, nothing that went into it changes, and neither do the results it saved. A
+   late conflict is kept apart from those, and is never lifted.
 8. Closing marks an applicant as dropped exactly when it lost its money for being short of its
    minimum and ended with nothing.
 9. No applicant but a hopeless one is dropped while a hopeless one holds money. In an amendment, one
@@ -62,7 +64,9 @@ Rules 1 to 5, 9 and 10 hold of closing and of every amendment.
 - A pledge is only a record. No payment is taken.
 - One person may have several roles, and a round always keeps someone on its committee.
 - A missing curve means no value, a missing weight is 0, and a donor who hasn't pledged supplies 0.
-- A reviewer can't draw a curve where they have a conflict. One drawn earlier is kept, and ignored.
+- A reviewer can't draw a curve where they have a conflict, or repeat one after a late conflict. One
+  drawn earlier is kept, and ignored.
+- `late_conflicts` is in the order of turns, ignoring the case of A to Z. `conflicts` has capitals first.
 - Removing someone from an open round erases their curves and pledge, kept work included, but not
   their conflicts. Donors' weights for someone who is no longer a reviewer are ignored, and count again
   if that reviewer comes back, unless the donor has pledged anew in between.
@@ -93,6 +97,6 @@ Rules 1 to 5, 9 and 10 hold of closing and of every amendment.
 - In an amendment, a tie in value goes by all that each applicant has, old and new. Ties for a cut's
   leftover cents go by donors' names as turns do, ignoring the case of A to Z.
 - A round's amendments are worked out one at a time. One that can't get its turn within two minutes
-  gets a 503, and saves nothing.
-- A member can found 1,000 rounds, an applicant can have 200 conflicts, and a title or an applicant's
-  name can have 200 characters.
+  gets a 503, and saves nothing. So does one during which any late conflict is declared in its round.
+- A member can found 1,000 rounds, an applicant can have 200 conflicts, late ones included, and a title
+  or an applicant's name can have 200 characters.

@@ -85,7 +85,7 @@ pub fn allocate(state: State, viewer: Viewer, without: Str? = none) -> Outcome {
   require viewer.roles.has(:committee) and state.is_sealed(viewer.round)
 
   // The outcome reports the allocation of what's stored.
-  spec gathered = gather(state, viewer.round, without)
+  spec gathered = gather(state, viewer.round, :closing, without)
   claim outcome.reports(
     result,
     allocation.allocate(gathered.contest),
@@ -111,7 +111,7 @@ pub fn allocate(state: State, viewer: Viewer, without: Str? = none) -> Outcome {
       and (grant.cents == 0 or grant.cents >= applicant.minimum)
   }
 
-  gather(state, viewer.round, without).decide()
+  gather(state, viewer.round, :closing, without).decide()
 }
 
 // Amends a closed round's awards. This opens everyone's curves and weights too, and only the awards
@@ -122,13 +122,14 @@ pub fn amend(state: State, viewer: Viewer, before: Awards, listed: Limits) -> Aw
     not before.is_below_minimum(limit) and not before.is_raised_by(limit)
   }
 
-  // It's amended by the same stored curves, weights and conflicts as closing was.
+  // It's amended by the same stored curves, weights and conflicts as closing was, and by any late
+  // conflicts too.
   claim identical(
     result,
-    before.amended(listed, gather(state, viewer.round, without: none).contest),
+    before.amended(listed, gather(state, viewer.round, :amending, without: none).contest),
   )
 
-  gathered = gather(state, viewer.round, without: none)
+  gathered = gather(state, viewer.round, :amending, without: none)
   if not gathered.lines_up_with(before.outcome) { panic("a closed round keeps its order") }
   before.amended(listed, gathered.contest)
 }
@@ -151,7 +152,10 @@ fn Gathered.lines_up_with(self, saved: Outcome) -> Bool {
     and saved.donors.map(account => account.donor) == @donors.map(donor => donor.name)
 }
 
-fn gather(state: State, round: Str, without: Str?) -> Gathered {
+// The test of removing a reviewer replays closing, so only an amendment counts late conflicts.
+type Occasion = closing | amending
+
+fn gather(state: State, round: Str, occasion: Occasion, without: Str?) -> Gathered {
   // Everyone in the round takes part once, and only `without` is left out.
   claim state.are_applicants(round, result.applicants)
   claim state.are_people(round, :reviewer, result.reviewers, without)
@@ -163,7 +167,14 @@ fn gather(state: State, round: Str, without: Str?) -> Gathered {
   claim result.contest.opinions.size == result.reviewers.size
   claim every r, reviewer in result.reviewers {
     every a, (applicant, _) in result.applicants {
-      is_stored_opinion(state, round, reviewer.id, applicant, result.contest.opinions[r][a])
+      is_stored_opinion(
+        state,
+        round,
+        occasion,
+        reviewer.id,
+        applicant,
+        result.contest.opinions[r][a],
+      )
     }
   }
 
@@ -180,7 +191,10 @@ fn gather(state: State, round: Str, without: Str?) -> Gathered {
     openings: List.filled(applicants.size, Opening {}),
     opinions: reviewers.map(reviewer => applicants.map(((applicant, _)) => Opinion {
       curve: unseal_curve(state, round, reviewer.id, applicant).map(points => Curve(points)),
-      has_conflict: state.conflicts.has((round, applicant, reviewer.id)),
+      has_conflict: match occasion {
+        :closing => state.conflicts.has((round, applicant, reviewer.id))
+        :amending => state.has_conflict(round, applicant, reviewer.id)
+      },
     })),
     donors: donors.map(donor => {
       trust = unseal_trust(state, round, donor.id)
@@ -197,11 +211,15 @@ fn gather(state: State, round: Str, without: Str?) -> Gathered {
 spec fn is_stored_opinion(
   state: State,
   round: Str,
+  occasion: Occasion,
   reviewer: Str,
   applicant: Str,
   opinion: Opinion,
 ) -> Bool {
-  opinion.has_conflict == (state.conflicts.row((round, applicant, reviewer)) is not none)
+  opinion.has_conflict
+      == (state.conflicts.row((round, applicant, reviewer)) is not none
+        or (occasion is :amending
+          and state.late_conflicts.row((round, applicant, reviewer)) is not none))
     and match state.curves.row((round, reviewer, applicant)) {
       none => opinion.curve is none
       some(sealed) => sealed.read(private_rows.read_as(reviewer)) is some(drawing)

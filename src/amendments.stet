@@ -114,6 +114,12 @@ fn amend(caller: SignedIn<Text>, request: Request, round: Str, new: NewAmendment
 
         // A request that was stopped while it saved may have given up its turn too soon.
         if state.amendments.count_under(round) + 1 != plan.number { fail busy() }
+
+        // Late conflicts don't wait for a turn. None is ever lifted, so counting finds a new one.
+        if state.late_conflicts.count_under(round) != plan.late_conflicts {
+          fail error.new(503, "a conflict was declared while this amendment was worked out")
+        }
+
         state.amendments.insert((round, plan.number), amendment)
         state.awards.put(round, plan.awards)
       }
@@ -128,7 +134,8 @@ fn busy() -> error.Error {
 }
 
 // What to save, and the awards after it. `amendment` is none if the limits are all saved already.
-data Plan { number: Int, amendment: Amendment?, awards: Awards }
+// `late_conflicts` is how many the round had when this was worked out.
+data Plan { number: Int, late_conflicts: Int, amendment: Amendment?, awards: Awards }
 
 fn plan_for(state: State, caller: SignedIn<Text>, round: Str, new: NewAmendment) -> Plan {
   viewer = access.viewer_for(state, caller, round)
@@ -138,8 +145,9 @@ fn plan_for(state: State, caller: SignedIn<Text>, round: Str, new: NewAmendment)
   must_be_allowed(before, new.limits)
 
   number = state.amendments.count_under(round) + 1
+  late_conflicts = state.late_conflicts.count_under(round)
   if new.limits.all(limit => before.limits.get(limit.applicant) == limit.cents) {
-    return Plan { number, amendment: none, awards: before }
+    return Plan { number, late_conflicts, amendment: none, awards: before }
   }
 
   if number > max_amendments {
@@ -149,7 +157,7 @@ fn plan_for(state: State, caller: SignedIn<Text>, round: Str, new: NewAmendment)
   after = access.amend(state, viewer, before, new.limits)
   changes = changes_between(before.outcome, after.outcome)
   amendment = Amendment { by: viewer.name, reason: new.reason, limits: new.limits, changes }
-  Plan { number, amendment, awards: after }
+  Plan { number, late_conflicts, amendment, awards: after }
 }
 
 fn must_be_allowed(before: Awards, listed: [Limit]) {

@@ -20,17 +20,28 @@ pub fn add_routes(edit router: http.Router<Text>) {
 }
 
 data Application is Json { name: Name, minimum_cents: Cents }
-data ApplicantReply is Json { id: Text, name: Text, minimum_cents: Int, conflicts: List<Text> }
+
+data ApplicantReply is Json {
+  id: Text,
+  name: Text,
+  minimum_cents: Int,
+  conflicts: List<Text>,
+  late_conflicts: List<Text>,
+}
+
 pub data ApplicantsReply is Json { applicants: List<ApplicantReply> }
 
 fn describe(state: State, round: Str, id: Str, applicant: Applicant) -> ApplicantReply {
   conflicts =
     state.conflicts.all().under((round, id)).values().map(conflict => conflict.reviewer_name)
+  late =
+    state.late_conflicts.all().under((round, id)).values().map(conflict => conflict.reviewer_name)
   ApplicantReply {
     id,
     name: applicant.name,
     minimum_cents: applicant.minimum,
     conflicts: conflicts.sorted(),
+    late_conflicts: late.sorted_by(name => name.lower_ascii()),
   }
 }
 
@@ -273,12 +284,16 @@ fn declare_conflict(
     writer.must_be_able_to_declare_conflict(reviewer.id)
     state.must_have_applicant(round, applicant)
     state.must_have_reviewer(round, reviewer.id)
+    if state.has_conflict(round, applicant, reviewer.id) { return http.empty(204) }
+
     conflict = Conflict { reviewer_name: reviewer.name }
-    if state.conflicts.get((round, applicant, reviewer.id)) != conflict {
+    if state.status(round) is :closed {
+      state.late_conflicts.put((round, applicant, reviewer.id), conflict)
+    } else {
       state.must_be_open(round)
+      state.conflicts.put((round, applicant, reviewer.id), conflict)
     }
 
-    state.conflicts.put((round, applicant, reviewer.id), conflict)
     http.empty(204)
   })
 }
@@ -294,7 +309,7 @@ fn lift_conflict(
     writer = access.writer_for(state, tx, round)
     reviewer = accounts.named(tx.members, name)
     writer.must_be_able_to_lift_conflict(reviewer.id)
-    _ = error.found(state.conflicts.get((round, applicant, reviewer.id)))
+    if not state.has_conflict(round, applicant, reviewer.id) { fail error.not_found() }
     state.must_be_open(round)
     state.conflicts.remove((round, applicant, reviewer.id))
     http.empty(204)

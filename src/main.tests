@@ -733,7 +733,7 @@ test "a conflict that's declared after the curve was drawn still counts" with sc
   })
 }
 
-test "after closing, only the committee's own seats can change" with scenarios {
+test "after closing, nothing that went into the round can change" with scenarios {
   with_server(() => {
     Spring { round, rita, dan, pantry, clinic, .. } = spring()
     expect rita.put("{clinic}/conflicts/rita", "").status() == 204
@@ -744,7 +744,6 @@ test "after closing, only the committee's own seats can change" with scenarios {
     for reply in [
       draw(rita, pantry, 1, 0, 500),
       rita.delete("{pantry}/curve"),
-      rita.put("{pantry}/conflicts/rita", ""),
       round.pledge(dan, 1, `{"raj":1}`),
       round.chair.delete("{clinic}/conflicts/rita"),
       round.chair.post("{round.path}/applicants", application),
@@ -1676,6 +1675,64 @@ test "a late conflict takes back no grant, and the test of removing a reviewer i
   })
 }
 
+test "late conflicts are listed in order of names, whatever their case" with scenarios {
+  with_server(() => {
+    town = small_town()
+    for name in ["Sam", "ann"] { _ = town.round.add(name, "reviewer") }
+    expect town.round.close().status() == 200
+    for name in ["rita", "sam", "ANN"] {
+      expect town.round.chair.put(town.conflict(name, "Choir"), "").status() == 204
+    }
+
+    expect town.round.conflicts_at(2) == ["[]", `["ann","rita","Sam"]`]
+  })
+}
+
+test "while a round is closing, a conflict can be repeated but not declared" with scenarios {
+  with_server(() => {
+    town = small_town()
+    Town { round, rita, .. } = town
+    expect rita.put(town.conflict("rita", "Choir"), "").status() == 204
+    _ = simulate(() => round.close())
+
+    expect rita.put(town.conflict("rita", "Choir"), "").status() == 204
+    expect round.conflicts_at(2) == [`["rita"]`, "[]"]
+    declared = rita.put(town.conflict("rita", "Clinic"), "").status()
+    listed = round.conflicts_at(1)
+    match rita.get(round.path).text_at("status") {
+      "open" => expect declared == 204 and listed == [`["rita"]`, "[]"]
+      "closing" => expect declared == 409 and listed == ["[]", "[]"]
+      else => expect declared == 204 and listed == ["[]", `["rita"]`]
+    }
+  })
+}
+
+test "an amendment that's under way isn't saved past a late conflict" with scenarios {
+  with_server(() => {
+    town = small_town()
+    Town { round, rita, .. } = town
+    expect round.close().status() == 200
+    keyed = Round { ..round, chair: round.chair.with_header("idempotency-key", "k") }
+    body = town.amendment([("Clinic", 0)])
+    replies = simulate(only: [], () => tasks.map_index(2, i => {
+      if i == 0 { return keyed.amend(body) }
+      expect rita.put(town.conflict("rita", "Pantry"), "").status() == 204
+      round.amendments()
+    }))
+
+    status = replies[0].status()
+    expect status is 200 | 503
+    if status == 503 {
+      expect grants_in(round.awards()) == [0, 1_000_000, 0] and keyed.amend(body).status() == 200
+    }
+
+    // The pantry gets the money only if the amendment was saved first.
+    grants = grants_in(round.awards())
+    may_be_first = replies[1].int_at("amendments.size") == 1
+    expect grants == [0, 0, 1_000_000] or (may_be_first and grants == [1_000_000, 0, 0])
+  })
+}
+
 type OneOfTwo = Int where 0 <= it < 2
 type OneOfThree = Int where 0 <= it < 3
 
@@ -1756,6 +1813,7 @@ fn set_up_foundation(name: Str) -> Customer {
   Spring { round, rita, raj, dan, pantry, .. } = spring(name)
   expect round.close().status() == 200
   expect round.chair.get("{round.path}/results/without/{raj.name}").status() == 200
+  expect raj.put("{pantry}/conflicts/{raj.name}", "").status() == 204
   expect round.amend(amendment([(pantry, 2_000)], reason: "{name} needs less")).status() == 200
 
   id = round.chair.post("/rounds", json.object().put("title", "{name} fall").finish()).text_at("id")
@@ -1882,11 +1940,13 @@ fn Round.close_contested(self, pantry: Str) {
   expect grants_in(closed) == [600, 0] and dropped_in(closed) == [false, true]
   expect grants_in(@amend(amendment([(pantry, 100)]))) == [100, 0]
 
+  expect @chair.put("{pantry}/conflicts/ann", "").status() == 204
+
   // two_worlds can't make these up, since they no longer succeed.
   for reply in [
     @chair.delete(pantry),
     @chair.delete("{pantry}/curve"),
-    @chair.put("{pantry}/conflicts/ann", ""),
+    @chair.delete("{pantry}/conflicts/ann"),
   ] {
     expect reply.status() == 409
   }

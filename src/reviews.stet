@@ -33,7 +33,7 @@ pub fn curves_for(state: State, caller: SignedIn<Text>, round: Str) -> CurvesRep
     curves: state.applicants_in(round).map(((id, applicant)) => CurveReply {
       applicant: id,
       name: applicant.name,
-      has_conflict: state.conflicts.has((round, id, viewer.id)),
+      has_conflict: state.has_conflict(round, id, viewer.id),
       points: access.own_curve(state, viewer, id),
     }),
   }
@@ -49,7 +49,7 @@ fn draw(
   database.write(request, caller, (state, tx) => {
     access.writer_for(state, tx, round).must_be(:reviewer)
     state.must_have_applicant(round, applicant)
-    if state.conflicts.has((round, applicant, tx.user_id)) {
+    if state.has_conflict(round, applicant, tx.user_id) {
       fail error.conflict("you have a conflict with this applicant", code: "conflict_of_interest")
     }
 

@@ -55,6 +55,14 @@ pub fn may_lift_conflicts(before: State, after: State, author: Str) -> Bool {
   })
 }
 
+pub fn may_change_late_conflicts(before: State, after: State, author: Str) -> Bool {
+  after.late_conflicts.all_changes(before.late_conflicts, ((round, _, reviewer), earlier, _) => {
+    earlier is none
+      and before.outcomes.has(round)
+      and (reviewer == author or before.has_role(round, author, :committee))
+  })
+}
+
 // Its reviewer changes a curve only while they have the role. Otherwise it's moved only by a merge,
 // and erased only along with their seat or its applicant. Setting roles, even their own, does
 // neither.
@@ -268,9 +276,10 @@ fn check_sizes(before: State, after: State, edit tx: Tx) {
 
   tx.guard_rule(
     "an applicant has at most 200 conflicts",
-    after.conflicts.all_changes(before.conflicts, ((round, applicant, _), _, _) => {
-      after.conflicts.count_under((round, applicant)) <= 200
-    }),
+    after.conflicts.all_changes(before.conflicts, (key, _, _) => conflicts_fit(after, key.0, key.1))
+      and after.late_conflicts.all_changes(before.late_conflicts, (key, _, _) => {
+        conflicts_fit(after, key.0, key.1)
+      }),
     message: "An applicant can have at most 200 conflicts.",
   )
 
@@ -280,4 +289,10 @@ fn check_sizes(before: State, after: State, edit tx: Tx) {
       after.amendments.count_under(round) <= max_amendments
     }),
   )
+}
+
+fn conflicts_fit(state: State, round: Str, applicant: Str) -> Bool {
+  state.conflicts.count_under((round, applicant))
+      + state.late_conflicts.count_under((round, applicant))
+    <= 200
 }

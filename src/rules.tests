@@ -391,3 +391,26 @@ test "only a limit below a grant lowers it, or any share of it" {
   expect not before.allows("chair", state => state.amend(awards_of(399, 200, limit: 600)))
   expect not before.allows("chair", state => state.amend(awards_of(399, 300)))
 }
+
+fn State.declare_late(edit self, reviewer: Str) {
+  @late_conflicts.put(("spring", "pantry", reviewer), Conflict { reviewer_name: reviewer })
+}
+
+test "a late conflict is declared like any other, but once its round is closed, and for good" {
+  var before = closed_round()
+  expect before.allows(each("rita", "chair"), state => state.declare_late("rita"))
+  expect not before.allows("dan", state => state.declare_late("rita"))
+  for unclosed in [open_round(), sealed_round()] {
+    expect not unclosed.allows("chair", state => state.declare_late("rita"))
+  }
+
+  before.declare_late("rita")
+  expect not before.allows("chair", state => state.late_conflicts.clear())
+}
+
+test "late conflicts count toward an applicant's 200" {
+  var before = closed_round()
+  for i in 0..150 { before.declare("pantry", "{i}") }
+  expect before.allows("chair", state => for i in 150..200 { state.declare_late("{i}") })
+  expect not before.allows("chair", state => for i in 150..201 { state.declare_late("{i}") })
+}

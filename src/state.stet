@@ -73,6 +73,9 @@ pub data State {
   // by round, applicant and reviewer
   conflicts: store.Table<(Text, Text, Text), Conflict> = store.Table(),
 
+  // the same, for those that were declared after closing. Only amendments count them.
+  late_conflicts: store.Table<(Text, Text, Text), Conflict> = store.Table(),
+
   // by round, reviewer and applicant
   curves: store.Table<(Text, Text, Text), Private<Drawing>> = store.Table(),
 
@@ -101,6 +104,7 @@ pub State is saved_state.Stored {
       seats: _,
       applicants: _,
       conflicts: _,
+      late_conflicts: _,
       curves: _,
       pledges: _,
       outcomes: _,
@@ -135,6 +139,12 @@ pub State is saved_state.Stored {
       rules.may_lift_conflicts(before, after, tx.user_id),
     )
     proved require kept_lifting
+
+    kept_late = tx.keeps_rule(
+      "a late conflict is declared like any other, but once its round is closed, and for good",
+      rules.may_change_late_conflicts(before, after, tx.user_id),
+    )
+    proved require kept_late
 
     kept_curves = tx.keeps_rule(
       "only its reviewer changes a curve, though a merge may move it",
@@ -232,6 +242,11 @@ pub fn State.has_role(self, round: Str, member: Str, role: Role) -> Bool {
   claim result == (@seats.row((round, member)) is some(seat) and seat.roles.has(role))
 
   @seats.get((round, member)) is some(seat) and seat.roles.has(role)
+}
+
+// Whether a conflict stands, however late it was declared.
+pub fn State.has_conflict(self, round: Str, applicant: Str, member: Str) -> Bool {
+  @conflicts.has((round, applicant, member)) or @late_conflicts.has((round, applicant, member))
 }
 
 pub data Person { id: Text, name: Text }
