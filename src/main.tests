@@ -1808,6 +1808,23 @@ test "a conflict can always be declared, and all money that moves afterwards res
   })
 }
 
+test "a conflict can be declared during a slip in roles" with scenarios {
+  with_server(() => {
+    town = small_town()
+    Town { round, rita, .. } = town
+    conflict = town.conflict("rita", "Clinic")
+    expect round.set_roles("rita", ["donor"]) == 204
+    expect rita.put(conflict, "").status() == 204 and round.conflicts_at(1) == [`["rita"]`, "[]"]
+
+    _ = sign_up("zed")
+    expect round.chair.put(town.conflict("zed", "Clinic"), "").status() == 404
+
+    expect round.set_roles("rita", ["reviewer"]) == 204
+    expect grants_in(round.close()) == [1_000_000, 0, 0]
+    expect rita.put(conflict, "").status() == 204 and round.conflicts_at(1) == [`["rita"]`, "[]"]
+  })
+}
+
 // A foundation with a closed round and an open one, so that every route has something to work on.
 fn set_up_foundation(name: Str) -> Customer {
   Spring { round, rita, raj, dan, pantry, .. } = spring(name)
