@@ -6,6 +6,7 @@ import server/request_search
 import server/scenarios { Reply, TestClient, anonymous, as_user, kill, power_loss, start }
 import server/two_worlds
 import server/verbs { Verbs }
+import ./state { Role }
 
 fn with_server(scenario: fn()) { scenarios.run(main, scenario) }
 
@@ -1740,11 +1741,13 @@ type OneOfThree = Int where 0 <= it < 3
 type Event =
   | declare(reviewer: OneOfTwo, applicant: OneOfThree)
   | lift(reviewer: OneOfTwo, applicant: OneOfThree)
+  | set_role(reviewer: OneOfTwo, role: Role)
   | decline(OneOfThree)
 
 // Each reviewer directs one donor's whole pledge. `holders` says which applicant has each of those.
 data Tally {
   conflicts: Set<(Int, Int)> = Set(),
+  roles: List<Role> = [:reviewer, :reviewer],
   declined: Set<Int> = Set(),
   holders: List<Int?> = [none, none],
 }
@@ -1755,6 +1758,7 @@ const pledged: List<Int> = [100, 200]
 // Returns the grants, once each pledge that's free has gone to the best applicant that it may.
 fn Tally.hand_out(edit self) -> List<Int> {
   for reviewer, liked in preferences {
+    if @roles[reviewer] is not :reviewer { continue }
     if @holders[reviewer] is some(holder) and not @declined.has(holder) { continue }
     @holders[reviewer] =
       liked.first_where(it => { not @declined.has(it) and not @conflicts.has((reviewer, it)) })
@@ -1774,6 +1778,10 @@ fn Round.play(self, event: Event, applicants: [Text], is_closed: Bool, edit tall
       stands = tally.conflicts.has((reviewer, applicant))
       expect status == if not stands { 404 } else if is_closed { 409 } else { 204 }
       if status == 204 { _ = tally.conflicts.swap_remove((reviewer, applicant)) }
+    }
+    :set_role(reviewer, role) => if not is_closed {
+      expect @set_roles("r{reviewer}", [role.name]) == 204
+      tally.roles[reviewer] = role
     }
     :decline(applicant) => if is_closed {
       tally.declined.add(applicant)
