@@ -59,7 +59,7 @@ pub fn Viewer.must_be_able_to_seat(self, member: Str, roles: [Role]) {
   if not (member == @id and roles.is_empty()) { @must_be(:committee) }
 }
 
-// A reviewer may declare their own conflicts, and the committee may declare anyone's.
+// Anyone may declare their own conflicts, and the committee may declare anyone's.
 pub fn Viewer.must_be_able_to_declare_conflict(self, reviewer: Str) {
   if reviewer != @id { @must_be(:committee) }
 }

@@ -283,7 +283,12 @@ fn declare_conflict(
     reviewer = accounts.named(tx.members, name)
     writer.must_be_able_to_declare_conflict(reviewer.id)
     state.must_have_applicant(round, applicant)
-    state.must_have_reviewer(round, reviewer.id)
+
+    // Any role will do, since someone who isn't a reviewer for now may still have curves.
+    if not state.seats.has((round, reviewer.id)) {
+      fail error.not_found("there's no such reviewer")
+    }
+
     if state.has_conflict(round, applicant, reviewer.id) { return http.empty(204) }
 
     conflict = Conflict { reviewer_name: reviewer.name }

@@ -276,7 +276,8 @@ test "a reviewer can declare their own conflict, but can't get rid of it" with s
     pantry = round.enter("Pantry")
     conflict = "{pantry}/conflicts/rita"
     expect raj.put(conflict, "").status() == 403
-    expect round.chair.put("{pantry}/conflicts/chair", "").status() == 404
+    _ = sign_up("zed")
+    expect round.chair.put("{pantry}/conflicts/zed", "").status() == 404
     expect rita.put(conflict, "").status() == 204 and rita.delete(conflict).status() == 403
 
     // Neither giving up the role nor joining the committee helps.
@@ -1824,8 +1825,11 @@ test "a conflict can be declared during a slip in roles" with scenarios {
     expect round.set_roles("rita", ["donor"]) == 204
     expect rita.put(conflict, "").status() == 204 and round.conflicts_at(1) == [`["rita"]`, "[]"]
 
-    _ = sign_up("zed")
-    expect round.chair.put(town.conflict("zed", "Clinic"), "").status() == 404
+    _ = (sign_up("zed"), round.add("raj", "reviewer"))
+    expect round.remove("raj") == 204
+    for name in ["zed", "raj"] {
+      expect round.chair.put(town.conflict(name, "Clinic"), "").status() == 404
+    }
 
     expect round.set_roles("rita", ["reviewer"]) == 204
     expect grants_in(round.close()) == [1_000_000, 0, 0]
