@@ -1837,6 +1837,26 @@ test "a conflict can be declared during a slip in roles" with scenarios {
   })
 }
 
+test "pledging during a slip keeps the weight of someone who is still in the round" with scenarios {
+  with_server(() => {
+    Spring { round, dan, .. } = split_round(dans: (400_000, `{"rita":3,"raj":1}`), dees: (0, `{}`))
+    (pledge, has_left) = ("{round.path}/pledge", each(false, true))
+    status = if has_left { round.remove("rita") } else { round.set_roles("rita", ["committee"]) }
+    expect status == 204 and dan.get(pledge).body == `{"cents":400000,"weights":{"raj":1}}`
+    expect round.pledge(dan, 800_000, `{"rita":3,"raj":1}`).status() == 400
+    expect dan.put(pledge, dan.get(pledge).body).status() == 204
+    expect round.pledge(dan, 800_000, `{"raj":1}`).status() == 204
+    expect dan.get(pledge).body == `{"cents":800000,"weights":{"raj":1}}`
+
+    power_loss()
+    start([])
+    expect round.set_roles("rita", ["reviewer"]) == 204
+    expect dan.get(pledge).json_at("weights")
+      == if has_left { `{"raj":1,"rita":0}` } else { `{"raj":1,"rita":3}` }
+    expect grants_in(round.close()) == if has_left { [0, 800_000] } else { [600_000, 200_000] }
+  })
+}
+
 // A foundation with a closed round and an open one, so that every route has something to work on.
 fn set_up_foundation(name: Str) -> Customer {
   Spring { round, rita, raj, dan, pantry, .. } = spring(name)
