@@ -3,6 +3,7 @@
 // The others are for the day that a route forgets its own check, and give a 500.
 //
 // Those that return a Bool are also proved of every route, by `State.rules` in state.stet.
+import server/private_rows
 import server/saved_state { Tx }
 import ./awards { Awards }
 import ./founders
@@ -104,6 +105,25 @@ pub fn may_change_pledges(before: State, after: State, author: Str) -> Bool {
       donor == author and new.trust.owner == donor and after.has_role(round, donor, :donor)
     none => not after.seats.has((round, donor))
   })
+}
+
+// A donor can't see or set their weight for someone who is in the round but isn't a reviewer, so no
+// change to their pledge alters it. This is proved and never run, so it opens nothing.
+pub spec fn keeps_hidden_weights(before: State, after: State) -> Bool {
+  every key: (Text, Text, Text) {
+    (round, donor, member) = key
+    if after.pledges.row((round, donor)) is not none
+        and after.seats.row((round, member)) is some(seat)
+        and not seat.roles.has(:reviewer) {
+      saved_weight(after, round, donor, member) == saved_weight(before, round, donor, member)
+    }
+  }
+}
+
+spec fn saved_weight(state: State, round: Str, donor: Str, member: Str) -> Int {
+  pledge = state.pledges.row((round, donor)) else return 0
+  trust = pledge.trust.read(private_rows.read_as(donor)) else return 0
+  trust.weights.get(member) else 0
 }
 
 // Whoever leaves an open round takes all of their work along, whatever their roles were by then.

@@ -157,6 +157,7 @@ pub State is saved_state.Stored {
       rules.may_change_pledges(before, after, tx.user_id),
     )
     proved require kept_pledges
+    proved require rules.keeps_hidden_weights(before, after)
 
     kept_leaving = tx.keeps_rule(
       "leaving an open round erases one's work",
