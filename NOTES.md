@@ -25,7 +25,8 @@ Rules 1 to 5, 9 and 10 hold of closing and of every amendment.
    that already has a grant has met its minimum, so it's never short, and doesn't count as hopeless.
 10. No step is larger than its donor's step.
 11. Setting someone's roles never erases their curves or pledge, and work whose owner lacks the role
-    moves no money.
+    moves no money. Nor does a slip in their roles lose a donor's weight for them, even if that donor
+    pledges anew meanwhile.
 12. When `FOUNDERS` is set, only those it lists found rounds.
 13. An amendment never lowers a grant, or any donor's share of it, unless it sets that applicant's
     limit below its grant.
@@ -69,7 +70,7 @@ Rules 1 to 5, 9 and 10 hold of closing and of every amendment.
 - `late_conflicts` is in the order of turns, ignoring the case of A to Z. `conflicts` has capitals first.
 - Removing someone from an open round erases their curves and pledge, kept work included, but not
   their conflicts. Donors' weights for someone who is no longer a reviewer are ignored, and count again
-  if that reviewer comes back, unless the donor has pledged anew in between.
+  if that reviewer comes back, unless the donor pledged anew while they had no role in the round.
 - Someone with only kept work can be removed from a closed round. That work stays stored, as all of a
   closed round's does, and nobody can ever read it.
 - Withdrawing an applicant erases its conflicts and its curves, including kept ones.

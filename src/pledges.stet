@@ -8,6 +8,7 @@ import server/verbs { Verbs }
 import ./access
 import ./choices { Weight }
 import ./money { Cents }
+import ./rules
 import ./state { database, Pledge, State, Trust }
 
 pub fn add_routes(edit router: http.Router<Text>) {
@@ -40,7 +41,7 @@ fn pledge(caller: SignedIn<Text>, request: Request, round: Str, offer: Offer) ->
   database.write(request, caller, (state, tx) => {
     donor = access.writer_for(state, tx, round)
     donor.must_be(:donor)
-    trust = trust_in(state, tx.members, round, offer.weights)
+    trust = trust_in(state, tx.members, donor, offer.weights)
     if not (state.is_sealed(round) and is_repeat(state, donor, offer.cents, trust)) {
       state.must_be_open(round)
       pledged = Pledge { cents: offer.cents, trust: Private(tx.user_id, trust) }
@@ -61,14 +62,31 @@ fn is_repeat(state: State, donor: access.Viewer, cents: Cents, trust: Trust) -> 
     })
 }
 
+// The weights that were sent, and those that the donor can't send: their saved ones for people who
+// are still in the round, but aren't reviewers now.
+//
 // The refusal doesn't name the reviewer, since it's logged and weights are private.
 fn trust_in(
   state: State,
   everyone: members.Members,
-  round: Str,
+  donor: access.Viewer,
   by_name: Map<Text, Weight>,
 ) -> Trust {
-  var weights = Map<Text, Weight>()
+  claim if succeeds {
+    every id: Text {
+      match state.seats.row((donor.round, id)) {
+        none => not result.weights.has(id)
+        some(seat) => seat.roles.has(:reviewer)
+          or result.in_reviewer(id) == rules.saved_weight(state, donor.round, donor.id, id)
+      }
+    }
+  }
+
+  round = donor.round
+  var weights = access.own_trust(state, donor).weights
+  weights.retain(
+    (id, _) => state.seats.has((round, id)) and not state.has_role(round, id, :reviewer)
+  )
   for name, weight in by_name {
     if everyone.by_name(name) is some(member)
         and state.has_role(round, member.id, :reviewer)

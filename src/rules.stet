@@ -120,7 +120,7 @@ pub spec fn keeps_hidden_weights(before: State, after: State) -> Bool {
   }
 }
 
-spec fn saved_weight(state: State, round: Str, donor: Str, member: Str) -> Int {
+pub spec fn saved_weight(state: State, round: Str, donor: Str, member: Str) -> Int {
   pledge = state.pledges.row((round, donor)) else return 0
   trust = pledge.trust.read(private_rows.read_as(donor)) else return 0
   trust.weights.get(member) else 0
