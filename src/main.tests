@@ -1857,6 +1857,39 @@ test "pledging during a slip keeps the weight of someone who is still in the rou
   })
 }
 
+// Rita has drawn the food pantry flat at 9, and the pantry from `first` down to 0 at `reach`.
+fn town_with_double_entry(first: Int, reach: Int) -> Town {
+  worthless = Bid { minimum: 0, value: 0, reach: 1_000_000 }
+  town = town_of(1_000_000, [("Pantry", worthless), ("Food Pantry", Bid { ..worthless, value: 9 })])
+  expect draw(town.rita, town.applicants["Pantry"], first, 0, reach).status() == 204
+  town
+}
+
+fn Town.merge(self, duplicate: Str, into: Str) -> Int {
+  merge(@round.chair, @applicants[duplicate], into: @applicants[into]).status()
+}
+
+test "a merge keeps the curve that has value, whichever entry it was drawn for" with scenarios {
+  with_server(() => {
+    town = town_with_double_entry(first: 0, reach: 1_000_000)
+    (duplicate, kept) = each(("Food Pantry", "Pantry"), ("Pantry", "Food Pantry"))
+    expect town.round.set_roles("rita", [each("reviewer", "donor")]) == 204
+    expect town.merge(duplicate, into: kept) == 200
+    expect town.round.set_roles("rita", ["reviewer"]) == 204
+    expect town.round.curves_of(town.rita) == [flat(9, 1_000_000)]
+    expect grants_in(town.round.close()) == [1_000_000]
+  })
+}
+
+test "a merge keeps the kept entry's curve if it has any value at all" with scenarios {
+  with_server(() => {
+    town = town_with_double_entry(first: 1, reach: 500_000)
+    expect town.merge("Food Pantry", into: "Pantry") == 200
+    expect town.round.curves_of(town.rita) == [`[{"cents":0,"value":1},{"cents":500000,"value":0}]`]
+    expect grants_in(town.round.close()) == [500_000]
+  })
+}
+
 // A foundation with a closed round and an open one, so that every route has something to work on.
 fn set_up_foundation(name: Str) -> Customer {
   Spring { round, rita, raj, dan, pantry, .. } = spring(name)
