@@ -2,7 +2,7 @@
 // opens the sealed curves and weights.
 import error
 import server/http
-import server/private_rows
+import server/private_rows { Private }
 import server/saved_state { Tx }
 import server/verbs
 import ./allocation { Contest, Donor }
@@ -11,7 +11,7 @@ import ./choices { Opening, Opinion }
 import ./curves { Curve, Points }
 import ./founders
 import ./outcome { Entrant, Outcome }
-import ./state { Applicant, database, Person, Role, State, Trust }
+import ./state { Applicant, database, Drawing, Person, Role, State, Trust }
 
 // A caller who may found rounds. Others are refused before their request is read.
 pub check Founder { pub readonly caller: http.SignedIn<Text> }
@@ -243,6 +243,13 @@ spec fn is_stored_pledge(
         donor.weights[r] == (trust.weights.get(reviewer.id) else 0)
       }
   }
+}
+
+// There's a curve, and it isn't 0 throughout.
+pub spec fn has_value(curve: Private<Drawing>?) -> Bool {
+  curve is some(sealed)
+    and sealed.read(private_rows.read_as(sealed.owner)) is some(drawing)
+    and any point in drawing.points { point.value > 0 }
 }
 
 fn unseal_curve(state: State, round: Str, reviewer: Str, applicant: Str) -> Points? {

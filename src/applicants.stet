@@ -170,6 +170,15 @@ fn merge_entries(edit state: State, round: Str, kept: Str, duplicate: Str) {
     }
   }
 
+  // Nobody who saw value in either entry is left seeing none.
+  claim every member: Text {
+    if state.seats.row((round, member)) is not none
+        and (access.has_value((old state).curves.row((round, member, kept)))
+          or access.has_value((old state).curves.row((round, member, duplicate)))) {
+      access.has_value(state.curves.row((round, member, kept)))
+    }
+  }
+
   // No conflict is lost or made up, even for someone who has left the round.
   claim every reviewer: Text {
     state.conflicts.row((round, duplicate, reviewer)) is none
