@@ -15,8 +15,8 @@ Rules 1 to 5, 9 and 10 hold of closing and of every amendment.
    applicant is dropped only while it's short, gets a second try, and isn't turned away while its
    backers have its minimum left, unless its limit is 0.
 5. A donor's money goes only where a reviewer they trust sees the most remaining value.
-6. Nobody else can read or write my curves or my weights. A merge only moves my curve, unopened, from
-   the duplicate to the kept entry, or erases it if I have one there.
+6. Nobody else can read or write my curves or my weights. A merge only leaves me one of my own curves
+   for the two entries, and nobody else learns which.
 7. Once a round is closed, nothing that went into it changes, and neither do the results it saved. A
    late conflict is kept apart from those, and is never lifted.
 8. Closing marks an applicant as dropped exactly when it lost its money for being short of its
@@ -35,8 +35,9 @@ Rules 1 to 5, 9 and 10 hold of closing and of every amendment.
     at all, two sent at once act as if one followed the other, and past ones never change.
 16. The awards mark an applicant as dropped exactly when it has nothing, its limit isn't 0, and it was
     marked in the results or lost money for being short in an amendment.
-17. A merge never loses a reviewer's only curve for the two entries, alters a curve's points, or shows
-    a curve to anyone but its owner. That goes for kept curves too.
+17. A merge never loses a reviewer's only curve for the two entries, swaps a curve that has value for
+    one that has none, alters a curve's points, or shows a curve to anyone but its owner. That goes for
+    kept curves too.
 18. Only the committee merges applicants, and only in an open round. A merge is saved whole or not at
     all, and leaves all other applicants, with their curves and conflicts, as they were.
 19. A merge never lifts a conflict. Whoever had one with either entry has one with the kept entry, even

@@ -79,6 +79,20 @@ pub fn own_trust(state: State, viewer: Viewer) -> Trust {
   unseal_trust(state, viewer.round, viewer.id)
 }
 
+// Whether a merge gives up a reviewer's curve for the kept entry, for their curve for the
+// duplicate. This opens both, so nothing that anyone else is sent may depend on the answer.
+pub fn gives_way(kept: Private<Drawing>, duplicate: Private<Drawing>) -> Bool {
+  claim result == (not has_value(kept) and has_value(duplicate))
+
+  is_worthless(kept) and not is_worthless(duplicate)
+}
+
+// A curve never rises, so its first point decides.
+fn is_worthless(sealed: Private<Drawing>) -> Bool {
+  drawing = sealed.read(private_rows.read_as(sealed.owner)) else panic("its owner can read a row")
+  drawing.points[0].value == 0
+}
+
 // Allocates a sealed round's money, as if the reviewer `without` had never taken part. This opens
 // everyone's curves and weights, and only the outcome leaves it.
 pub fn allocate(state: State, viewer: Viewer, without: Str? = none) -> Outcome {

@@ -152,7 +152,8 @@ fn merge(
   })
 }
 
-// Gives `kept` the curves and conflicts that only `duplicate` has, and then removes `duplicate`.
+// Gives `kept` the curves and conflicts that only `duplicate` has, and then removes `duplicate`. A
+// curve that's 0 throughout gives way to one that isn't.
 fn merge_entries(edit state: State, round: Str, kept: Str, duplicate: Str) {
   require kept != duplicate
 
@@ -160,13 +161,12 @@ fn merge_entries(edit state: State, round: Str, kept: Str, duplicate: Str) {
   claim state.applicants.row((round, duplicate)) is none
   claim state.applicants.differs_only_at(old state.applicants, (round, duplicate))
 
-  // Whatever their roles, everyone ends with their curve for the kept entry, or else the other.
+  // Whatever their roles, everyone ends with one of their own two curves, unaltered.
   claim every member: Text {
     if state.seats.row((round, member)) is not none {
       state.curves.row((round, member, duplicate)) is none
         and state.curves.row((round, member, kept))
-          == ((old state).curves.row((round, member, kept))
-            else (old state).curves.row((round, member, duplicate)))
+          == merged_curve(old state, round, member, kept, duplicate)
     }
   }
 
@@ -239,7 +239,7 @@ fn copy_conflicts(edit state: State, round: Str, kept: Str, duplicate: Str) {
   }
 }
 
-// The curves stay sealed. As in `erase_curves`, anyone with a seat may have one.
+// The curves are moved sealed. As in `erase_curves`, anyone with a seat may have one.
 fn copy_curves(edit state: State, round: Str, kept: Str, duplicate: Str) {
   claim identical(state, State { ..old state, curves: state.curves })
   claim every key: (Text, Text, Text) {
@@ -264,12 +264,16 @@ fn copy_curves(edit state: State, round: Str, kept: Str, duplicate: Str) {
           and state.curves.row(key) == merged_curve(old state, round, key.1, kept, duplicate))
     }
 
-    if state.curves.has((round, member, kept)) { continue }
     sealed = state.curves.get((round, member, duplicate)) else continue
+    if state.curves.get((round, member, kept)) is some(own) and not access.gives_way(own, sealed) {
+      continue
+    }
+
     state.curves.put((round, member, kept), sealed)
   }
 }
 
+// The curve for the kept entry, unless there's none, or only the duplicate's has value.
 spec fn merged_curve(
   state: State,
   round: Str,
@@ -277,7 +281,9 @@ spec fn merged_curve(
   kept: Str,
   duplicate: Str,
 ) -> Private<Drawing>? {
-  state.curves.row((round, member, kept)) else state.curves.row((round, member, duplicate))
+  own = state.curves.row((round, member, kept))
+  other = state.curves.row((round, member, duplicate))
+  if own is none or (access.has_value(other) and not access.has_value(own)) { other } else { own }
 }
 
 fn declare_conflict(

@@ -25,6 +25,7 @@ import ./state { database }
 claim never uses private_rows.read_as except [
   access.own_curve,
   access.own_trust,
+  access.gives_way,
   access.allocate,
   access.amend,
 ]

@@ -1881,6 +1881,15 @@ test "a merge keeps the curve that has value, whichever entry it was drawn for" 
   })
 }
 
+test "a merge keeps the kept entry's curve if neither has value" with scenarios {
+  with_server(() => {
+    town = town_with_double_entry(first: 0, reach: 500_000)
+    expect draw(town.rita, town.applicants["Food Pantry"], 0, 0, 900_000).status() == 204
+    expect town.merge("Food Pantry", into: "Pantry") == 200
+    expect town.round.curves_of(town.rita) == [flat(0, 500_000)]
+  })
+}
+
 test "a merge keeps the kept entry's curve if it has any value at all" with scenarios {
   with_server(() => {
     town = town_with_double_entry(first: 1, reach: 500_000)
@@ -1976,6 +1985,24 @@ test "a merge shows nobody else the curve that it moves" with scenarios {
       outsiders: [round.chair],
       () => draw(ann, twin, 7, 0, 800),
       () => draw(ann, twin, 3, 2, 600),
+    )
+
+    expect merge(round.chair, twin, into: pantry).status() == 200
+    expect is_refused(round.amend(amendment([(pantry, 600)])), "not_closed")
+  })
+}
+
+test "nobody else can tell which of a reviewer's curves a merge kept" with scenarios {
+  set_time_limit(5m)
+  two_worlds.run(with_server, except: ["POST /rounds/:round/close"], worlds => {
+    (round, ann) = round_with_ann()
+    (pantry, twin) = (round.enter("Pantry"), round.enter("Twin"))
+    expect draw(ann, twin, 7, 0, 800).status() == 204
+    _ = worlds.secretly_either(
+      owner: ann,
+      outsiders: [round.chair],
+      () => draw(ann, pantry, 0, 0, 600),
+      () => draw(ann, pantry, 3, 0, 600),
     )
 
     expect merge(round.chair, twin, into: pantry).status() == 200

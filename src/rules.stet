@@ -5,6 +5,7 @@
 // Those that return a Bool are also proved of every route, by `State.rules` in state.stet.
 import server/private_rows
 import server/saved_state { Tx }
+import ./access
 import ./awards { Awards }
 import ./founders
 import ./outcome { Outcome }
@@ -83,20 +84,24 @@ pub fn may_change_curves(before: State, after: State, author: Str) -> Bool {
   })
 }
 
-// The reviewer had no curve for `kept`, and now has just the one that they had for an applicant
-// that this change removes. Any conflict that they had with that applicant has come along.
+// The reviewer's curve for `kept` is now just the one that they had for an applicant that this
+// change removes, and any conflict that they had with that applicant has come along. If it replaces
+// a curve, that one had no value, and this one has some.
 fn is_moved_curve(before: State, after: State, round: Str, reviewer: Str, kept: Str) -> Bool {
+  moved = after.curves.get((round, reviewer, kept)) else return false
+  if before.curves.get((round, reviewer, kept)) is some(own) and not access.gives_way(own, moved) {
+    return false
+  }
+
   // `all_changes` is false if any applicant that changed is the one that the curve came from.
-  not before.curves.has((round, reviewer, kept))
-    and not after.applicants.all_changes(before.applicants, ((its_round, duplicate), _, row) => {
-      is_source = its_round == round
-        and row is none
-        and after.curves.get((round, reviewer, kept))
-          == before.curves.get((round, reviewer, duplicate))
-        and (after.conflicts.has((round, kept, reviewer))
-          or not before.conflicts.has((round, duplicate, reviewer)))
-      not is_source
-    })
+  not after.applicants.all_changes(before.applicants, ((its_round, duplicate), _, row) => {
+    is_source = its_round == round
+      and row is none
+      and before.curves.get((round, reviewer, duplicate)) == moved
+      and (after.conflicts.has((round, kept, reviewer))
+        or not before.conflicts.has((round, duplicate, reviewer)))
+    not is_source
+  })
 }
 
 pub fn may_change_pledges(before: State, after: State, author: Str) -> Bool {

@@ -211,13 +211,23 @@ test "a merge moves a curve whatever its owner's roles, but can't alter it or gi
   expect not before.allows("chair", state => state.merge_pantry(kept: "nobody"))
 }
 
-test "a curve moves only from an applicant that's removed, and never replaces another" {
+test "a curve moves only from an applicant that's removed, and never replaces one that has value" {
   var before = round_with_twin()
   expect not before.allows("chair", state => state.draw("rita", "rita", "twin"))
 
   before.draw("rita", "rita", "twin", value: 8)
   expect not before.allows("chair", state => state.merge_pantry())
   expect before.allows("chair", state => state.merge_pantry(value: 8))
+}
+
+test "a curve that has no value is replaced only by one that has some" {
+  var before = round_with_twin()
+  value = each(0, 9)
+  before.draw("rita", "rita", "pantry", value)
+  nothing = Points.of([Point { cents: 0, value: 0 }, Point { cents: 1, value: 0 }])
+  drawing = Drawing { points: nothing else panic("the points don't rise") }
+  before.curves.put(("spring", "rita", "twin"), Private("rita", drawing))
+  expect before.allows("chair", state => state.merge_pantry(value: value)) == (value > 0)
 }
 
 test "a curve that moves can't leave its reviewer's conflict behind" {
