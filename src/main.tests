@@ -1899,6 +1899,33 @@ test "a merge keeps the kept entry's curve if it has any value at all" with scen
   })
 }
 
+// The JSON of each donor's lost reviewers, in order of the donors' names.
+fn Round.lost_reviewers(self) -> List<Text> {
+  shown = @chair.get("{@path}/progress")
+  List.filled_by(shown.int_at("donors.size"), i => shown.json_at("donors.{i}.lost_reviewers"))
+}
+
+test "progress shows whose reviewers have gone since they pledged" with scenarios {
+  with_server(() => {
+    Town { round, dan, applicants, .. } =
+      town_of(1_000_000, [("Pantry", Bid { minimum: 0, value: 5, reach: 1_000_000 })])
+    expect draw(round.add("raj", "reviewer"), applicants["Pantry"], 5, 5, 1_000_000).status() == 204
+    expect round.pledge(round.add("dee", "donor"), 200_000, `{"raj":1}`).status() == 204
+    _ = round.add("eve", "donor")
+    expect round.lost_reviewers() == ["[]", "[]", "[]"]
+
+    expect round.remove("rita") == 204 and round.lost_reviewers() == [`["rita"]`, `["rita"]`, "[]"]
+    power_loss()
+    start([])
+    expect round.lost_reviewers() == [`["rita"]`, `["rita"]`, "[]"]
+
+    expect round.pledge(dan, 1_000_000, `{"raj":1}`).status() == 204
+    expect round.lost_reviewers() == ["[]", `["rita"]`, "[]"]
+    expect round.set_roles("rita", ["reviewer"]) == 204
+    expect round.lost_reviewers() == ["[]", "[]", "[]"]
+  })
+}
+
 // A foundation with a closed round and an open one, so that every route has something to work on.
 fn set_up_foundation(name: Str) -> Customer {
   Spring { round, rita, raj, dan, pantry, .. } = spring(name)
