@@ -1926,6 +1926,55 @@ test "progress shows whose reviewers have gone since they pledged" with scenario
   })
 }
 
+// Reviewers and donors are given by their positions.
+type Turnover =
+  | seat(reviewer: OneOfThree, role: Role)
+  | remove(reviewer: OneOfThree)
+  | pledge(donor: OneOfTwo, trusted: OneOfThree)
+
+test "however reviewers come and go, progress names those that each donor has lost" (
+  events: List<Turnover>,
+) with scenarios {
+  with_server(() => {
+    round = found_round()
+    donors = ["yan", "zoe"].map(name => round.add(name, "donor"))
+    names: List<Text> = ["ann", "Bob", "cy"]
+    for name in reverse names { _ = round.add(name, "reviewer") }
+
+    // Who is a reviewer now, and who was when each donor last pledged.
+    var now = Set.of(names), then: List<Set<Text>> = [Set(), Set()]
+    for event in [Turnover.pledge(0, 0)] + events {
+      match event {
+        :seat(i, role) => {
+          expect round.set_roles(names[i], [role.name]) == 204
+          if role is :reviewer { now.add(names[i]) } else { _ = now.swap_remove(names[i]) }
+        }
+        :remove(i) => {
+          expect round.remove(names[i]) == 204
+          _ = now.swap_remove(names[i])
+        }
+        :pledge(donor, i) => {
+          status =
+            round.pledge(donors[donor], 100, json.object().put(names[i], 1).finish()).status()
+          expect status == if now.has(names[i]) { 204 } else { 400 }
+          if status == 204 { then[donor] = now }
+        }
+      }
+
+      lost = then.map(known => json.encode(names.filter(it => known.has(it) and not now.has(it))))
+
+      // A reviewer who has been made a donor comes before these two.
+      expect round.lost_reviewers().last_items(2) == lost
+    }
+
+    // Closing isn't held up, and a pledge that's repeated after it changes nothing.
+    (lost, pledge) = (round.lost_reviewers(), "{round.path}/pledge")
+    expect round.close().status() == 200
+    expect donors[0].put(pledge, donors[0].get(pledge).body).status() == 204
+    expect round.lost_reviewers() == lost
+  })
+}
+
 // A foundation with a closed round and an open one, so that every route has something to work on.
 fn set_up_foundation(name: Str) -> Customer {
   Spring { round, rita, raj, dan, pantry, .. } = spring(name)
