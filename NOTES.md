@@ -42,6 +42,7 @@ Rules 1 to 5, 9 and 10 hold of closing and of every amendment.
     all, and leaves all other applicants, with their curves and conflicts, as they were.
 19. A merge never lifts a conflict. Whoever had one with either entry has one with the kept entry, even
     if they've left the round, since rule 2 is about the applicant and not its entry.
+20. Progress and merges tell nobody anything about another's weights, or the points of their curves.
 
 ## Other rules
 - A donor's weights divide that donor's money among reviewers, and each step follows one reviewer's
@@ -68,7 +69,10 @@ Rules 1 to 5, 9 and 10 hold of closing and of every amendment.
 - A missing curve means no value, a missing weight is 0, and a donor who hasn't pledged supplies 0.
 - A reviewer can't draw a curve where they have a conflict, or repeat one after a late conflict. One
   drawn earlier is kept, and ignored.
-- `late_conflicts` is in the order of turns, ignoring the case of A to Z. `conflicts` has capitals first.
+- `late_conflicts` and `lost_reviewers` are in order of names as turns are, ignoring the case of A to Z.
+  `conflicts` has capitals first.
+- In an open round, sending the same pledge again empties its donor's `lost_reviewers`. After closing it
+  doesn't, since nothing is saved.
 - Removing someone from an open round erases their curves and pledge, kept work included, but not
   their conflicts. Donors' weights for someone who is no longer a reviewer are ignored, and count again
   if that reviewer comes back, unless the donor pledged anew while they had no role in the round.

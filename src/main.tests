@@ -371,7 +371,8 @@ test "the committee sees how far everyone has got" with scenarios {
     expect draw(rita, round.enter("Pantry"), 9, 0, 500).status() == 204
     expect round.pledge(dan, 900, `{"rita":1}`).status() == 204
     expect round.chair.get("{round.path}/progress").body
-      == `{"reviewers":[{"name":"rita","curves":1}],"donors":[{"name":"dan","pledged_cents":900}]}`
+      == `{"reviewers":[{"name":"rita","curves":1}],`
+        + `"donors":[{"name":"dan","pledged_cents":900,"lost_reviewers":[]}]}`
     expect rita.get("{round.path}/progress").status() == 403
   })
 }
@@ -680,7 +681,8 @@ test "work is sealed while its owner lacks the role, and returns with the role" 
     }
 
     expect round.chair.get("{round.path}/progress").body
-      == `{"reviewers":[{"name":"raj","curves":1}],"donors":[{"name":"dan","pledged_cents":800000}]}`
+      == `{"reviewers":[{"name":"raj","curves":1}],`
+        + `"donors":[{"name":"dan","pledged_cents":800000,"lost_reviewers":["rita"]}]}`
 
     kill()
     start([])
@@ -2099,6 +2101,24 @@ test "nobody else can tell whom a donor trusts" with scenarios {
       () => round.pledge(ann, 900, `{"chair":5}`),
     )
 
+    expect is_refused(round.amend(amendment([(pantry, 800)])), "not_closed")
+  })
+}
+
+test "nobody else can tell whether a donor trusted a reviewer who has gone" with scenarios {
+  set_time_limit(5m)
+  two_worlds.run(with_server, except: ["POST /rounds/:round/close"], worlds => {
+    (round, ann) = round_with_ann()
+    (_, pantry) = (round.add("raj", "reviewer"), round.enter("Pantry"))
+    expect draw(round.chair, pantry, 7, 0, 800).status() == 204
+    _ = worlds.secretly_either(
+      owner: ann,
+      outsiders: [round.chair],
+      () => round.pledge(ann, 800, `{"raj":7}`),
+      () => round.pledge(ann, 800, `{"chair":7}`),
+    )
+
+    expect round.remove("raj") == 204 and round.lost_reviewers() == [`["raj"]`, "[]"]
     expect is_refused(round.amend(amendment([(pantry, 800)])), "not_closed")
   })
 }

@@ -44,7 +44,12 @@ fn pledge(caller: SignedIn<Text>, request: Request, round: Str, offer: Offer) ->
     trust = trust_in(state, tx.members, donor, offer.weights)
     if not (state.is_sealed(round) and is_repeat(state, donor, offer.cents, trust)) {
       state.must_be_open(round)
-      pledged = Pledge { cents: offer.cents, trust: Private(tx.user_id, trust) }
+      pledged = Pledge {
+        cents: offer.cents,
+        trust: Private(tx.user_id, trust),
+        reviewers: state.people(round, :reviewer),
+      }
+
       state.pledges.put((round, tx.user_id), pledged)
     }
 

@@ -4,7 +4,7 @@ import server/http { Created, Reply, Request, Response, SignedIn }
 import server/verbs { Verbs }
 import ./access
 import ./accounts
-import ./state { database, Name, Role, Round, Seat, State, Status }
+import ./state { database, Name, Person, Pledge, Role, Round, Seat, State, Status }
 
 pub fn add_routes(edit router: http.Router<Text>) {
   router.write("POST /rounds", create)
@@ -74,7 +74,7 @@ pub fn round_for(state: State, caller: SignedIn<Text>, round: Str) -> RoundReply
 }
 
 data ReviewerProgress { name: Text, curves: Int }
-data DonorProgress { name: Text, pledged_cents: Int }
+data DonorProgress { name: Text, pledged_cents: Int, lost_reviewers: List<Text> }
 pub data ProgressReply is Json { reviewers: List<ReviewerProgress>, donors: List<DonorProgress> }
 
 // Tells the committee who it's still waiting for, without opening anything that's sealed.
@@ -84,16 +84,24 @@ fn show_progress(caller: SignedIn<Text>, request: Request, round: Str) -> Progre
 
 pub fn progress_for(state: State, caller: SignedIn<Text>, round: Str) -> ProgressReply {
   access.viewer_for(state, caller, round).must_be(:committee)
+  reviewers = state.people(round, :reviewer)
   ProgressReply {
-    reviewers: state.people(round, :reviewer).map(person => ReviewerProgress {
+    reviewers: reviewers.map(person => ReviewerProgress {
       name: person.name,
       curves: state.curves.count_under((round, person.id)),
     }),
     donors: state.people(round, :donor).map(person => DonorProgress {
       name: person.name,
       pledged_cents: state.pledged(round, person.id),
+      lost_reviewers: lost_reviewers(state.pledges.get((round, person.id)), reviewers),
     }),
   }
+}
+
+// The names of those who were reviewers when the pledge was made, and aren't now.
+fn lost_reviewers(pledge: Pledge?, now: [Person]) -> List<Text> {
+  then = pledge?.reviewers else return []
+  then.filter(person => not now.any(it => it.id == person.id)).map(person => person.name)
 }
 
 type Roles = List<Role> where not it.is_empty(), "must have a role"

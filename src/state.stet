@@ -49,7 +49,9 @@ pub data Trust { weights: Map<Text, Weight> = Map() }
 
 pub fn Trust.in_reviewer(self, id: Str) -> Weight { @weights.get(id) else 0 }
 
-pub data Pledge { cents: Cents, trust: Private<Trust> }
+// `reviewers` is all that the round had when this was pledged, trusted or not, in order of names.
+// It's empty if an earlier release saved the pledge.
+pub data Pledge { cents: Cents, trust: Private<Trust>, reviewers: List<Person> = [] }
 
 // A grant whose amount an amendment changed.
 pub data Change { applicant: Text, before_cents: Cents, after_cents: Cents }
