@@ -8,26 +8,26 @@ import tasks
 import unix
 import web
 
-const people = 50
-const applicants = 200
+pub const people = 50
+pub const applicants = 200
 const amendments = 200
 const conflicts = 200
-const billion_dollars = 100_000_000_000
+pub const billion_dollars = 100_000_000_000
 const funds = billion_dollars - 1
 const small_pledge = 1_000_000
 
 data Login is Json { name: Text, password: Text }
 data Joined is Json { token: Text }
-data Added is Json { id: Text }
-data Application is Json { name: Text, minimum_cents: Int }
-data Point { cents: Int, value: Int }
-data Curve is Json { points: List<Point> }
-data Offer is Json { cents: Int, weights: Map<Text, Int> }
-data Grant { applicant: Text, cents: Int, is_dropped: Bool }
-data Results is Json { grants: List<Grant> }
+pub data Added is Json { id: Text }
+pub data Application is Json { name: Text, minimum_cents: Int }
+pub data Point { cents: Int, value: Int }
+pub data Curve is Json { points: List<Point> }
+pub data Offer is Json { cents: Int, weights: Map<Text, Int> }
+pub data Grant { applicant: Text, cents: Int, is_dropped: Bool }
+pub data Results is Json { grants: List<Grant> }
 data Effect { change_cents: Int }
 data Trial is Json { grants: List<Effect> }
-data Limit { applicant: Text, cents: Int }
+pub data Limit { applicant: Text, cents: Int }
 data NewAmendment is Json { reason: Text, limits: List<Limit> }
 data Change { after_cents: Int }
 data Amendment { changes: List<Change> }
@@ -38,7 +38,7 @@ data Drawn { points: List<Point>? }
 data Curves is Json { curves: List<Drawn> }
 
 // Starts the server, and waits until it says that it's ready.
-fn start(founders: Setting) -> exec.Child {
+pub fn start(founders: Setting) -> exec.Child {
   program = settings.program("PROGRAM") else panic("PROGRAM isn't set")
   options = exec.Start {
     output: :pipe,
@@ -52,7 +52,7 @@ fn start(founders: Setting) -> exec.Child {
   server
 }
 
-fn join(name: Str) -> web.Client {
+pub fn join(name: Str) -> web.Client {
   url = settings.url("URL") else panic("URL isn't set")
   var client = web.Client { site: web.site(url), timeout: 120s }
   login = Login { name, password: "a long password" }
@@ -61,7 +61,7 @@ fn join(name: Str) -> web.Client {
   client
 }
 
-fn put(client: web.Client, path: Url, body: Str) {
+pub fn put(client: web.Client, path: Url, body: Str) {
   _ = client.request(path, web.Request { method: "PUT", body: :bytes("application/json", body) })
 }
 
@@ -86,7 +86,7 @@ fn curve_for(applicant: Int) -> Curve {
 }
 
 // One donor takes nearly all of the round's 10,000 steps, and each of the others 100 smaller ones.
-fn pledge_of(donor: Int) -> Int {
+pub fn pledge_of(donor: Int) -> Int {
   if donor == 0 { funds - (people - 1) * small_pledge } else { small_pledge }
 }
 
@@ -117,7 +117,7 @@ fn fill_round(chair: web.Client, members: [web.Client]) -> Text {
   round
 }
 
-fn amend(chair: web.Client, round: Str, take limits: List<Limit>) -> Results {
+pub fn amend(chair: web.Client, round: Str, take limits: List<Limit>) -> Results {
   body = json.encode(NewAmendment { reason: "é".repeat(200), limits })
   chair.post_json<Results>("/rounds/{round}/amendments", body)
 }
