@@ -15,9 +15,14 @@ import ./state { Amendment, Change, database, max_amendments, Name, State }
 pub fn add_routes(edit router: http.Router<Text>) {
   router.read("GET /rounds/:round/awards", show_awards)
   router.read("GET /rounds/:round/amendments", list)
-  router.with(http.Options { time_limit: results.time_to_allocate }, group => {
-    group.write("POST /rounds/:round/amendments", amend)
-  })
+
+  // Work in a slot is stopped after 40 times `cpu`, whatever the route's time limit.
+  options = http.Options {
+    time_limit: results.time_to_allocate,
+    cpu: results.time_to_allocate / 40,
+  }
+
+  router.with(options, group => group.write("POST /rounds/:round/amendments", amend))
 }
 
 data Award { grant: format.Flat<Grant>, limit_cents: Cents? }
