@@ -36,6 +36,10 @@ data Merger is Json { duplicate: Text }
 data Merged is Json { conflicts: List<Text> }
 data Drawn { points: List<Point>? }
 data Curves is Json { curves: List<Drawn> }
+data Listed { late_conflicts: List<Text> }
+data Applicants is Json { applicants: List<Listed> }
+data DonorProgress { lost_reviewers: List<Text> }
+data Progress is Json { donors: List<DonorProgress> }
 
 // Starts the server, and waits until it says that it's ready.
 pub fn start(founders: Setting) -> exec.Child {
@@ -63,6 +67,10 @@ pub fn join(name: Str) -> web.Client {
 
 pub fn put(client: web.Client, path: Url, body: Str) {
   _ = client.request(path, web.Request { method: "PUT", body: :bytes("application/json", body) })
+}
+
+fn seat_all(chair: web.Client, round: Str, body: Str) {
+  for p in 0..people { put(chair, "/rounds/{round}/people/p{p}", body) }
 }
 
 // The first half of the applicants have no minimum. Each gets one step, which takes it to the last
@@ -99,10 +107,7 @@ fn fill_round(chair: web.Client, members: [web.Client]) -> Text {
     chair.post_json<Added>("/rounds/{round}/applicants", json.encode(application)).id
   })
 
-  for i in 0..people {
-    put(chair, "/rounds/{round}/people/p{i}", `{"roles":["reviewer","donor"]}`)
-  }
-
+  seat_all(chair, round, `{"roles":["reviewer","donor"]}`)
   weights = Map.of_pairs(List.filled_by(people, i => ("p{i}", 1_000_000 - i)))
   _ = tasks.map_index(people, p => {
     member = members[p]
@@ -142,6 +147,49 @@ fn amend_slowly(chair: web.Client, round: Str, results: Results) -> Results {
   awards
 }
 
+// Every reviewer finds a conflict with every applicant, so a declined grant has nowhere to go.
+fn declare_late(chair: web.Client, members: [web.Client], round: Str, before: Results) -> Results {
+  _ = tasks.map_index(people, p => {
+    for grant in before.grants {
+      put(members[p], "/rounds/{round}/applicants/{grant.applicant}/conflicts/p{p}", "")
+    }
+  })
+
+  listed = chair.get_json<Applicants>("/rounds/{round}/applicants").applicants
+  if listed.any(it => it.late_conflicts.size != people) { panic("a late conflict is lost") }
+
+  declined = before.grants[1]
+  awards = amend(chair, round, [Limit { applicant: declined.applicant, cents: 0 }])
+  if awards.grants.sum(grant => grant.cents) != funds - declined.cents {
+    panic("money went past a late conflict")
+  }
+
+  awards
+}
+
+// Every donor pledges again while none of the reviewers has the role.
+fn pledge_during_slip(chair: web.Client, members: [web.Client]) {
+  round = chair.post_json<Added>("/rounds", `{"title":"Slipped"}`).id
+  offer = Offer { cents: 1, weights: Map.of_pairs(List.filled_by(people, i => ("p{i}", 1 + i))) }
+  seat_all(chair, round, `{"roles":["reviewer","donor"]}`)
+  for member in members { put(member, "/rounds/{round}/pledge", json.encode(offer)) }
+
+  seat_all(chair, round, `{"roles":["donor"]}`)
+  donors = chair.get_json<Progress>("/rounds/{round}/progress").donors
+  if donors.count(donor => donor.lost_reviewers.size == people) != people {
+    panic("a lost reviewer isn't listed")
+  }
+
+  for member in members {
+    put(member, "/rounds/{round}/pledge", `{"cents":1,"weights":{}}`)
+  }
+
+  seat_all(chair, round, `{"roles":["reviewer","donor"]}`)
+  for member in members {
+    if member.get_json<Offer>("/rounds/{round}/pledge") != offer { panic("a weight is lost") }
+  }
+}
+
 // In this round every donor has a share of every grant, every amendment changes every grant, and
 // the names are as long as JSON can make them.
 fn amend_often(chair: web.Client, members: [web.Client]) {
@@ -178,8 +226,8 @@ fn amend_often(chair: web.Client, members: [web.Client]) {
   }
 }
 
-// Every seat but the chair's has a curve to move, and those who left bring the duplicate's
-// conflicts up to their limit.
+// Every seat but the chair's has a curve to move, and half of those replace one that has no value.
+// Those who left bring the duplicate's conflicts up to their limit.
 fn merge_largest(chair: web.Client, members: [web.Client]) {
   round = chair.post_json<Added>("/rounds", `{"title":"Twice"}`).id
   ids = List.filled_by(applicants, _ => {
@@ -188,10 +236,15 @@ fn merge_largest(chair: web.Client, members: [web.Client]) {
   })
 
   (kept, duplicate) = (ids[0], ids[applicants - 1])
+  worthless = Curve { points: List.filled_by(32, cents => Point { cents, value: 0 }) }
   for p in reverse 0..conflicts {
     member = if p < people { members[p] } else { join("p{p}") }
     put(chair, "/rounds/{round}/people/p{p}", `{"roles":["reviewer"]}`)
     put(member, "/rounds/{round}/applicants/{duplicate}/curve", json.encode(curve_for(p)))
+    if p % 2 == 0 {
+      put(member, "/rounds/{round}/applicants/{kept}/curve", json.encode(worthless))
+    }
+
     put(member, "/rounds/{round}/applicants/{duplicate}/conflicts/p{p}", "")
     if p >= 3 * people - 1 {
       _ = chair.request("/rounds/{round}/people/p{p}", web.Request { method: "DELETE" })
@@ -229,7 +282,8 @@ fn main() {
     if grant.is_dropped != has_minimum(i) { panic("the wrong applicants are marked as dropped") }
   }
 
-  awards = amend_slowly(chair, round, results)
+  awards = declare_late(chair, members, round, amend_slowly(chair, round, results))
+  pledge_during_slip(chair, members)
   amend_often(chair, members)
   merge_largest(chair, members)
 
