@@ -131,6 +131,15 @@ pub spec fn saved_weight(state: State, round: Str, donor: Str, member: Str) -> I
   trust.weights.get(member) else 0
 }
 
+// The committee sees who is in a pledge's `reviewers`, so it has all of them, trusted or not.
+pub spec fn records_every_reviewer(before: State, after: State) -> Bool {
+  every key: (Text, Text) {
+    if after.pledges.row(key) is some(pledge) and before.pledges.row(key) != some(pledge) {
+      after.are_people(key.0, :reviewer, pledge.reviewers, without: none)
+    }
+  }
+}
+
 // Whoever leaves an open round takes all of their work along, whatever their roles were by then.
 pub fn erases_leavers_work(before: State, after: State) -> Bool {
   after.seats.all_changes(before.seats, ((round, member), _, seat) => {

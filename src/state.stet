@@ -160,6 +160,7 @@ pub State is saved_state.Stored {
     )
     proved require kept_pledges
     proved require rules.keeps_hidden_weights(before, after)
+    proved require rules.records_every_reviewer(before, after)
 
     kept_leaving = tx.keeps_rule(
       "leaving an open round erases one's work",
