@@ -1,10 +1,5 @@
 # Notes
 
-## Open questions about the spec
-- A donor may read their pledge during a reviewer's slip in roles, and send it back after her role has
-  returned. That sets her weight to 0, since it looks just like leaving her out on purpose. Should a pledge
-  have to name every reviewer, so that it's refused instead?
-
 ## Rules that must always hold
 Rules 1 to 5, 9 and 10 hold of closing and of every amendment.
 
