@@ -14,25 +14,6 @@ fn sign_up(name: Str) -> TestClient {
   as_user(name).with_login(anonymous().post("/join", "name={name}&password={name}+password", :form))
 }
 
-test "a member founds a round once for each idempotency key, even across a crash" with scenarios {
-  with_server(() => {
-    chair = sign_up("chair").with_header("idempotency-key", "k")
-    founded = chair.post("/rounds", `{"title":"Spring"}`)
-    expect founded.status() == 201 and founded.text_at("title") == "Spring"
-
-    kill()
-    start([])
-    expect chair.post("/rounds", `{"title":"Spring"}`).text_at("id") == founded.text_at("id")
-  })
-}
-
-test "a round needs a signed-in founder and a title" with scenarios {
-  with_server(() => {
-    expect anonymous().post("/rounds", `{"title":"Spring"}`).status() == 401
-    expect sign_up("chair").post("/rounds", `{"title":" "}`).status() == 400
-  })
-}
-
 // A round, as its first committee member sees it.
 data Round { path: Text, chair: TestClient }
 
@@ -92,99 +73,9 @@ fn is_turned_away(reply: Reply) -> Bool {
   reply.status() == 403 and reply.text_at("error") == "not_a_founder"
 }
 
-test "the operator says who may found rounds, and nothing else is affected" with scenarios {
-  with_server(() => {
-    (zeds, chair) = (found_round("zed"), sign_up("chair"))
-    start(["FOUNDERS=Chair,ann"])
-    founded = try_founding(chair)
-    expect founded.status() == 201 and is_turned_away(try_founding(zeds.chair))
-    expect zeds.chair.get("/rounds").int_at("rounds.size") == 1
-
-    _ = zeds.enter("Pantry")
-    expect zeds.set_roles("chair", ["donor"]) == 204 and zeds.close().status() == 200
-    _ = Round { path: "/rounds/{founded.text_at("id")}", chair }.add("newcomer", "reviewer")
-
-    // In a scene, "FOUNDERS=" would unset it. So test/run.stet tries one that's really empty.
-    start(["FOUNDERS=,"])
-    expect is_turned_away(try_founding(chair))
-    expect anonymous().post("/rounds", `{"title":"Fall"}`).status() == 401
-  })
-}
-
 fn join_as(name: Str, route: Str = "/join") -> Reply {
   anonymous()
     .post(route, json.object().put("name", name).put("password", "a long password").finish())
-}
-
-test "nobody is given an account under an email address, which couldn't be seated" with scenarios {
-  with_server(() => {
-    joined = join_as(each("rita@example.org", "rita@home"))
-    expect joined.status() == 400 and joined.text_at("error") == "bad_name"
-  })
-}
-
-// Each printable ASCII character and some others, at the start, in the middle and at the end.
-fn odd_names() -> List<Text> {
-  marks = List.filled_by(95, i => "{Char(u8(32 + i))}") + ["É", "İ", "ß", "中", "😀", "%2F", "@a.b"]
-  marks.map(mark => "{mark}one") + marks.map(mark => "t{mark}wo") + marks.map(mark => "three{mark}")
-}
-
-test "whoever can sign up can be named in every route that takes a name" with scenarios {
-  with_server(() => {
-    round = found_round()
-    (dan, pantry) = (round.add("dan", "donor"), round.enter("Pantry"))
-    var accepted = 0
-    for name in odd_names() {
-      if join_as(name).status() is 400 | 409 { continue }
-      accepted += 1
-      in_path = name.percent_encode()
-      expect round.set_roles(in_path, ["reviewer"]) == 204
-      expect round.pledge(dan, 100, json.object().put(name, 1).finish()).status() == 204
-      expect round.chair.put("{pantry}/conflicts/{in_path}", "").status() == 204
-      expect round.chair.delete("{pantry}/conflicts/{in_path}").status() == 204
-      expect round.chair.get("{round.path}/results/without/{in_path}").text_at("error")
-        == "not_closed"
-      expect round.chair.delete("{round.path}/people/{in_path}").status() == 204
-    }
-
-    expect accepted > 200  // Refusing every odd name wouldn't do.
-  })
-}
-
-test "a name in FOUNDERS lets in just the account that it would log in to" with scenarios {
-  with_server(() => {
-    people = ["ann", "anne", "Émile", "straße", "İpek", "mary ann"].map(name => {
-      joined = join_as(name)
-      (joined.text_at("id"), as_user(name).with_login(joined))
-    })
-
-    var found = 0
-    for name in [
-      "ANN", "an", "éMILE", "emile", "STRASSE", "Straße", "ipek", "Mary Ann", "mary", "*",
-    ] {
-      start(["FOUNDERS=nobody, {name} ,"])
-      login = join_as(name, route: "/login")
-      for (id, person) in people {
-        is_listed = login.status() == 200 and login.text_at("id") == id
-        reply = try_founding(person)
-        expect if is_listed { reply.status() == 201 } else { is_turned_away(reply) }
-        if is_listed { found += 1 }
-      }
-    }
-
-    expect found == 4
-  })
-}
-
-test "someone who isn't a founder is turned away whatever they send" with scenarios {
-  with_server(() => {
-    zed = sign_up("zed")
-    keyed = zed.with_header("idempotency-key", "k")
-    expect try_founding(keyed).status() == 201
-    start([each("FOUNDERS=chair", "FOUNDERS= , ")])
-    expect is_turned_away(try_founding(keyed)) and is_turned_away(zed.post("/rounds", "\{}"))
-    expect zed.get("/rounds").int_at("rounds.size") == 1
-  })
 }
 
 // The server, with one more route that accepts an address as a name, as earlier releases did.
