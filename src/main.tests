@@ -1,10 +1,7 @@
 // These tests run the real server on a simulated network, disk and clock.
 import json { Json }
 import tasks
-import server/access_test { Customer }
-import server/request_search
 import server/scenarios { Reply, TestClient, anonymous, as_user, kill, power_loss, start }
-import server/two_worlds
 import server/verbs { Verbs }
 import ./state { Role }
 
@@ -1865,222 +1862,5 @@ test "however reviewers come and go, progress names those that each donor has lo
     expect round.close().status() == 200
     expect donors[0].put(pledge, donors[0].get(pledge).body).status() == 204
     expect round.lost_reviewers() == lost
-  })
-}
-
-// A foundation with a closed round and an open one, so that every route has something to work on.
-fn set_up_foundation(name: Str) -> Customer {
-  Spring { round, rita, raj, dan, pantry, .. } = spring(name)
-  expect round.close().status() == 200
-  expect round.chair.get("{round.path}/results/without/{raj.name}").status() == 200
-  expect raj.put("{pantry}/conflicts/{raj.name}", "").status() == 204
-  expect round.amend(amendment([(pantry, 2_000)], reason: "{name} needs less")).status() == 200
-
-  id = round.chair.post("/rounds", json.object().put("title", "{name} fall").finish()).text_at("id")
-  fall = Round { path: "/rounds/{id}", chair: round.chair }
-  expect fall.set_roles(rita.name, ["reviewer"]) == 204
-    and fall.set_roles(dan.name, ["donor"]) == 204
-  (library, park) = (fall.enter("{name} library", 200), fall.enter("{name} park"))
-  expect draw(rita, library, 9, 0, 500).status() == 204
-  expect rita.put("{park}/conflicts/{rita.name}", "").status() == 204
-  expect fall.pledge(dan, 300, json.object().put(rita.name, 1).finish()).status() == 204
-
-  zoo = fall.enter("{name} zoo")
-  expect draw(rita, zoo, 9, 0, 500).status() == 204 and rita.delete("{zoo}/curve").status() == 204
-  expect rita.put("{zoo}/conflicts/{rita.name}", "").status() == 204
-  expect round.chair.delete("{zoo}/conflicts/{rita.name}").status() == 204
-  expect merge(round.chair, fall.enter("{name} zoo again"), into: zoo).status() == 200
-  expect round.chair.delete(zoo).status() == 204
-
-  spare = fall.add("{name}spare", "committee")
-  Customer {
-    people: [round.chair, rita, dan],
-    leavers: [(spare, round.chair.new_request("DELETE", "{fall.path}/people/{spare.name}", ""))],
-  }
-}
-
-test "each route keeps foundations apart" with scenarios {
-  set_time_limit(5m)
-
-  // A committee may seat any member by name, since one person can serve several foundations.
-  access_test.run(with_server, set_up_foundation, [
-    :shared_input("/rounds/:round/people/:name", "name"),
-  ])
-}
-
-// This sends thousands of generated requests, and fails if one causes a panic or a 500.
-test "no sequence of requests breaks a rule" (seed: request_search.Seed) with scenarios {
-  set_time_limit(5m)
-  request_search.run(with_server, seed, set_up_foundation)
-}
-
-// A round in which Ann and the chair are both reviewers and donors.
-fn round_with_ann() -> (Round, TestClient) {
-  (round, ann) = (found_round(), sign_up("ann"))
-  expect round.set_roles("ann", ["reviewer", "donor"]) == 204
-  expect round.set_roles("chair", ["committee", "reviewer", "donor"]) == 204
-  (round, ann)
-}
-
-// These two run in two worlds that differ only in Ann's secret. The chair, who has every role, then
-// tries every route, and has to get the same replies in both. Closing is left out, since these
-// secrets give different grants. The two tests after them go on past closing.
-test "nobody else can tell what a reviewer drew" with scenarios {
-  set_time_limit(5m)
-  two_worlds.run(with_server, except: ["POST /rounds/:round/close"], worlds => {
-    (round, ann) = round_with_ann()
-    pantry = round.enter("Pantry")
-    _ = worlds.secretly_either(
-      owner: ann,
-      outsiders: [round.chair],
-      () => draw(ann, pantry, 7, 0, 800),
-      () => draw(ann, pantry, 3, 2, 600),
-    )
-
-    expect is_refused(round.amend(amendment([(pantry, 600)])), "not_closed")
-  })
-}
-
-test "a merge shows nobody else the curve that it moves" with scenarios {
-  set_time_limit(5m)
-  two_worlds.run(with_server, except: ["POST /rounds/:round/close"], worlds => {
-    (round, ann) = round_with_ann()
-    (pantry, twin) = (round.enter("Pantry"), round.enter("Twin"))
-
-    // In one world her curve is the same as the chair's, which a comparison would give away.
-    expect draw(round.chair, pantry, 7, 0, 800).status() == 204
-    _ = worlds.secretly_either(
-      owner: ann,
-      outsiders: [round.chair],
-      () => draw(ann, twin, 7, 0, 800),
-      () => draw(ann, twin, 3, 2, 600),
-    )
-
-    expect merge(round.chair, twin, into: pantry).status() == 200
-    expect is_refused(round.amend(amendment([(pantry, 600)])), "not_closed")
-  })
-}
-
-test "nobody else can tell which of a reviewer's curves a merge kept" with scenarios {
-  set_time_limit(5m)
-  two_worlds.run(with_server, except: ["POST /rounds/:round/close"], worlds => {
-    (round, ann) = round_with_ann()
-    (pantry, twin) = (round.enter("Pantry"), round.enter("Twin"))
-    expect draw(ann, twin, 7, 0, 800).status() == 204
-    _ = worlds.secretly_either(
-      owner: ann,
-      outsiders: [round.chair],
-      () => draw(ann, pantry, 0, 0, 600),
-      () => draw(ann, pantry, 3, 0, 600),
-    )
-
-    expect merge(round.chair, twin, into: pantry).status() == 200
-    expect is_refused(round.amend(amendment([(pantry, 600)])), "not_closed")
-  })
-}
-
-test "nobody else can tell whom a donor trusts" with scenarios {
-  set_time_limit(5m)
-  two_worlds.run(with_server, except: ["POST /rounds/:round/close"], worlds => {
-    (round, ann) = round_with_ann()
-    pantry = round.enter("Pantry")
-    expect draw(round.chair, pantry, 7, 0, 800).status() == 204
-    _ = worlds.secretly_either(
-      owner: ann,
-      outsiders: [round.chair],
-      () => round.pledge(ann, 900, `{"ann":1}`),
-      () => round.pledge(ann, 900, `{"chair":5}`),
-    )
-
-    expect is_refused(round.amend(amendment([(pantry, 800)])), "not_closed")
-  })
-}
-
-test "nobody else can tell whether a donor trusted a reviewer who has gone" with scenarios {
-  set_time_limit(5m)
-  two_worlds.run(with_server, except: ["POST /rounds/:round/close"], worlds => {
-    (round, ann) = round_with_ann()
-    (_, pantry) = (round.add("raj", "reviewer"), round.enter("Pantry"))
-    expect draw(round.chair, pantry, 7, 0, 800).status() == 204
-    _ = worlds.secretly_either(
-      owner: ann,
-      outsiders: [round.chair],
-      () => round.pledge(ann, 800, `{"raj":7}`),
-      () => round.pledge(ann, 800, `{"chair":7}`),
-    )
-
-    expect round.remove("raj") == 204 and round.lost_reviewers() == [`["raj"]`, "[]"]
-    expect is_refused(round.amend(amendment([(pantry, 800)])), "not_closed")
-  })
-}
-
-// Every reviewer sends money to the theater first, which is dropped. Raj and the chair would each
-// fill the pantry, and Ann hasn't drawn its curve yet. Returns her and the pantry's path too.
-//
-// These scenes reuse a few numbers, since two_worlds tries every pair of a scene's words in each
-// route, and can't compare that many replies if there are many more.
-fn contested_round() -> (Round, TestClient, Text) {
-  (round, ann) = round_with_ann()
-  raj = round.add("raj", "reviewer")
-  (pantry, theater) = (round.enter("Pantry"), round.enter("Theater", 1_200))
-  for reviewer in [ann, raj, round.chair] {
-    expect draw(reviewer, theater, 9, 9, 600).status() == 204
-  }
-
-  for reviewer in [raj, round.chair] { expect draw(reviewer, pantry, 1, 0, 600).status() == 204 }
-  (round, ann, pantry)
-}
-
-fn Round.close_contested(self, pantry: Str) {
-  closed = @close()
-  expect grants_in(closed) == [600, 0] and dropped_in(closed) == [false, true]
-  expect grants_in(@amend(amendment([(pantry, 100)]))) == [100, 0]
-
-  expect @chair.put("{pantry}/conflicts/ann", "").status() == 204
-
-  // two_worlds can't make these up, since they no longer succeed.
-  for reply in [
-    @chair.delete(pantry),
-    @chair.delete("{pantry}/curve"),
-    @chair.delete("{pantry}/conflicts/ann"),
-  ] {
-    expect reply.status() == 409
-  }
-}
-
-// In these two, Ann's secrets give the same grants, with and without each reviewer. But different
-// reviewers direct the money, so a reply that told how the grants came about would differ.
-test "after closing, nobody else learns more of a curve than the grants say" with scenarios {
-  set_time_limit(5m)
-  two_worlds.run(with_server, worlds => {
-    (round, ann, pantry) = contested_round()
-    expect round.pledge(round.chair, 1_200, `{"ann":1,"chair":1,"raj":1}`).status() == 204
-    bent = `{"points":[{"cents":0,"value":9},{"cents":100,"value":1},{"cents":600,"value":1}]}`
-    _ = worlds.secretly_either(
-      owner: ann,
-      outsiders: [round.chair],
-      () => ann.put("{pantry}/curve", bent),
-      () => draw(ann, pantry, 0, 0, 100),
-    )
-
-    round.close_contested(pantry)
-  })
-}
-
-test "after closing, nobody else learns more of a donor's weights than the grants say"
-    with scenarios {
-  set_time_limit(5m)
-  two_worlds.run(with_server, worlds => {
-    (round, ann, pantry) = contested_round()
-    expect draw(ann, pantry, 1, 1, 600).status() == 204
-    expect round.pledge(round.chair, 600, `{"ann":1,"chair":1}`).status() == 204
-    _ = worlds.secretly_either(
-      owner: ann,
-      outsiders: [round.chair],
-      () => round.pledge(ann, 600, `{"ann":1,"raj":9}`),
-      () => round.pledge(ann, 600, `{"ann":9,"chair":1,"raj":0}`),
-    )
-
-    round.close_contested(pantry)
   })
 }

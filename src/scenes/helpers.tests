@@ -1,6 +1,6 @@
 // The tests in this folder run the real server on a simulated network, disk and clock. This file
 // has the one way to set up a round, and the requests that several subjects send.
-import json
+import json { Json }
 import server/scenarios { Reply, TestClient, anonymous, as_user }
 import ../main
 
@@ -117,6 +117,8 @@ pub fn Round.set_roles(self, name: Str, roles: [Str]) -> Reply {
 
 pub fn Round.remove(self, name: Str) -> Reply { @delete("/people/{name}") }
 
+pub fn Round.withdraw(self, applicant: Str) -> Reply { @delete(@route_of(applicant)) }
+
 pub fn Round.declare(self, name: Str, applicant: Str) -> Reply {
   @put("{@route_of(applicant)}/conflicts/{name}", "")
 }
@@ -129,8 +131,56 @@ pub fn Round.draw(self, applicant: Str, points: Str) -> Reply {
   @put("{@route_of(applicant)}/curve", "\{\"points\":{points}}")
 }
 
+pub fn Round.erase_curve(self, applicant: Str) -> Reply { @delete("{@route_of(applicant)}/curve") }
+
 pub fn Round.pledge(self, cents: Int, weights: Str) -> Reply {
   @put("/pledge", "\{\"cents\":{cents},\"weights\":{weights}}")
 }
 
 pub fn Round.close(self) -> Reply { @post("/close", "") }
+
+pub fn Round.merge(self, duplicate: Str, into: Str) -> Reply {
+  @post("{@route_of(into)}/merge", json.object().put("duplicate", @ids[duplicate]).finish())
+}
+
+data SentLimit is Json { applicant: Text, cents: Int }
+
+// The body of an amendment. Each limit has an applicant's name.
+pub fn Round.amendment(self, limits: [(Str, Int)], reason: Str = "Declined") -> Text {
+  sent = limits.map(((name, cents)) => SentLimit { applicant: @ids[name], cents })
+  json.object().put("reason", reason).put("limits", sent).finish()
+}
+
+pub fn Round.amend(self, limits: [(Str, Int)], reason: Str = "Declined") -> Reply {
+  @post("/amendments", @amendment(limits, reason))
+}
+
+// The JSON of a curve's points: a straight line, from `first` at nothing to `last` at `cents`.
+pub fn line(first: Int, last: Int, cents: Int) -> Text {
+  "[\{\"cents\":0,\"value\":{first}},\{\"cents\":{cents},\"value\":{last}}]"
+}
+
+pub fn flat(value: Int, cents: Int) -> Text { line(value, value, cents) }
+
+// Reading replies.
+
+// The JSON of one field of each item in a list.
+pub fn column(reply: Reply, list: Str, field: Str) -> List<Text> {
+  List.filled_by(reply.int_at("{list}.size"), i => reply.json_at("{list}.{i}.{field}"))
+}
+
+pub fn grants_in(reply: Reply, field: Str = "cents") -> List<Int> {
+  column(reply, "grants", field).map(cents => json.decode<Int>(cents))
+}
+
+pub fn dropped_in(reply: Reply) -> List<Bool> {
+  column(reply, "grants", "is_dropped").map(mark => json.decode<Bool>(mark))
+}
+
+// The JSON of the sender's points for each applicant, in the order entered.
+pub fn Round.curves(self) -> List<Text> { column(@get("/curves"), "curves", "points") }
+
+// The JSON of each donor's lost reviewers, in order of the donors' names.
+pub fn Round.lost_reviewers(self) -> List<Text> {
+  column(@get("/progress"), "donors", "lost_reviewers")
+}

@@ -1,0 +1,21 @@
+// The rounds that several subjects' tests start from.
+import json
+import ./helpers { Entry, Round, flat, line, set_up }
+
+// A round that's ready to close. Dan trusts Rita three times as much as Raj, and Dee trusts only
+// Raj. Every name starts with `prefix`, so that one server can have several of these.
+pub fn spring(prefix: Str = "") -> Round {
+  (rita, raj) = ("{prefix}rita", "{prefix}raj")
+  set_up(
+    chair: "{prefix}chair",
+    applicants: [
+      Entry { name: "{prefix}Pantry", curves: [(rita, line(9, 0, 90_000))] },
+      Entry { name: "{prefix}Clinic", minimum: 1_000, curves: [(raj, line(5, 0, 2_500))] },
+      Entry { name: "{prefix}Theater", minimum: 50_000, curves: [(raj, flat(9, 90_000))] },
+    ],
+    pledges: [
+      ("{prefix}dan", 4_000, json.object().put(rita, 3).put(raj, 1).finish()),
+      ("{prefix}dee", 2_001, json.object().put(raj, 1).finish()),
+    ],
+  )
+}
