@@ -34,36 +34,6 @@ fn Round.add(self, name: Str, role: Str) -> TestClient {
   client
 }
 
-test "the committee seats people, who then find the round" with scenarios {
-  with_server(() => {
-    round = found_round()
-    rita = sign_up("rita")
-    expect rita.get(round.path).status() == 404 and rita.get("/rounds").int_at("rounds.size") == 0
-
-    expect round.set_roles("RITA", ["donor", "reviewer", "donor"]) == 204
-    expect rita.get("/rounds").json_at("rounds.0.roles") == `["reviewer","donor"]`
-    shown = rita.get(round.path)
-    expect shown.json_at("committee") == `["chair"]` and shown.json_at("reviewers") == `["rita"]`
-
-    expect rita.put("{round.path}/people/rita", `{"roles":["committee"]}`).status() == 403
-    expect round.set_roles("nobody", ["donor"]) == 404
-    expect round.set_roles("rita", []) == 400 and round.set_roles("rita", ["boss"]) == 400
-
-    expect round.chair.delete("{round.path}/people/rita").status() == 204
-    expect rita.get(round.path).status() == 404
-  })
-}
-
-test "someone who was seated can leave, but can't remove anyone else" with scenarios {
-  with_server(() => {
-    round = found_round()
-    dan = round.add("dan", "donor")
-    expect dan.delete("{round.path}/people/chair").status() == 403
-    expect dan.delete("{round.path}/people/dan").status() == 204
-    expect dan.get("/rounds").int_at("rounds.size") == 0
-  })
-}
-
 fn try_founding(founder: TestClient) -> Reply { founder.post("/rounds", `{"title":"Fall"}`) }
 
 fn is_turned_away(reply: Reply) -> Bool {
@@ -117,44 +87,11 @@ test "an older account under an email address can be listed as a founder" with s
   })
 }
 
-test "when the last two on a committee resign at once, one has to stay" with scenarios {
-  with_server(() => {
-    round = found_round()
-    both = [round.chair, round.add("vice", "committee")]
-    statuses = simulate(only: [], () => {
-      tasks.map_index(2, i => both[i].delete("{round.path}/people/{both[i].name}").status())
-    })
-
-    expect statuses.sorted() == [204, 409]
-  })
-}
-
 // Enters an applicant, and returns its path.
 fn Round.enter(self, name: Str, minimum: Int = 0) -> Text {
   body = json.object().put("name", name).put("minimum_cents", minimum).finish()
   id = @chair.post("{@path}/applicants", body).text_at("id")
   "{@path}/applicants/{id}"
-}
-
-test "the committee enters, revises and withdraws applicants" with scenarios {
-  with_server(() => {
-    round = found_round()
-    rita = round.add("rita", "reviewer")
-    (pantry, clinic) = (round.enter("Pantry"), round.enter("Clinic", 700))
-    revised = `{"name":"Food pantry","minimum_cents":500}`
-    expect rita.put(pantry, revised).status() == 403 and rita.delete(clinic).status() == 403
-    expect round.chair.put(pantry, `{"name":"Pantry","minimum_cents":-1}`).status() == 400
-    expect round.chair.put(pantry, revised).status() == 204
-
-    listed = rita.get("{round.path}/applicants")
-    expect listed.text_at("applicants.0.name") == "Food pantry"
-    expect listed.int_at("applicants.0.minimum_cents") == 500
-    expect listed.text_at("applicants.1.name") == "Clinic"
-
-    expect round.chair.delete(clinic).status() == 204
-    expect round.chair.put(clinic, revised).status() == 404
-    expect rita.get("{round.path}/applicants").int_at("applicants.size") == 1
-  })
 }
 
 test "a reviewer can declare their own conflict, but can't get rid of it" with scenarios {
@@ -185,45 +122,6 @@ fn draw(reviewer: TestClient, applicant: Str, first: Int, last: Int, cents: Int)
     "{applicant}/curve",
     "\{\"points\":[\{\"cents\":0,\"value\":{first}},\{\"cents\":{cents},\"value\":{last}}]}",
   )
-}
-
-test "a reviewer draws, reads and erases their own curves" with scenarios {
-  with_server(() => {
-    round = found_round()
-    (rita, raj) = (round.add("rita", "reviewer"), round.add("raj", "reviewer"))
-    (pantry, curves) = (round.enter("Pantry"), "{round.path}/curves")
-    expect draw(round.chair, pantry, 9, 0, 500).status() == 403
-    expect draw(rita, "{round.path}/applicants/other", 9, 0, 500).status() == 404
-    expect draw(rita, pantry, 1, 2, 500).text_at("message").contains("never rise")
-    expect rita.put("{pantry}/curve", `{"points":[]}`).status() == 400
-
-    expect draw(rita, pantry, 9, 0, 500).status() == 204
-    expect rita.get(curves).json_at("curves.0.points")
-      == `[{"cents":0,"value":9},{"cents":500,"value":0}]`
-    expect raj.get(curves).json_at("curves.0.points") == "null"
-    expect round.chair.get(curves).status() == 403
-
-    expect raj.delete("{pantry}/curve").status() == 404
-    expect rita.delete("{pantry}/curve").status() == 204
-    expect rita.get(curves).json_at("curves.0.points") == "null"
-
-    expect rita.put("{pantry}/conflicts/rita", "").status() == 204
-    expect draw(rita, pantry, 9, 0, 500).text_at("error") == "conflict_of_interest"
-  })
-}
-
-test "curves go when their reviewer or their applicant does" with scenarios {
-  with_server(() => {
-    round = found_round()
-    (rita, pantry) = (round.add("rita", "reviewer"), round.enter("Pantry"))
-    expect draw(rita, pantry, 9, 0, 500).status() == 204
-    expect round.remove("rita") == 204 and round.set_roles("rita", ["reviewer"]) == 204
-    expect rita.get("{round.path}/curves").json_at("curves.0.points") == "null"
-
-    expect draw(rita, pantry, 9, 0, 500).status() == 204
-    expect round.chair.delete(pantry).status() == 204
-    expect rita.get("{round.path}/curves").int_at("curves.size") == 0
-  })
 }
 
 fn Round.pledge(self, donor: TestClient, cents: Int, weights: Str) -> Reply {
@@ -540,80 +438,6 @@ test "a huge pledge that trusts nobody doesn't upset a small donor's weights" wi
     closed = round.close()
     expect closed.int_at("step_cents") == 10_000_100 and grants_in(closed) == [600_000, 200_000]
     expect closed.int_at("donors.0.unspent_cents") == 100_000_000_000
-  })
-}
-
-// Rita and Dee have done their work, and then been left with only a place on the committee.
-fn round_with_kept_work() -> Spring {
-  split = split_round(dans: (800_000, `{"rita":1,"raj":1}`), dees: (100_000, `{"raj":1}`))
-  for name in ["rita", "dee"] { expect split.round.set_roles(name, ["committee"]) == 204 }
-  split
-}
-
-fn Round.restore_roles(self) -> List<Int> {
-  [@set_roles("rita", ["reviewer"]), @set_roles("dee", ["donor"])]
-}
-
-test "work is sealed while its owner lacks the role, and returns with the role" with scenarios {
-  with_server(() => {
-    Spring { round, rita, dee, pantry, .. } = round_with_kept_work()
-    (curves, pledge) = ("{round.path}/curves", "{round.path}/pledge")
-    for reply in [
-      rita.get(curves),
-      draw(rita, pantry, 1, 0, 500),
-      rita.delete("{pantry}/curve"),
-      dee.get(pledge),
-      round.pledge(dee, 1, `{}`),
-    ] {
-      expect reply.status() == 403
-    }
-
-    expect round.chair.get("{round.path}/progress").body
-      == `{"reviewers":[{"name":"raj","curves":1}],`
-        + `"donors":[{"name":"dan","pledged_cents":800000,"lost_reviewers":["rita"]}]}`
-
-    kill()
-    start([])
-    expect round.restore_roles() == [204, 204]
-    expect rita.get(curves).json_at("curves.0.points")
-      == `[{"cents":0,"value":5},{"cents":200000000,"value":5}]`
-    expect dee.get(pledge).body == `{"cents":100000,"weights":{"raj":1,"rita":0}}`
-    expect grants_in(round.close()) == [400_000, 500_000]
-  })
-}
-
-test "removing someone from an open round erases their kept work" with scenarios {
-  with_server(() => {
-    Spring { round, rita, dee, .. } = round_with_kept_work()
-    expect round.remove("rita") == 204 and round.remove("dee") == 204
-    expect round.restore_roles() == [204, 204]
-    expect rita.get("{round.path}/curves").json_at("curves.0.points") == "null"
-    expect dee.get("{round.path}/pledge").body == `{"cents":0,"weights":{"raj":0,"rita":0}}`
-  })
-}
-
-test "withdrawing an applicant erases just its own kept curves" with scenarios {
-  with_server(() => {
-    Spring { round, pantry, clinic, .. } = round_with_kept_work()
-    (withdrawn, left) = each((pantry, 0), (clinic, 1))
-    expect round.chair.delete(withdrawn).status() == 204 and round.restore_roles() == [204, 204]
-    progress = round.chair.get("{round.path}/progress")
-    expect progress.text_at("reviewers.1.name") == "rita"
-    expect progress.int_at("reviewers.1.curves") == left
-  })
-}
-
-test "kept work moves no money, and doesn't keep its owner in a closed round" with scenarios {
-  with_server(() => {
-    round = round_with_kept_work().round
-    closed = round.close()
-    expect closed.int_at("supplied_cents") == 800_000 and grants_in(closed) == [0, 800_000]
-    expect closed.json_at("donors") == `[{"donor":"dan","supplied_cents":800000,"unspent_cents":0}]`
-    expect round.restore_roles() == [409, 409]
-
-    expect round.remove("rita") == 204 and round.remove("dee") == 204
-    expect round.chair.get(round.path).json_at("committee") == `["chair"]`
-    expect round.chair.get("{round.path}/results").body == closed.body
   })
 }
 

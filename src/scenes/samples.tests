@@ -19,3 +19,14 @@ pub fn spring(prefix: Str = "") -> Round {
     ],
   )
 }
+
+// Rita draws only the pantry, and Raj only the clinic. Neither curve runs out.
+pub fn split_round(pledges: [(Str, Int, Str)]) -> Round {
+  set_up(
+    applicants: [
+      Entry { name: "Pantry", curves: [("rita", flat(5, 200_000_000))] },
+      Entry { name: "Clinic", curves: [("raj", flat(5, 200_000_000))] },
+    ],
+    pledges: pledges,
+  )
+}
