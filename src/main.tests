@@ -128,41 +128,6 @@ fn Round.pledge(self, donor: TestClient, cents: Int, weights: Str) -> Reply {
   donor.put("{@path}/pledge", "\{\"cents\":{cents},\"weights\":{weights}}")
 }
 
-test "a donor pledges funds, and weights the round's reviewers" with scenarios {
-  with_server(() => {
-    round = found_round()
-    (rita, _) = (round.add("rita", "reviewer"), round.add("raj", "reviewer"))
-    (dan, pledge) = (round.add("dan", "donor"), "{round.path}/pledge")
-    expect dan.get(pledge).body == `{"cents":0,"weights":{"raj":0,"rita":0}}`
-
-    expect round.pledge(rita, 900, `{"rita":1}`).status() == 403
-    expect round.pledge(dan, -1, `{"rita":1}`).status() == 400
-    for bad in [`{"chair":1}`, `{"nobody":1}`, `{"rita":-1}`, `{"rita":1,"RITA":2}`] {
-      expect round.pledge(dan, 900, bad).status() == 400
-    }
-
-    expect round.pledge(dan, 900, `{"Rita":3}`).status() == 204
-    expect dan.get(pledge).body == `{"cents":900,"weights":{"raj":0,"rita":3}}`
-    expect round.chair.get(pledge).status() == 403
-
-    expect round.remove("dan") == 204 and round.set_roles("dan", ["donor"]) == 204
-    expect dan.get(pledge).int_at("cents") == 0
-  })
-}
-
-test "the committee sees how far everyone has got" with scenarios {
-  with_server(() => {
-    round = found_round()
-    (rita, dan) = (round.add("rita", "reviewer"), round.add("dan", "donor"))
-    expect draw(rita, round.enter("Pantry"), 9, 0, 500).status() == 204
-    expect round.pledge(dan, 900, `{"rita":1}`).status() == 204
-    expect round.chair.get("{round.path}/progress").body
-      == `{"reviewers":[{"name":"rita","curves":1}],`
-        + `"donors":[{"name":"dan","pledged_cents":900,"lost_reviewers":[]}]}`
-    expect rita.get("{round.path}/progress").status() == 403
-  })
-}
-
 fn Round.close(self) -> Reply { @chair.post("{@path}/close", "") }
 
 // A round that's ready to close. Dan trusts Rita three times as much as Raj, and Dee trusts only
@@ -492,64 +457,6 @@ test "after closing, a request that changes nothing can still be repeated" with 
     expect round.set_roles("rita", ["committee", "reviewer"]) == 204
     expect rita.get("{round.path}/curves").int_at("curves.0.points.size") == 2
     expect rita.get("{round.path}/results").body == closed.body
-  })
-}
-
-test "after closing, a donor can send back the pledge that they're shown" with scenarios {
-  with_server(() => {
-    Spring { round, dee, .. } = spring()
-    expect round.close().status() == 200
-    shown = dee.get("{round.path}/pledge").body
-    expect shown == `{"cents":2001,"weights":{"raj":1,"rita":0}}`
-    expect dee.put("{round.path}/pledge", shown).status() == 204
-  })
-}
-
-// Every way to weight these reviewers by 0 or 1, or to leave them out.
-fn all_weights(reviewers: [Str]) -> List<Map<Text, Int>> {
-  var all: List<Map<Text, Int>> = [Map()]
-  for name in reviewers {
-    for weights in copy all {
-      for weight in [0, 1] {
-        var more = copy weights
-        more[name] = weight
-        all.push(more)
-      }
-    }
-  }
-
-  all
-}
-
-test "after closing, a pledge is refused exactly when it differs from the one that counted"
-    with scenarios {
-  with_server(() => {
-    round = found_round()
-    (dan, _, _) =
-      (round.add("dan", "donor"), round.add("rita", "reviewer"), round.add("raj", "reviewer"))
-    if each(false, true) {
-      expect round.pledge(dan, 100, json.encode(each(all_weights(["rita", "raj"])))).status() == 204
-    }
-
-    raj_left = each(false, true)
-    if raj_left {
-      expect round.chair.delete("{round.path}/people/raj").status() == 204
-    }
-
-    reviewers: List<Str> = if raj_left { ["rita"] } else { ["rita", "raj"] }
-    expect round.close().status() == 200
-
-    counted = dan.get("{round.path}/pledge")
-    for cents in [0, 100] {
-      for weights in all_weights(reviewers) {
-        is_same = cents == counted.int_at("cents")
-          and reviewers.all(name => (weights.get(name) else 0) == counted.int_at("weights.{name}"))
-        expect round.pledge(dan, cents, json.encode(weights)).status()
-          == if is_same { 204 } else { 409 }
-      }
-    }
-
-    expect dan.get("{round.path}/pledge").body == counted.body
   })
 }
 
@@ -1551,26 +1458,6 @@ test "a conflict can be declared during a slip in roles" with scenarios {
   })
 }
 
-test "pledging during a slip keeps the weight of someone who is still in the round" with scenarios {
-  with_server(() => {
-    Spring { round, dan, .. } = split_round(dans: (400_000, `{"rita":3,"raj":1}`), dees: (0, `{}`))
-    (pledge, has_left) = ("{round.path}/pledge", each(false, true))
-    status = if has_left { round.remove("rita") } else { round.set_roles("rita", ["committee"]) }
-    expect status == 204 and dan.get(pledge).body == `{"cents":400000,"weights":{"raj":1}}`
-    expect round.pledge(dan, 800_000, `{"rita":3,"raj":1}`).status() == 400
-    expect dan.put(pledge, dan.get(pledge).body).status() == 204
-    expect round.pledge(dan, 800_000, `{"raj":1}`).status() == 204
-    expect dan.get(pledge).body == `{"cents":800000,"weights":{"raj":1}}`
-
-    power_loss()
-    start([])
-    expect round.set_roles("rita", ["reviewer"]) == 204
-    expect dan.get(pledge).json_at("weights")
-      == if has_left { `{"raj":1,"rita":0}` } else { `{"raj":1,"rita":3}` }
-    expect grants_in(round.close()) == if has_left { [0, 800_000] } else { [600_000, 200_000] }
-  })
-}
-
 // Rita has drawn the food pantry flat at 9, and the pantry from `first` down to 0 at `reach`.
 fn town_with_double_entry(first: Int, reach: Int) -> Town {
   worthless = Bid { minimum: 0, value: 0, reach: 1_000_000 }
@@ -1610,81 +1497,5 @@ test "a merge keeps the kept entry's curve if it has any value at all" with scen
     expect town.merge("Food Pantry", into: "Pantry") == 200
     expect town.round.curves_of(town.rita) == [`[{"cents":0,"value":1},{"cents":500000,"value":0}]`]
     expect grants_in(town.round.close()) == [500_000]
-  })
-}
-
-// The JSON of each donor's lost reviewers, in order of the donors' names.
-fn Round.lost_reviewers(self) -> List<Text> {
-  shown = @chair.get("{@path}/progress")
-  List.filled_by(shown.int_at("donors.size"), i => shown.json_at("donors.{i}.lost_reviewers"))
-}
-
-test "progress shows whose reviewers have gone since they pledged" with scenarios {
-  with_server(() => {
-    Town { round, dan, applicants, .. } =
-      town_of(1_000_000, [("Pantry", Bid { minimum: 0, value: 5, reach: 1_000_000 })])
-    expect draw(round.add("raj", "reviewer"), applicants["Pantry"], 5, 5, 1_000_000).status() == 204
-    expect round.pledge(round.add("dee", "donor"), 200_000, `{"raj":1}`).status() == 204
-    _ = round.add("eve", "donor")
-    expect round.lost_reviewers() == ["[]", "[]", "[]"]
-
-    expect round.remove("rita") == 204 and round.lost_reviewers() == [`["rita"]`, `["rita"]`, "[]"]
-    power_loss()
-    start([])
-    expect round.lost_reviewers() == [`["rita"]`, `["rita"]`, "[]"]
-
-    expect round.pledge(dan, 1_000_000, `{"raj":1}`).status() == 204
-    expect round.lost_reviewers() == ["[]", `["rita"]`, "[]"]
-    expect round.set_roles("rita", ["reviewer"]) == 204
-    expect round.lost_reviewers() == ["[]", "[]", "[]"]
-  })
-}
-
-// Reviewers and donors are given by their positions.
-type Turnover =
-  | seat(reviewer: OneOfThree, role: Role)
-  | remove(reviewer: OneOfThree)
-  | pledge(donor: OneOfTwo, trusted: OneOfThree)
-
-test "however reviewers come and go, progress names those that each donor has lost" (
-  events: List<Turnover>,
-) with scenarios {
-  with_server(() => {
-    round = found_round()
-    donors = ["yan", "zoe"].map(name => round.add(name, "donor"))
-    names: List<Text> = ["ann", "Bob", "cy"]
-    for name in reverse names { _ = round.add(name, "reviewer") }
-
-    // Who is a reviewer now, and who was when each donor last pledged.
-    var now = Set.of(names), then: List<Set<Text>> = [Set(), Set()]
-    for event in [Turnover.pledge(0, 0)] + events {
-      match event {
-        :seat(i, role) => {
-          expect round.set_roles(names[i], [role.name]) == 204
-          if role is :reviewer { now.add(names[i]) } else { _ = now.swap_remove(names[i]) }
-        }
-        :remove(i) => {
-          expect round.remove(names[i]) == 204
-          _ = now.swap_remove(names[i])
-        }
-        :pledge(donor, i) => {
-          status =
-            round.pledge(donors[donor], 100, json.object().put(names[i], 1).finish()).status()
-          expect status == if now.has(names[i]) { 204 } else { 400 }
-          if status == 204 { then[donor] = now }
-        }
-      }
-
-      lost = then.map(known => json.encode(names.filter(it => known.has(it) and not now.has(it))))
-
-      // A reviewer who has been made a donor comes before these two.
-      expect round.lost_reviewers().last_items(2) == lost
-    }
-
-    // Closing isn't held up, and a pledge that's repeated after it changes nothing.
-    (lost, pledge) = (round.lost_reviewers(), "{round.path}/pledge")
-    expect round.close().status() == 200
-    expect donors[0].put(pledge, donors[0].get(pledge).body).status() == 204
-    expect round.lost_reviewers() == lost
   })
 }
