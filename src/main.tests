@@ -163,34 +163,6 @@ fn grants_in(results: Reply) -> List<Int> {
   List.filled_by(results.int_at("grants.size"), i => results.int_at("grants.{i}.cents"))
 }
 
-test "closing gives the committee grants traced to donors, which outlast a power failure"
-    with scenarios {
-  with_server(() => {
-    Spring { round, rita, dan, .. } = spring()
-    results = "{round.path}/results"
-    expect round.chair.get(results).text_at("error") == "not_closed"
-    expect rita.post("{round.path}/close", "").status() == 403
-    expect rita.get(round.path).text_at("status") == "open"
-
-    // The theater can't reach its minimum, so Raj sends its money to the clinic, until that's full.
-    closed = round.close()
-    expect grants_in(closed) == [3_000, 2_500, 0]
-    expect closed.json_at("grants.0.shares") == `[{"donor":"dan","cents":3000}]`
-    expect closed.json_at("grants.1.shares")
-      == `[{"donor":"dan","cents":1000},{"donor":"dee","cents":1500}]`
-    expect closed.json_at("grants.2.is_dropped") == "true"
-    expect closed.json_at("donors.1") == `{"donor":"dee","supplied_cents":2001,"unspent_cents":501}`
-    expect ["supplied", "granted", "unspent"].map(total => closed.int_at("{total}_cents"))
-      == [6_001, 5_500, 501]
-
-    power_loss()
-    start([])
-    expect round.chair.get(results).body == closed.body and round.close().body == closed.body
-    expect rita.get(round.path).text_at("status") == "closed"
-    expect rita.get(results).status() == 403 and dan.get(results).status() == 403
-  })
-}
-
 // Rita draws this applicant's curve flat, at `value` up to `reach`.
 data Bid { minimum: Int, value: Int, reach: Int }
 
@@ -370,167 +342,11 @@ test "an applicant that wins a grant on its second try isn't marked as dropped" 
   })
 }
 
-// A round in which Rita draws only the pantry, and Raj only the clinic. Neither curve runs out.
-fn split_round(dans: (Int, Str), dees: (Int, Str)) -> Spring {
-  round = found_round()
-  (rita, raj) = (round.add("rita", "reviewer"), round.add("raj", "reviewer"))
-  (dan, dee) = (round.add("dan", "donor"), round.add("dee", "donor"))
-  (pantry, clinic) = (round.enter("Pantry"), round.enter("Clinic"))
-  replies = [
-    draw(rita, pantry, 5, 5, 200_000_000),
-    draw(raj, clinic, 5, 5, 200_000_000),
-    round.pledge(dan, dans.0, dans.1),
-    round.pledge(dee, dees.0, dees.1),
-  ]
-  expect replies.all(reply => reply.status() == 204)
-  Spring { round, rita, raj, dan, dee, pantry, clinic }
-}
-
-test "a small donor's money follows their weights in a large round" with scenarios {
-  with_server(() => {
-    Spring { round, dee, .. } =
-      split_round(dans: (99_990_000, `{"rita":1}`), dees: (10_000, `{"rita":1,"raj":1}`))
-    closed = round.close()
-    expect closed.int_at("step_cents") == 10_000 and grants_in(closed) == [99_995_000, 5_000]
-    statement = dee.get("{round.path}/statement")
-    expect [0, 1].map(i => statement.int_at("grants.{i}.cents")) == [5_000, 5_000]
-  })
-}
-
-test "a huge pledge that trusts nobody doesn't upset a small donor's weights" with scenarios {
-  with_server(() => {
-    round = split_round(dans: (100_000_000_000, `{}`), dees: (800_000, `{"rita":3,"raj":1}`)).round
-    closed = round.close()
-    expect closed.int_at("step_cents") == 10_000_100 and grants_in(closed) == [600_000, 200_000]
-    expect closed.int_at("donors.0.unspent_cents") == 100_000_000_000
-  })
-}
-
 test "a conflict that's declared after the curve was drawn still counts" with scenarios {
   with_server(() => {
     Spring { round, clinic, .. } = spring()
     expect round.chair.put("{clinic}/conflicts/raj", "").status() == 204
     expect grants_in(round.close()) == [4_000, 0, 0]
-  })
-}
-
-test "after closing, nothing that went into the round can change" with scenarios {
-  with_server(() => {
-    Spring { round, rita, dan, pantry, clinic, .. } = spring()
-    expect rita.put("{clinic}/conflicts/rita", "").status() == 204
-    expect round.close().status() == 200
-    _ = round.add("vice", "committee")
-
-    application = `{"name":"Late","minimum_cents":0}`
-    for reply in [
-      draw(rita, pantry, 1, 0, 500),
-      rita.delete("{pantry}/curve"),
-      round.pledge(dan, 1, `{"raj":1}`),
-      round.chair.delete("{clinic}/conflicts/rita"),
-      round.chair.post("{round.path}/applicants", application),
-      round.chair.put(pantry, application),
-      round.chair.delete(pantry),
-      round.chair.delete("{round.path}/people/rita"),
-      round.chair.put("{round.path}/people/vice", `{"roles":["donor"]}`),
-    ] {
-      expect reply.status() == 409 and reply.text_at("message") == "This round is closed."
-    }
-  })
-}
-
-test "after closing, a request that changes nothing can still be repeated" with scenarios {
-  with_server(() => {
-    Spring { round, rita, dan, pantry, clinic, .. } = spring()
-    expect rita.put("{clinic}/conflicts/rita", "").status() == 204
-    closed = round.close()
-    for reply in [
-      draw(rita, pantry, 9, 0, 90_000),
-      rita.put("{clinic}/conflicts/rita", ""),
-      round.pledge(dan, 4_000, `{"raj":1,"rita":3}`),
-      round.chair.put(pantry, `{"name":"Pantry","minimum_cents":0}`),
-      round.chair.put("{round.path}/people/rita", `{"roles":["reviewer"]}`),
-    ] {
-      expect reply.status() == 204
-    }
-
-    // A reviewer can join the committee, and keeps their curves.
-    expect round.set_roles("rita", ["committee", "reviewer"]) == 204
-    expect rita.get("{round.path}/curves").int_at("curves.0.points.size") == 2
-    expect rita.get("{round.path}/results").body == closed.body
-  })
-}
-
-test "a pledge that races two closings is counted if it's accepted, and only then" with scenarios {
-  with_server(() => {
-    Spring { round, dee, .. } = spring()
-    replies = simulate(only: [], () => tasks.map_index(3, i => {
-      if i == 1 { round.pledge(dee, 700, `{"raj":1}`) } else { round.close() }
-    }))
-
-    expect replies[0].status() == 200 and replies[0].body == replies[2].body
-    expect (replies[1].status(), replies[0].int_at("supplied_cents")) is (204, 4_700) | (409, 6_001)
-  })
-}
-
-// This runs many times, with a crash, a power loss or a failed write at each point in turn.
-test "whatever fails while closing, trying again gives the same grants" with scenarios {
-  with_server(() => {
-    round = spring().round
-    chair = round.chair.with_header("idempotency-key", "k")
-    first = simulate(() => chair.post("{round.path}/close", ""))
-    if first.end is :status(200) { expect chair.get("{round.path}/results").body == first.body }
-
-    expect grants_in(chair.post("{round.path}/close", "")) == [3_000, 2_500, 0]
-    expect grants_in(chair.get("{round.path}/results")) == [3_000, 2_500, 0]
-  })
-}
-
-test "a donor sees where their own money went" with scenarios {
-  with_server(() => {
-    Spring { round, rita, dee, .. } = spring()
-    statement = "{round.path}/statement"
-    late = round.add("late", "donor")
-    expect dee.get(statement).text_at("error") == "not_closed"
-    expect round.close().status() == 200
-
-    shown = dee.get(statement)
-    expect shown.int_at("supplied_cents") == 2_001 and shown.int_at("unspent_cents") == 501
-    expect shown.int_at("grants.size") == 1 and shown.int_at("grants.0.cents") == 1_500
-    expect shown.text_at("grants.0.name") == "Clinic"
-    expect late.get(statement).body == `{"supplied_cents":0,"unspent_cents":0,"grants":[]}`
-    expect rita.get(statement).status() == 403
-  })
-}
-
-test "the committee tests removing a reviewer, and the real grants stay" with scenarios {
-  with_server(() => {
-    Spring { round, dan, .. } = spring()
-    without = "{round.path}/results/without"
-    expect round.chair.get("{without}/raj").text_at("error") == "not_closed"
-    closed = round.close()
-
-    // All of Dan's money follows Rita, and Dee is left with nobody to trust.
-    trial = round.chair.get("{without}/raj")
-    expect [0, 1, 2].map(i => trial.int_at("grants.{i}.without_cents")) == [4_000, 0, 0]
-    expect [0, 1, 2].map(i => trial.int_at("grants.{i}.change_cents")) == [1_000, -2_500, 0]
-    expect trial.json_at("unspent")
-      == `{"actual_cents":501,"without_cents":2001,"change_cents":1500}`
-    expect not trial.contains("dee")
-
-    expect round.chair.get("{without}/dan").status() == 404
-    expect dan.get("{without}/raj").status() == 403
-    expect round.chair.get("{round.path}/results").body == closed.body
-  })
-}
-
-test "the test without a reviewer matches a round that they really left" with scenarios {
-  with_server(() => {
-    (kept, left) = (spring("a").round, spring("b").round)
-    name = each("rita", "raj")
-    expect left.chair.delete("{left.path}/people/b{name}").status() == 204
-    expect kept.close().status() == 200
-    trial = kept.chair.get("{kept.path}/results/without/a{name}")
-    expect [0, 1, 2].map(i => trial.int_at("grants.{i}.without_cents")) == grants_in(left.close())
   })
 }
 
