@@ -166,180 +166,11 @@ fn grants_in(results: Reply) -> List<Int> {
 // Rita draws this applicant's curve flat, at `value` up to `reach`.
 data Bid { minimum: Int, value: Int, reach: Int }
 
-// A round with a pantry and a clinic, in which Dan pledges `funds` and trusts only Rita.
-fn flat_round(funds: Int, pantry: Bid, clinic: Bid) -> Round {
-  round = found_round()
-  (rita, dan) = (round.add("rita", "reviewer"), round.add("dan", "donor"))
-  for (name, Bid { minimum, value, reach }) in [("Pantry", pantry), ("Clinic", clinic)] {
-    expect draw(rita, round.enter(name, minimum), value, value, reach).status() == 204
-  }
-
-  expect round.pledge(dan, funds, `{"rita":1}`).status() == 204
-  round
-}
-
 fn dropped_in(results: Reply) -> List<Bool> {
   List.filled_by(
     results.int_at("grants.size"),
     i => json.decode<Bool>(results.json_at("grants.{i}.is_dropped")),
   )
-}
-
-test "the results tell a dropped applicant from one that nobody backed, even after a restart"
-    with scenarios {
-  with_server(() => {
-    round = flat_round(
-      1_000_000,
-      pantry: Bid { minimum: 900_000, value: 5, reach: 2_000_000 },
-      clinic: Bid { minimum: 800_000, value: 5, reach: 2_000_000 },
-    )
-    _ = round.enter("Library")
-    closed = round.close()
-    expect grants_in(closed) == [0, 1_000_000, 0] and dropped_in(closed) == [true, false, false]
-
-    kill()
-    start([])
-    expect round.chair.get("{round.path}/results").body == closed.body
-  })
-}
-
-test "an applicant is marked as dropped whether or not a cent is left for its second try"
-    with scenarios {
-  with_server(() => {
-    unspent = each(0, 1)
-    closed = flat_round(
-      1_000_000,
-      pantry: Bid { minimum: 0, value: 5, reach: if unspent == 0 { 2_000_000 } else { 999_999 } },
-      clinic: Bid { minimum: 600_000, value: 9, reach: 400_000 },
-    ).close()
-    expect grants_in(closed) == [1_000_000 - unspent, 0] and dropped_in(closed) == [false, true]
-    expect closed.int_at("unspent_cents") == unspent
-  })
-}
-
-test "an applicant that gets a hopeless one's money isn't marked as dropped" with scenarios {
-  with_server(() => {
-    closed = flat_round(
-      15_000,
-      pantry: Bid { minimum: 10_000, value: 1, reach: 20_000 },
-      clinic: Bid { minimum: 100_000, value: 2, reach: 14_000 },
-    ).close()
-    expect grants_in(closed) == [15_000, 0] and dropped_in(closed) == [false, true]
-  })
-}
-
-test "an applicant that was never sent a cent isn't marked as dropped" with scenarios {
-  with_server(() => {
-    closed = flat_round(100_000, pantry: Bid { minimum: 0, value: 9, reach: 200_000 }, clinic: Bid {
-      minimum: 50_000,
-      value: 1,
-      reach: 200_000,
-    }).close()
-
-    expect grants_in(closed) == [100_000, 0] and dropped_in(closed) == [false, false]
-  })
-}
-
-test "an applicant is marked as dropped when the money that's left can't reach it" with scenarios {
-  with_server(() => {
-    round = flat_round(100_000, pantry: Bid { minimum: 0, value: 5, reach: 200_000 }, clinic: Bid {
-      minimum: 60_000,
-      value: 9,
-      reach: 40_000,
-    })
-
-    _ = round.add("raj", "reviewer")
-    expect round.pledge(round.add("dee", "donor"), 50_000, `{"raj":1}`).status() == 204
-    closed = round.close()
-    expect grants_in(closed) == [100_000, 0] and dropped_in(closed) == [false, true]
-    expect closed.json_at("donors.1")
-      == `{"donor":"dee","supplied_cents":50000,"unspent_cents":50000}`
-  })
-}
-
-// Dan pledges $10,000 and trusts only Rita, who values a building most, then a clinic, and a mural
-// least. Her curve for the building runs from 100 to `last` at `reach`. Returns its path too.
-fn building_round(minimum: Int, last: Int, reach: Int) -> (Round, Text) {
-  round = found_round()
-  (rita, dan) = (round.add("rita", "reviewer"), round.add("dan", "donor"))
-  building = round.enter("Building", minimum)
-  replies = [
-    draw(rita, building, 100, last, reach),
-    draw(rita, round.enter("Clinic", 500_000), 50, 50, 2_000_000),
-    draw(rita, round.enter("Mural"), 1, 1, 2_000_000),
-    round.pledge(dan, 1_000_000, `{"rita":1}`),
-  ]
-  expect replies.all(reply => reply.status() == 204)
-  (round, building)
-}
-
-test "an applicant whose minimum is past its curve doesn't knock out an affordable one"
-    with scenarios {
-  with_server(() => {
-    closed = building_round(minimum: each(1_200_000, 950_000), last: 100, reach: 900_000).0.close()
-    expect grants_in(closed) == [0, 1_000_000, 0] and dropped_in(closed) == [true, false, false]
-  })
-}
-
-test "an applicant is hopeless if its minimum is a cent more than its donors pledged"
-    with scenarios {
-  with_server(() => {
-    closed = building_round(minimum: 1_000_001, last: 0, reach: 1_600_000).0.close()
-    expect grants_in(closed) == [0, 1_000_000, 0] and dropped_in(closed) == [true, false, false]
-  })
-}
-
-test "an applicant isn't hopeless if its minimum is just what its donors pledged" with scenarios {
-  with_server(() => {
-    closed = building_round(minimum: 1_000_000, last: 0, reach: 1_600_000).0.close()
-    expect grants_in(closed) == [1_000_000, 0, 0] and dropped_in(closed) == [false, true, false]
-  })
-}
-
-// The building needs Dee's money too, and she trusts only Raj. Returns the building's path too.
-fn shared_building_round() -> (Round, Text) {
-  (round, building) = building_round(minimum: 1_200_000, last: 0, reach: 1_600_000)
-  expect draw(round.add("raj", "reviewer"), building, 100, 0, 1_600_000).status() == 204
-  expect round.pledge(round.add("dee", "donor"), 500_000, `{"raj":1}`).status() == 204
-  (round, building)
-}
-
-test "a reviewer who has a conflict with an applicant isn't its supporter" with scenarios {
-  with_server(() => {
-    (round, building) = shared_building_round()
-    expect round.chair.put("{building}/conflicts/raj", "").status() == 204
-    closed = round.close()
-    expect grants_in(closed) == [0, 1_000_000, 0] and dropped_in(closed) == [true, false, false]
-    expect closed.int_at("donors.1.unspent_cents") == 500_000
-  })
-}
-
-test "in the test of removing a reviewer, that reviewer isn't a supporter" with scenarios {
-  with_server(() => {
-    round = shared_building_round().0
-    expect round.close().status() == 200
-    trial = round.chair.get("{round.path}/results/without/raj")
-    expect [0, 1, 2].map(i => trial.int_at("grants.{i}.without_cents")) == [0, 1_000_000, 0]
-  })
-}
-
-test "an applicant that wins a grant on its second try isn't marked as dropped" with scenarios {
-  with_server(() => {
-    round = found_round()
-    (rita, dan) = (round.add("rita", "reviewer"), round.add("dan", "donor"))
-    stepped = `{"points":[{"cents":0,"value":5},{"cents":14000,"value":5},`
-      + `{"cents":14100,"value":1},{"cents":18000,"value":1}]}`
-    replies = [
-      draw(rita, round.enter("Library"), 9, 9, 5_000),
-      rita.put("{round.enter("Clinic", 18_000)}/curve", stepped),
-      draw(rita, round.enter("Pantry", 10_000), 2, 2, 20_000),
-      round.pledge(dan, 20_000, `{"rita":1}`),
-    ]
-    expect replies.all(reply => reply.status() == 204)
-
-    closed = round.close()
-    expect grants_in(closed) == [5_000, 0, 15_000] and dropped_in(closed) == [false, true, false]
-  })
 }
 
 test "a conflict that's declared after the curve was drawn still counts" with scenarios {

@@ -30,3 +30,13 @@ pub fn split_round(pledges: [(Str, Int, Str)]) -> Round {
     pledges: pledges,
   )
 }
+
+// An applicant for which only Rita draws a curve, flat at `value` up to `reach`.
+pub fn bid(name: Str, minimum: Int = 0, value: Int, reach: Int) -> Entry {
+  Entry { name, minimum, curves: [("rita", flat(value, reach))] }
+}
+
+// Dan pledges `funds`, and trusts only Rita.
+pub fn town(funds: Int, applicants: [Entry]) -> Round {
+  set_up(applicants: applicants, pledges: [("dan", funds, `{"rita":1}`)])
+}
