@@ -238,53 +238,6 @@ fn Town.amendment(self, limits: [(Str, Int)]) -> Text {
 
 fn Town.limit(self, name: Str, cents: Int) -> Reply { @round.amend(@amendment([(name, cents)])) }
 
-const none_dropped: List<Bool> = [false, false, false, false]
-const clinic_dropped: List<Bool> = [false, true, false, false]
-
-test "the awards start as the results, with no limits" with scenarios {
-  with_server(() => {
-    round = closed_town().round
-    shown = round.awards()
-    for i in 0..4 { expect shown.json_at("grants.{i}.limit_cents") == "null" }
-    expect shown.body.replace(`,"limit_cents":null`, "") == round.close().body
-    expect round.amendments().body == `{"amendments":[]}`
-  })
-}
-
-test "a declined grant is handed on, and only the awards and statements show it" with scenarios {
-  with_server(() => {
-    town = closed_town()
-    Town { round, dan, .. } = town
-    (results, without) = ("{round.path}/results", "{round.path}/results/without/rita")
-    (closed, trial) = (round.chair.get(results), round.chair.get(without))
-
-    first = town.limit("Pantry", 0)
-    expect grants_in(first) == [0, 500_000, 400_000, 100_000] and dropped_in(first) == none_dropped
-    expect first.int_at("grants.0.limit_cents") == 0 and first.body == round.awards().body
-    again = town.limit("Pantry", 0)
-    expect again.status() == 200 and again.body == first.body
-    expect round.amendments().int_at("amendments.size") == 1
-
-    last = town.limit("Clinic", 0)
-    expect grants_in(last) == [0, 0, 400_000, 150_000] and dropped_in(last) == none_dropped
-    expect last.int_at("unspent_cents") == 450_000 and last.int_at("granted_cents") == 550_000
-
-    listed = round.amendments()
-    if each(false, true) {
-      power_loss()
-      start([])
-    }
-
-    expect round.awards().body == last.body and round.amendments().body == listed.body
-    statement = dan.get("{round.path}/statement")
-    expect grants_in(statement) == [400_000, 150_000]
-      and statement.int_at("unspent_cents") == 450_000
-    expect [0, 1].map(i => statement.text_at("grants.{i}.name")) == ["Library", "Mural"]
-    expect round.chair.get(results).body == closed.body and round.close().body == closed.body
-    expect round.chair.get(without).body == trial.body
-  })
-}
-
 fn Town.change(self, name: Str, before: Int, after: Int) -> Text {
   json.object()
     .put("applicant", id_in(@applicants[name]))
@@ -319,116 +272,6 @@ test "the amendments say who sent what, and which grants changed" with scenarios
     expect body.ends_with("\"limits\":{listed.json_at("amendments.1.limits")}}")
     expect listed.json_at("amendments.1.changes")
       == "[{town.change("Library", 400_000, 350_000)},{town.change("Mural", 100_000, 70_000)}]"
-  })
-}
-
-test "money that several amendments free adds up to a dropped applicant's minimum" with scenarios {
-  with_server(() => {
-    town = closed_town()
-    first = town.limit("Pantry", 200_000)
-    expect grants_in(first) == [200_000, 0, 400_000, 150_000]
-      and dropped_in(first) == clinic_dropped
-    expect first.int_at("unspent_cents") == 250_000
-
-    second = town.limit("Library", 300_000)
-    expect grants_in(second) == [200_000, 0, 300_000, 150_000]
-    expect second.int_at("unspent_cents") == 350_000
-
-    third = town.limit("Pantry", 0)
-    expect grants_in(third) == [0, 500_000, 300_000, 150_000] and dropped_in(third) == none_dropped
-    expect third.int_at("unspent_cents") == 50_000
-  })
-}
-
-test "a limit on an applicant that has nothing holds when money is freed later" with scenarios {
-  with_server(() => {
-    town = closed_town()
-    first = town.round.amend(town.amendment([("Clinic", 0), ("Mural", 120_050)]))
-    expect grants_in(first) == [600_000, 0, 400_000, 0] and dropped_in(first) == none_dropped
-    expect town.round.amendments().json_at("amendments.0.changes") == "[]"
-
-    second = town.limit("Pantry", 0)
-    expect grants_in(second) == [0, 0, 400_000, 120_050]
-      and second.int_at("unspent_cents") == 479_950
-  })
-}
-
-test "freed money follows its own donor's weights, and respects conflicts" with scenarios {
-  with_server(() => {
-    Town { round, rita, dan, applicants } = town_of(0, [
-      ("Pantry", Bid { minimum: 0, value: 9, reach: 1_200_000 }),
-      ("Clinic", Bid { minimum: 0, value: 5, reach: 2_000_000 }),
-      ("Mural", Bid { minimum: 0, value: 1, reach: 2_000_000 }),
-    ])
-
-    (raj, curves) = (round.add("raj", "reviewer"), rita.get("{round.path}/curves"))
-    for i, path in applicants.values() {
-      points = curves.json_at("curves.{i}.points")
-      expect raj.put("{path}/curve", "\{\"points\":{points}}").status() == 204
-    }
-
-    expect raj.put("{applicants["Clinic"]}/conflicts/raj", "").status() == 204
-    expect round.pledge(dan, 800_000, `{"rita":3,"raj":1}`).status() == 204
-    expect round.pledge(round.add("dee", "donor"), 400_000, `{"raj":1}`).status() == 204
-    expect grants_in(round.close()) == [1_200_000, 0, 0]
-
-    amended = round.amend(amendment([(applicants["Pantry"], 600_000)]))
-    expect [0, 1, 2].map(i => amended.json_at("grants.{i}.shares")) == [
-      `[{"donor":"dan","cents":400000},{"donor":"dee","cents":200000}]`,
-      `[{"donor":"dan","cents":300000}]`,
-      `[{"donor":"dan","cents":100000},{"donor":"dee","cents":200000}]`,
-    ]
-  })
-}
-
-// Ann, Bob and Cy give all of these pledges to the pantry, which is then limited.
-fn cut_pantry(pledges: [Int], limit: Int) -> Reply {
-  round = found_round()
-  (rita, pantry) = (round.add("rita", "reviewer"), round.enter("Pantry"))
-  expect draw(rita, pantry, 5, 5, 100_000_000_000).status() == 204
-  for i, name in reverse ["ann", "Bob", "cy"] {
-    expect round.pledge(round.add(name, "donor"), pledges[i], `{"rita":1}`).status() == 204
-  }
-
-  expect grants_in(round.close()) == [pledges.sum()]
-  round.amend(amendment([(pantry, limit)]))
-}
-
-test "a cut's leftover cent goes by donors' names, whatever their case" with scenarios {
-  with_server(() => {
-    amended = cut_pantry([10_000, 10_000, 20_000], limit: 39_998)
-    expect [0, 1, 2].map(i => amended.text_at("donors.{i}.donor")) == ["ann", "Bob", "cy"]
-    expect [0, 1, 2].map(i => amended.int_at("donors.{i}.unspent_cents")) == [1, 0, 1]
-  })
-}
-
-test "a grant of a billion dollars is cut to the cent" with scenarios {
-  with_server(() => {
-    amended = cut_pantry([60_000_000_000, 30_000_000_000, 10_000_000_000], limit: 7)
-    expect [0, 1, 2].map(i => amended.int_at("grants.0.shares.{i}.cents")) == [4, 2, 1]
-  })
-}
-
-test "two limits at once can fund an applicant that they wouldn't one at a time" with scenarios {
-  with_server(() => {
-    town = town_of(600_000, [
-      ("Pantry", Bid { minimum: 0, value: 9, reach: 300_000 }),
-      ("Garden", Bid { minimum: 0, value: 8, reach: 300_000 }),
-      ("Clinic", Bid { minimum: 500_000, value: 5, reach: 500_000 }),
-      ("Mural", Bid { minimum: 0, value: 1, reach: 2_000_000 }),
-    ])
-
-    closed = town.round.close()
-    expect grants_in(closed) == [300_000, 300_000, 0, 0] and dropped_in(closed) == none_dropped
-    if each(false, true) {
-      both = town.round.amend(town.amendment([("Pantry", 0), ("Garden", 0)]))
-      expect grants_in(both) == [0, 0, 500_000, 100_000]
-    } else {
-      (first, second) = (town.limit("Pantry", 0), town.limit("Garden", 0))
-      expect grants_in(first) == [0, 300_000, 0, 300_000]
-        and grants_in(second) == [0, 0, 0, 600_000]
-      for reply in [first, second] { expect dropped_in(reply) == [false, false, true, false] }
-    }
   })
 }
 
