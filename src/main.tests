@@ -166,13 +166,6 @@ fn grants_in(results: Reply) -> List<Int> {
 // Rita draws this applicant's curve flat, at `value` up to `reach`.
 data Bid { minimum: Int, value: Int, reach: Int }
 
-fn dropped_in(results: Reply) -> List<Bool> {
-  List.filled_by(
-    results.int_at("grants.size"),
-    i => json.decode<Bool>(results.json_at("grants.{i}.is_dropped")),
-  )
-}
-
 test "a conflict that's declared after the curve was drawn still counts" with scenarios {
   with_server(() => {
     Spring { round, clinic, .. } = spring()
@@ -198,23 +191,6 @@ fn town_of(funds: Int, bids: [(Str, Bid)]) -> Town {
   Town { round, rita, dan, applicants }
 }
 
-fn open_town() -> Town {
-  town_of(1_000_000, [
-    ("Pantry", Bid { minimum: 200_000, value: 9, reach: 600_000 }),
-    ("Clinic", Bid { minimum: 500_000, value: 5, reach: 500_000 }),
-    ("Library", Bid { minimum: 300_000, value: 3, reach: 400_000 }),
-    ("Mural", Bid { minimum: 0, value: 1, reach: 150_000 }),
-  ])
-}
-
-fn closed_town() -> Town {
-  town = open_town()
-  closed = town.round.close()
-  expect grants_in(closed) == [600_000, 0, 400_000, 0]
-  expect dropped_in(closed) == [false, true, false, false]
-  town
-}
-
 data SentLimit is Json { applicant: Text, cents: Int }
 
 fn id_in(path: Str) -> Text { path.cut_last('/').1 else panic("a path has a slash") }
@@ -238,184 +214,8 @@ fn Town.amendment(self, limits: [(Str, Int)]) -> Text {
 
 fn Town.limit(self, name: Str, cents: Int) -> Reply { @round.amend(@amendment([(name, cents)])) }
 
-fn Town.change(self, name: Str, before: Int, after: Int) -> Text {
-  json.object()
-    .put("applicant", id_in(@applicants[name]))
-    .put("name", name)
-    .put("before_cents", before)
-    .put("after_cents", after)
-    .finish()
-}
-
-test "the amendments say who sent what, and which grants changed" with scenarios {
-  with_server(() => {
-    town = closed_town()
-    vice = Round { ..town.round, chair: town.round.add("Vice", "committee") }
-    expect town.limit("Pantry", 0).status() == 200
-    first = town.round.amendments().json_at("amendments.0")
-    changes = [
-      town.change("Pantry", 600_000, 0),
-      town.change("Clinic", 0, 500_000),
-      town.change("Mural", 0, 100_000),
-    ]
-    expect first
-      == `{"number":1,"by":"chair","reason":"Declined","limits":`
-        + "[\{\"applicant\":\"{id_in(town.applicants["Pantry"])}\",\"cents\":0}],"
-        + "\"changes\":[{changes.join(",")}]}"
-
-    // These aren't in the order entered, and one of them is already saved.
-    body = town.amendment([("Mural", 70_000), ("Pantry", 0), ("Library", 350_000)])
-    expect vice.amend(body).status() == 200 and town.round.remove("Vice") == 204
-    listed = town.round.amendments()
-    expect listed.json_at("amendments.0") == first
-    expect listed.int_at("amendments.1.number") == 2 and listed.text_at("amendments.1.by") == "Vice"
-    expect body.ends_with("\"limits\":{listed.json_at("amendments.1.limits")}}")
-    expect listed.json_at("amendments.1.changes")
-      == "[{town.change("Library", 400_000, 350_000)},{town.change("Mural", 100_000, 70_000)}]"
-  })
-}
-
-// What this client gets from each of the three routes, where the amendment is a valid one.
-fn Town.tried_by(self, client: TestClient) -> List<Reply> {
-  round = Round { ..@round, chair: client }
-  [round.awards(), round.amendments(), round.amend(@amendment([("Pantry", 0)]))]
-}
-
 fn is_refused(reply: Reply, code: Str) -> Bool {
   reply.status() == 409 and reply.text_at("error") == code
-}
-
-test "only the committee amends or reads amendments, and only after closing" with scenarios {
-  with_server(() => {
-    town = open_town()
-    expect town.tried_by(town.round.chair).all(reply => is_refused(reply, "not_closed"))
-    expect town.round.close().status() == 200
-    for (client, status) in [(town.rita, 403), (town.dan, 403), (sign_up("zed"), 404)] {
-      expect town.tried_by(client).all(reply => reply.status() == status)
-    }
-
-    expect town.round.amendments().int_at("amendments.size") == 0
-  })
-}
-
-test "an amendment with any fault is refused whole" with scenarios {
-  with_server(() => {
-    town = closed_town()
-    (round, pantry) = (town.round, town.applicants["Pantry"])
-    (before, foreign) = (round.awards(), found_round("other").enter("Pantry"))
-    expect is_refused(
-      round.amend(town.amendment([("Pantry", 0), ("Library", 299_999)])),
-      "below_minimum",
-    )
-    expect is_refused(town.limit("Clinic", 1), "below_minimum")
-    expect round.amend(amendment([(pantry, 0), (foreign, 0)])).status() == 404
-    expect round.amend(amendment([(pantry, 1), (foreign, 0)])).status() == 404
-    for body in [
-      amendment([]),
-      amendment([(pantry, 0), (pantry, 0)]),
-      amendment([(pantry, -1)]),
-      amendment([(pantry, 100_000_000_001)]),
-      amendment([(pantry, 0)], reason: " "),
-      amendment([(pantry, 0)], reason: ""),
-      amendment([(pantry, 0)], reason: "é".repeat(201)),
-    ] {
-      expect round.amend(body).status() == 400
-    }
-
-    expect round.awards().body == before.body and round.amendments().int_at("amendments.size") == 0
-
-    expect town.limit("Mural", 50_000).status() == 200
-    expect is_refused(town.limit("Mural", 50_001), "limit_raised")
-    expect is_refused(
-      round.amend(town.amendment([("Pantry", 0), ("Mural", 50_001)])),
-      "limit_raised",
-    )
-    expect is_refused(
-      round.amend(town.amendment([("Mural", 50_001), ("Pantry", 1)])),
-      "below_minimum",
-    )
-    expect grants_in(round.awards()) == [600_000, 0, 400_000, 0]
-    expect round.amend(amendment([(pantry, 100_000_000_000)], reason: "é".repeat(200))).status()
-      == 200
-  })
-}
-
-test "a round takes 200 amendments, and after that only repeats" with scenarios {
-  with_server(() => {
-    town = town_of(1_000, [("Pantry", Bid { minimum: 0, value: 9, reach: 1_000 })])
-    expect town.round.close().status() == 200
-    for number in 1..=200 {
-      expect grants_in(town.limit("Pantry", 1_000 - number)) == [1_000 - number]
-    }
-
-    expect town.limit("Pantry", 799).status() == 409
-      and grants_in(town.limit("Pantry", 800)) == [800]
-
-    listed = town.round.amendments()
-    expect listed.int_at("amendments.size") == 200
-    expect [8, 9, 199].map(i => listed.int_at("amendments.{i}.changes.0.after_cents"))
-      == [991, 990, 800]
-  })
-}
-
-test "two amendments at once act as if one followed the other" with scenarios {
-  with_server(() => {
-    town = closed_town()
-    senders = [town.round, Round { ..town.round, chair: town.round.add("vice", "committee") }]
-    bodies = ["Pantry", "Library"].map(name => town.amendment([(name, 0)]))
-    statuses =
-      simulate(only: [], () => tasks.map_index(2, i => senders[i].amend(bodies[i]).status()))
-
-    (shown, listed) = (town.round.awards(), town.round.amendments())
-    expect statuses == [200, 200]
-      and [0, 1].map(i => listed.int_at("amendments.{i}.number")) == [1, 2]
-    expect grants_in(shown) == [0, 500_000, 0, 150_000] and shown.int_at("unspent_cents") == 350_000
-  })
-}
-
-test "of two limits for one applicant at once, the lower stands, and a twin is saved once"
-    with scenarios {
-  with_server(() => {
-    town = closed_town()
-    statuses = simulate(only: [], () => tasks.map_index(3, i => {
-      town.limit("Pantry", if i == 1 { 300_000 } else { 200_000 }).status()
-    }))
-
-    expect statuses[0] == 200 and statuses[2] == 200
-    expect (statuses[1], town.round.amendments().int_at("amendments.size")) is (200, 2) | (409, 1)
-    expect grants_in(town.round.awards()) == [200_000, 0, 400_000, 150_000]
-  })
-}
-
-test "whatever fails, an amendment is saved whole or not at all, and can be sent again"
-    with scenarios {
-  with_server(() => {
-    town = closed_town()
-    first = simulate(() => town.limit("Pantry", 0))
-    count = town.round.amendments().int_at("amendments.size")
-    if first.end is :status(200) { expect count == 1 }
-    expect grants_in(town.round.awards())
-      == if count == 0 { [600_000, 0, 400_000, 0] } else { [0, 500_000, 400_000, 100_000] }
-
-    expect grants_in(town.limit("Pantry", 0)) == [0, 500_000, 400_000, 100_000]
-    expect town.round.amendments().int_at("amendments.size") == 1
-  })
-}
-
-test "an amendment that repeats its idempotency key gets its first reply, if its sender may see it"
-    with scenarios {
-  with_server(() => {
-    town = closed_town()
-    vice = town.round.add("vice", "committee").with_header("idempotency-key", "k")
-    (keyed, body) = (Round { ..town.round, chair: vice }, town.amendment([("Pantry", 300_000)]))
-    first = keyed.amend(body)
-    expect first.status() == 200 and town.limit("Pantry", 0).status() == 200
-    expect keyed.amend(body).body == first.body
-    expect is_refused(keyed.amend(town.amendment([("Library", 0)])), "key_reused")
-    expect town.round.amendments().int_at("amendments.size") == 2
-
-    expect town.round.remove("vice") == 204 and keyed.amend(body).status() == 404
-  })
 }
 
 // A round in which the pantry was entered twice. Rita drew `pantry`, and Raj drew `food_pantry`.

@@ -2,7 +2,9 @@
 import json
 import tasks
 import server/scenarios { Reply, power_loss, start }
-import ./helpers { Entry, Round, dropped_in, flat, grants_in, is_refused, set_up, with_server }
+import ./helpers {
+  Entry, Round, dropped_in, flat, grants_in, is_refused, set_up, sign_up, with_server,
+}
 import ./samples { bid, town }
 
 with scenarios
@@ -175,5 +177,176 @@ test "two limits at once can fund an applicant that they wouldn't one at a time"
       expect grants_in(second) == [0, 0, 0, 600_000]
       for reply in [first, second] { expect dropped_in(reply) == [false, false, true, false] }
     }
+  })
+}
+
+// The record, and refusals.
+
+fn change(round: Round, name: Str, before: Int, after: Int) -> Text {
+  json.object()
+    .put("applicant", round.ids[name])
+    .put("name", name)
+    .put("before_cents", before)
+    .put("after_cents", after)
+    .finish()
+}
+
+test "the amendments say who sent what, and which grants changed" {
+  with_server(() => {
+    var round = closed_town()
+    round.add("Vice", "committee")
+    expect round.amend([("Pantry", 0)]).status() == 200
+    first = round.get("/amendments").json_at("amendments.0")
+    changes = [
+      change(round, "Pantry", 600_000, 0),
+      change(round, "Clinic", 0, 500_000),
+      change(round, "Mural", 0, 100_000),
+    ]
+    expect first
+      == `{"number":1,"by":"chair","reason":"Declined","limits":`
+        + "[\{\"applicant\":\"{round.ids["Pantry"]}\",\"cents\":0}],"
+        + "\"changes\":[{changes.join(",")}]}"
+
+    // These aren't in the order entered, and one of them is already saved.
+    body = round.amendment([("Mural", 70_000), ("Pantry", 0), ("Library", 350_000)])
+    expect round.by("Vice").post("/amendments", body).status() == 200
+    expect round.remove("Vice").status() == 204
+    listed = round.get("/amendments")
+    expect listed.json_at("amendments.0") == first
+    expect listed.int_at("amendments.1.number") == 2 and listed.text_at("amendments.1.by") == "Vice"
+    expect body.ends_with("\"limits\":{listed.json_at("amendments.1.limits")}}")
+    expect listed.json_at("amendments.1.changes")
+      == "[{change(round, "Library", 400_000, 350_000)},{change(round, "Mural", 100_000, 70_000)}]"
+  })
+}
+
+// What the sender gets from each of the three routes, where the amendment is a valid one.
+fn try_each_route(round: Round) -> List<Reply> {
+  [round.get("/awards"), round.get("/amendments"), round.amend([("Pantry", 0)])]
+}
+
+test "only the committee amends or reads amendments, and only after closing" {
+  with_server(() => {
+    var round = open_town()
+    round.people["zed"] = sign_up("zed")
+    expect try_each_route(round).all(reply => is_refused(reply, 409, "not_closed"))
+    expect round.close().status() == 200
+    for (name, status) in [("rita", 403), ("dan", 403), ("zed", 404)] {
+      expect try_each_route(round.by(name)).all(reply => reply.status() == status)
+    }
+
+    expect count_amendments(round) == 0
+  })
+}
+
+test "an amendment with any fault is refused whole" {
+  with_server(() => {
+    var round = closed_town()
+    before = round.get("/awards")
+    other = set_up(chair: "other", applicants: [Entry { name: "Pantry" }])
+    round.ids["Foreign"] = other.ids["Pantry"]
+    expect is_refused(round.amend([("Pantry", 0), ("Library", 299_999)]), 409, "below_minimum")
+    expect is_refused(round.amend([("Clinic", 1)]), 409, "below_minimum")
+    expect round.amend([("Pantry", 0), ("Foreign", 0)]).status() == 404
+    expect round.amend([("Pantry", 1), ("Foreign", 0)]).status() == 404
+    for reply in [
+      round.amend([]),
+      round.amend([("Pantry", 0), ("Pantry", 0)]),
+      round.amend([("Pantry", -1)]),
+      round.amend([("Pantry", 100_000_000_001)]),
+      round.amend([("Pantry", 0)], reason: " "),
+      round.amend([("Pantry", 0)], reason: ""),
+      round.amend([("Pantry", 0)], reason: "é".repeat(201)),
+    ] {
+      expect reply.status() == 400
+    }
+
+    expect round.get("/awards").body == before.body and count_amendments(round) == 0
+
+    expect round.amend([("Mural", 50_000)]).status() == 200
+    expect is_refused(round.amend([("Mural", 50_001)]), 409, "limit_raised")
+    expect is_refused(round.amend([("Pantry", 0), ("Mural", 50_001)]), 409, "limit_raised")
+    expect is_refused(round.amend([("Mural", 50_001), ("Pantry", 1)]), 409, "below_minimum")
+    expect grants_in(round.get("/awards")) == [600_000, 0, 400_000, 0]
+    expect round.amend([("Pantry", 100_000_000_000)], reason: "é".repeat(200)).status() == 200
+  })
+}
+
+test "a round takes 200 amendments, and after that only repeats" {
+  with_server(() => {
+    round = town(1_000, [bid("Pantry", value: 9, reach: 1_000)])
+    expect round.close().status() == 200
+    for number in 1..=200 {
+      expect grants_in(round.amend([("Pantry", 1_000 - number)])) == [1_000 - number]
+    }
+
+    expect round.amend([("Pantry", 799)]).status() == 409
+    expect grants_in(round.amend([("Pantry", 800)])) == [800]
+
+    listed = round.get("/amendments")
+    expect listed.int_at("amendments.size") == 200
+    expect [8, 9, 199].map(i => listed.int_at("amendments.{i}.changes.0.after_cents"))
+      == [991, 990, 800]
+  })
+}
+
+// Races, failures and repeats.
+
+test "two amendments at once act as if one followed the other" {
+  with_server(() => {
+    var round = closed_town()
+    round.add("vice", "committee")
+    (senders, declined) = ([round, round.by("vice")], ["Pantry", "Library"])
+    statuses = simulate(only: [], () => {
+      tasks.map_index(2, i => senders[i].amend([(declined[i], 0)]).status())
+    })
+
+    (shown, listed) = (round.get("/awards"), round.get("/amendments"))
+    expect statuses == [200, 200]
+    expect [0, 1].map(i => listed.int_at("amendments.{i}.number")) == [1, 2]
+    expect grants_in(shown) == [0, 500_000, 0, 150_000] and shown.int_at("unspent_cents") == 350_000
+  })
+}
+
+test "of two limits for one applicant at once, the lower stands, and a twin is saved once" {
+  with_server(() => {
+    round = closed_town()
+    statuses = simulate(only: [], () => tasks.map_index(3, i => {
+      round.amend([("Pantry", if i == 1 { 300_000 } else { 200_000 })]).status()
+    }))
+
+    expect statuses[0] == 200 and statuses[2] == 200
+    expect (statuses[1], count_amendments(round)) is (200, 2) | (409, 1)
+    expect grants_in(round.get("/awards")) == [200_000, 0, 400_000, 150_000]
+  })
+}
+
+test "whatever fails, an amendment is saved whole or not at all, and can be sent again" {
+  with_server(() => {
+    round = closed_town()
+    first = simulate(() => round.amend([("Pantry", 0)]))
+    count = count_amendments(round)
+    if first.end is :status(200) { expect count == 1 }
+    expect grants_in(round.get("/awards"))
+      == if count == 0 { [600_000, 0, 400_000, 0] } else { [0, 500_000, 400_000, 100_000] }
+
+    expect grants_in(round.amend([("Pantry", 0)])) == [0, 500_000, 400_000, 100_000]
+    expect count_amendments(round) == 1
+  })
+}
+
+test "an amendment that repeats its idempotency key gets its first reply, if its sender may see it" {
+  with_server(() => {
+    var round = closed_town()
+    round.add("vice", "committee")
+    keyed = round.by("vice").with_key("k")
+    first = keyed.amend([("Pantry", 300_000)])
+    expect first.status() == 200 and round.amend([("Pantry", 0)]).status() == 200
+    expect keyed.amend([("Pantry", 300_000)]).body == first.body
+    expect is_refused(keyed.amend([("Library", 0)]), 409, "key_reused")
+    expect count_amendments(round) == 2
+
+    expect round.remove("vice").status() == 204
+    expect keyed.amend([("Pantry", 300_000)]).status() == 404
   })
 }
