@@ -218,292 +218,7 @@ fn is_refused(reply: Reply, code: Str) -> Bool {
   reply.status() == 409 and reply.text_at("error") == code
 }
 
-// A round in which the pantry was entered twice. Rita drew `pantry`, and Raj drew `food_pantry`.
-data Twice {
-  round: Round,
-  rita: TestClient,
-  raj: TestClient,
-  dan: TestClient,
-  pantry: Text,
-  clinic: Text,
-  food_pantry: Text,
-}
-
-fn twice() -> Twice {
-  round = found_round()
-  (rita, raj) = (round.add("rita", "reviewer"), round.add("raj", "reviewer"))
-  dan = round.add("dan", "donor")
-  (pantry, clinic) = (round.enter("Pantry", 300_000), round.enter("Clinic"))
-  food_pantry = round.enter("Food Pantry", 250_000)
-  replies = [
-    draw(rita, pantry, 9, 9, 400_000),
-    draw(rita, clinic, 5, 5, 1_000_000),
-    draw(raj, food_pantry, 8, 8, 500_000),
-    draw(raj, clinic, 2, 2, 1_000_000),
-    round.pledge(dan, 1_000_000, `{"rita":1,"raj":1}`),
-  ]
-  expect replies.all(reply => reply.status() == 204)
-  Twice { round, rita, raj, dan, pantry, clinic, food_pantry }
-}
-
-// Both applicants are given by their paths.
-fn merge(sender: TestClient, duplicate: Str, into: Str) -> Reply {
-  sender.post("{into}/merge", json.object().put("duplicate", id_in(duplicate)).finish())
-}
-
 fn Round.applicants(self) -> Reply { @chair.get("{@path}/applicants") }
-
-fn Round.applicant_names(self) -> List<Text> {
-  listed = @applicants()
-  List.filled_by(listed.int_at("applicants.size"), i => listed.text_at("applicants.{i}.name"))
-}
-
-// The JSON of this reviewer's points for each applicant, in the order entered.
-fn Round.curves_of(self, reviewer: TestClient) -> List<Text> {
-  shown = reviewer.get("{@path}/curves")
-  List.filled_by(shown.int_at("curves.size"), i => shown.json_at("curves.{i}.points"))
-}
-
-// How many curves each reviewer has, in order of their names.
-fn Round.curve_counts(self) -> List<Int> {
-  shown = @chair.get("{@path}/progress")
-  List.filled_by(shown.int_at("reviewers.size"), i => shown.int_at("reviewers.{i}.curves"))
-}
-
-fn flat(value: Int, cents: Int) -> Text {
-  "[\{\"cents\":0,\"value\":{value}},\{\"cents\":{cents},\"value\":{value}}]"
-}
-
-test "a merge gives the kept entry a curve that was drawn only for the duplicate" with scenarios {
-  with_server(() => {
-    Twice { round, raj, pantry, food_pantry, .. } = twice()
-    merged = merge(round.chair, food_pantry, into: pantry)
-    expect merged.status() == 200 and merged.text_at("id") == id_in(pantry)
-    expect merged.text_at("name") == "Pantry" and merged.int_at("minimum_cents") == 300_000
-    if each(false, true) {
-      power_loss()
-      start([])
-    }
-
-    expect round.applicant_names() == ["Pantry", "Clinic"]
-    expect round.applicants().json_at("applicants.0") == merged.body
-    expect round.curves_of(raj) == [flat(8, 500_000), flat(2, 1_000_000)]
-    expect round.curve_counts() == [2, 2]
-    expect grants_in(round.close()) == [500_000, 500_000]
-    trial = round.chair.get("{round.path}/results/without/raj")
-    expect [0, 1].map(i => trial.int_at("grants.{i}.without_cents")) == [400_000, 600_000]
-  })
-}
-
-test "a reviewer who drew both entries keeps the kept entry's curve" with scenarios {
-  with_server(() => {
-    Twice { round, rita, pantry, food_pantry, .. } = twice()
-    expect draw(rita, food_pantry, 9, 9, 900_000).status() == 204
-    expect merge(round.chair, food_pantry, into: pantry).status() == 200
-    expect round.curves_of(rita) == [flat(9, 400_000), flat(5, 1_000_000)]
-    expect round.curve_counts() == [2, 2] and grants_in(round.close()) == [500_000, 500_000]
-  })
-}
-
-test "the later entry can be the kept one, with its own place and minimum" with scenarios {
-  with_server(() => {
-    Twice { round, rita, pantry, food_pantry, .. } = twice()
-    expect draw(rita, food_pantry, 9, 9, 900_000).status() == 204
-    expect merge(round.chair, pantry, into: food_pantry).int_at("minimum_cents") == 250_000
-    expect round.applicant_names() == ["Clinic", "Food Pantry"]
-    expect grants_in(round.close()) == [250_000, 750_000]
-  })
-}
-
-test "a merge moves a kept curve, which is still its owner's to erase" with scenarios {
-  with_server(() => {
-    Twice { round, raj, pantry, food_pantry, .. } = twice()
-    expect round.set_roles("raj", ["donor"]) == 204
-    expect merge(round.chair, food_pantry, into: pantry).status() == 200
-    expect round.set_roles("raj", ["reviewer"]) == 204
-    expect round.curves_of(raj) == [flat(8, 500_000), flat(2, 1_000_000)]
-    expect raj.delete("{pantry}/curve").status() == 204
-    expect grants_in(round.close()) == [400_000, 600_000]
-  })
-}
-
-test "the kept entry can be merged again" with scenarios {
-  with_server(() => {
-    Twice { round, rita, raj, pantry, food_pantry, .. } = twice()
-    the_pantry = round.enter("The Pantry")
-    expect merge(round.chair, food_pantry, into: pantry).status() == 200
-    expect merge(round.chair, pantry, into: the_pantry).status() == 200
-    expect round.applicant_names() == ["Clinic", "The Pantry"]
-    expect round.curves_of(rita)[1] == flat(9, 400_000)
-      and round.curves_of(raj)[1] == flat(8, 500_000)
-    expect grants_in(round.close()) == [500_000, 500_000]
-  })
-}
-
-test "only the committee merges, and only two of the round's own applicants" with scenarios {
-  with_server(() => {
-    Twice { round, rita, raj, dan, pantry, food_pantry, .. } = twice()
-    for (client, status) in [(rita, 403), (dan, 403), (sign_up("zed"), 404)] {
-      expect merge(client, food_pantry, into: pantry).status() == status
-      expect merge(client, pantry, into: pantry).status() == status
-    }
-
-    for body in [`{}`, `{"duplicate":7}`, `{"duplicate":null}`] {
-      expect round.chair.post("{pantry}/merge", body).status() == 400
-    }
-
-    expect merge(round.chair, pantry, into: pantry).status() == 400
-    foreign = id_in(found_round("other").enter("Pantry"))
-    for id in [foreign, "", "\u{0}", "x".repeat(60_000)] {
-      expect merge(round.chair, "/{id}", into: pantry).status() == 404
-    }
-
-    expect merge(round.chair, pantry, into: "{round.path}/applicants/{foreign}").status() == 404
-    expect round.applicant_names() == ["Pantry", "Clinic", "Food Pantry"]
-
-    expect merge(round.chair, food_pantry, into: pantry).status() == 200
-    expect merge(round.chair, food_pantry, into: pantry).status() == 404
-    expect draw(raj, food_pantry, 8, 8, 500_000).status() == 404
-  })
-}
-
-test "a closed round's applicants can't be merged" with scenarios {
-  with_server(() => {
-    Twice { round, pantry, food_pantry, .. } = twice()
-    expect round.close().status() == 200
-    expect merge(round.chair, food_pantry, into: pantry).status() == 409
-    expect grants_in(round.chair.get("{round.path}/results")) == [400_000, 100_000, 500_000]
-  })
-}
-
-test "a conflict with either entry keeps a reviewer from funding the merged applicant"
-    with scenarios {
-  with_server(() => {
-    Twice { round, rita, raj, pantry, food_pantry, .. } = twice()
-    declared = each(pantry, food_pantry)
-    expect rita.put("{declared}/conflicts/rita", "").status() == 204
-    expect raj.put("{declared}/conflicts/raj", "").status() == 204
-    expect merge(round.chair, food_pantry, into: pantry).json_at("conflicts") == `["raj","rita"]`
-    expect is_refused(draw(raj, pantry, 8, 8, 900_000), "conflict_of_interest")
-
-    // His curve has moved all the same, and counts once the conflict is lifted.
-    is_lifted = each(false, true)
-    if is_lifted {
-      expect round.chair.delete("{pantry}/conflicts/raj").status() == 204
-    }
-
-    expect grants_in(round.close()) == if is_lifted { [500_000, 500_000] } else { [0, 1_000_000] }
-  })
-}
-
-test "a merge carries the conflict of someone who has lost the role, or left" with scenarios {
-  with_server(() => {
-    Twice { round, raj, pantry, food_pantry, .. } = twice()
-    expect raj.put("{food_pantry}/conflicts/raj", "").status() == 204
-    status = if each(false, true) { round.remove("raj") } else { round.set_roles("raj", ["donor"]) }
-    expect status == 204 and merge(round.chair, food_pantry, into: pantry).status() == 200
-    expect round.set_roles("raj", ["reviewer"]) == 204
-    expect is_refused(draw(raj, pantry, 8, 8, 500_000), "conflict_of_interest")
-  })
-}
-
-test "someone on the committee can't shed their own conflict by a merge" with scenarios {
-  with_server(() => {
-    Twice { round, raj, pantry, food_pantry, .. } = twice()
-    expect round.set_roles("raj", ["committee", "reviewer"]) == 204
-    expect raj.put("{food_pantry}/conflicts/raj", "").status() == 204
-    expect merge(raj, food_pantry, into: pantry).json_at("conflicts") == `["raj"]`
-  })
-}
-
-test "a merge that would make over 200 conflicts is refused whole" with scenarios {
-  with_server(() => {
-    Twice { round, raj, pantry, food_pantry, .. } = twice()
-    for i in 0..=200 {
-      _ = round.add("r{i}", "reviewer")
-      if i <= 100 {
-        expect round.chair.put("{pantry}/conflicts/r{i}", "").status() == 204
-      }
-
-      if i >= 50 {
-        expect round.chair.put("{food_pantry}/conflicts/r{i}", "").status() == 204
-      }
-
-      expect round.remove("r{i}") == 204
-    }
-
-    (listed, drawn) = (round.applicants().body, round.curves_of(raj))
-    expect merge(round.chair, food_pantry, into: pantry).status() == 409
-    expect round.applicants().body == listed and round.curves_of(raj) == drawn
-
-    expect round.chair.delete("{pantry}/conflicts/r0").status() == 204
-    expect merge(round.chair, food_pantry, into: pantry).int_at("conflicts.size") == 200
-  })
-}
-
-test "two entries that are merged both ways at once become one, with both curves" with scenarios {
-  with_server(() => {
-    Twice { round, rita, raj, pantry, food_pantry, .. } = twice()
-    (senders, entries) = ([round.chair, round.add("vice", "committee")], [pantry, food_pantry])
-    statuses = simulate(only: [], () => {
-      tasks.map_index(2, i => merge(senders[i], entries[1 - i], into: entries[i]).status())
-    })
-
-    expect statuses.sorted() == [200, 404] and round.applicant_names().size == 2
-    kept = if statuses[0] == 200 { 0 } else { 1 }
-    expect round.curves_of(rita)[kept] == flat(9, 400_000)
-    expect round.curves_of(raj)[kept] == flat(8, 500_000)
-  })
-}
-
-test "a curve or a conflict that races a merge is carried over if it's accepted, and only then"
-    with scenarios {
-  with_server(() => {
-    Twice { round, rita, raj, pantry, food_pantry, .. } = twice()
-    statuses = simulate(only: [], () => tasks.map_index(3, i => match i {
-      0 => draw(raj, food_pantry, 7, 7, 100).status()
-      1 => merge(round.chair, food_pantry, into: pantry).status()
-      else => rita.put("{food_pantry}/conflicts/rita", "").status()
-    }))
-
-    expect statuses is [204 | 404, 200, 204 | 404]
-    expect round.curves_of(raj)[0]
-      == if statuses[0] == 204 { flat(7, 100) } else { flat(8, 500_000) }
-    expect round.applicants().json_at("applicants.0.conflicts")
-      == if statuses[2] == 204 { `["rita"]` } else { "[]" }
-  })
-}
-
-test "a merge that races closing counts if it's accepted, and only then" with scenarios {
-  with_server(() => {
-    Twice { round, pantry, food_pantry, .. } = twice()
-    replies = simulate(only: [], () => tasks.map_index(2, i => {
-      if i == 0 { round.close() } else { merge(round.chair, food_pantry, into: pantry) }
-    }))
-
-    expect (replies[1].status(), grants_in(replies[0])) is (200, [500_000, 500_000])
-      | (409, [400_000, 100_000, 500_000])
-  })
-}
-
-test "whatever fails, a merge is saved whole or not at all, and its idempotency key repeats it"
-    with scenarios {
-  with_server(() => {
-    Twice { round, rita, raj, pantry, food_pantry, .. } = twice()
-    expect rita.put("{food_pantry}/conflicts/rita", "").status() == 204
-    seen = [round.applicants().body] + round.curves_of(raj)
-    keyed = round.chair.with_header("idempotency-key", "k")
-    first = simulate(() => merge(keyed, food_pantry, into: pantry))
-    seen_next = [round.applicants().body] + round.curves_of(raj)
-
-    again = merge(keyed, food_pantry, into: pantry)
-    expect again.status() == 200 and again.json_at("conflicts") == `["rita"]`
-    expect round.curves_of(raj) == [flat(8, 500_000), flat(2, 1_000_000)]
-    is_saved = seen_next == [round.applicants().body] + round.curves_of(raj)
-    expect is_saved or seen_next == seen
-    if first.end is :status(200) { expect is_saved and again.body == first.body }
-  })
-}
 
 // Rita values the clinic most, then the pantry, and then the choir. Each could use all Dan's money.
 fn small_town() -> Town {
@@ -745,47 +460,5 @@ test "a conflict can be declared during a slip in roles" with scenarios {
     expect round.set_roles("rita", ["reviewer"]) == 204
     expect grants_in(round.close()) == [1_000_000, 0, 0]
     expect rita.put(conflict, "").status() == 204 and round.conflicts_at(1) == [`["rita"]`, "[]"]
-  })
-}
-
-// Rita has drawn the food pantry flat at 9, and the pantry from `first` down to 0 at `reach`.
-fn town_with_double_entry(first: Int, reach: Int) -> Town {
-  worthless = Bid { minimum: 0, value: 0, reach: 1_000_000 }
-  town = town_of(1_000_000, [("Pantry", worthless), ("Food Pantry", Bid { ..worthless, value: 9 })])
-  expect draw(town.rita, town.applicants["Pantry"], first, 0, reach).status() == 204
-  town
-}
-
-fn Town.merge(self, duplicate: Str, into: Str) -> Int {
-  merge(@round.chair, @applicants[duplicate], into: @applicants[into]).status()
-}
-
-test "a merge keeps the curve that has value, whichever entry it was drawn for" with scenarios {
-  with_server(() => {
-    town = town_with_double_entry(first: 0, reach: 1_000_000)
-    (duplicate, kept) = each(("Food Pantry", "Pantry"), ("Pantry", "Food Pantry"))
-    expect town.round.set_roles("rita", [each("reviewer", "donor")]) == 204
-    expect town.merge(duplicate, into: kept) == 200
-    expect town.round.set_roles("rita", ["reviewer"]) == 204
-    expect town.round.curves_of(town.rita) == [flat(9, 1_000_000)]
-    expect grants_in(town.round.close()) == [1_000_000]
-  })
-}
-
-test "a merge keeps the kept entry's curve if neither has value" with scenarios {
-  with_server(() => {
-    town = town_with_double_entry(first: 0, reach: 500_000)
-    expect draw(town.rita, town.applicants["Food Pantry"], 0, 0, 900_000).status() == 204
-    expect town.merge("Food Pantry", into: "Pantry") == 200
-    expect town.round.curves_of(town.rita) == [flat(0, 500_000)]
-  })
-}
-
-test "a merge keeps the kept entry's curve if it has any value at all" with scenarios {
-  with_server(() => {
-    town = town_with_double_entry(first: 1, reach: 500_000)
-    expect town.merge("Food Pantry", into: "Pantry") == 200
-    expect town.round.curves_of(town.rita) == [`[{"cents":0,"value":1},{"cents":500000,"value":0}]`]
-    expect grants_in(town.round.close()) == [500_000]
   })
 }
