@@ -1,39 +1,10 @@
-// These tests run the real server on a simulated network, disk and clock.
-import json { Json }
-import tasks
-import server/scenarios { Reply, TestClient, anonymous, as_user, kill, power_loss, start }
+// Accounts that earlier releases made under an email address. These tests are here since they build
+// a server from main's private parts. The other tests of the routes are in scenes/.
+import server/scenarios { TestClient, as_user }
 import server/verbs { Verbs }
-import ./state { Role }
+import ./scenes/helpers { found, is_refused, join_as, sign_up, try_founding }
 
-fn sign_up(name: Str) -> TestClient {
-  as_user(name).with_login(anonymous().post("/join", "name={name}&password={name}+password", :form))
-}
-
-// A round, as its first committee member sees it.
-data Round { path: Text, chair: TestClient }
-
-fn Round.set_roles(self, name: Str, roles: [Str]) -> Int {
-  body = json.object().put("roles", roles.map(role => "{role}")).finish()
-  @chair.put("{@path}/people/{name}", body).status()
-}
-
-// Signs someone up, and seats them.
-fn Round.add(self, name: Str, role: Str) -> TestClient {
-  client = sign_up(name)
-  expect @set_roles(name, [role]) == 204
-  client
-}
-
-fn try_founding(founder: TestClient) -> Reply { founder.post("/rounds", `{"title":"Fall"}`) }
-
-fn is_turned_away(reply: Reply) -> Bool {
-  reply.status() == 403 and reply.text_at("error") == "not_a_founder"
-}
-
-fn join_as(name: Str, route: Str = "/join") -> Reply {
-  anonymous()
-    .post(route, json.object().put("name", name).put("password", "a long password").finish())
-}
+with scenarios
 
 // The server, with one more route that accepts an address as a name, as earlier releases did.
 fn serve_with_old_join() {
@@ -55,24 +26,25 @@ fn old_join(_: http.Anyone<http.NoLimit>, request: http.Request) -> http.Respons
   members.sign_up_by_name(request, database)
 }
 
-test "a founder who once joined under an email address can leave, or be removed" with scenarios {
-  scenarios.run(old_main, () => {
-    ed = as_user("ed").with_login(join_as("ed@example.org", route: "/old-join"))
-    id = ed.post("/rounds", `{"title":"Spring"}`).text_at("id")
-    round = Round { path: "/rounds/{id}", chair: ed }
-    (vice, rita) = (round.add("vice", "committee"), round.add("rita", "reviewer"))
-    seat = "{round.path}/people/ed@example.org"
-    expect rita.delete(seat).status() == 403
+fn sign_up_ed() -> TestClient {
+  as_user("ed").with_login(join_as("ed@example.org", route: "/old-join"))
+}
 
-    remover = if each(false, true) { ed } else { vice }
-    expect remover.delete(seat).status() == 204
-    expect ed.get(round.path).status() == 404
+test "a founder who once joined under an email address can leave, or be removed" {
+  scenarios.run(old_main, () => {
+    var round = found(sign_up_ed())
+    round.add("vice", "committee")
+    round.add("rita", "reviewer")
+    expect round.by("rita").remove("ed@example.org").status() == 403
+
+    expect round.by(each("vice", "ed")).remove("ed@example.org").status() == 204
+    expect round.by("ed").get().status() == 404
   })
 }
 
-test "an older account under an email address can be listed as a founder" with scenarios {
+test "an older account under an email address can be listed as a founder" {
   scenarios.run(old_main, settings: ["FOUNDERS=Ed@example.org"], () => {
-    ed = as_user("ed").with_login(join_as("ed@example.org", route: "/old-join"))
-    expect try_founding(ed).status() == 201 and is_turned_away(try_founding(sign_up("zed")))
+    expect try_founding(sign_up_ed()).status() == 201
+    expect is_refused(try_founding(sign_up("zed")), 403, "not_a_founder")
   })
 }
