@@ -1,9 +1,22 @@
-// Signing up, and the names that people can have.
+// Signing up and logging out, and the names that people can have.
 import json
-import server/scenarios
+import server/scenarios { as_user, kill, start }
 import ./helpers { Entry, is_refused, join_as, set_up, with_server }
 
 with scenarios
+
+test "logging out ends just that token, even after a restart" {
+  with_server(() => {
+    first = as_user("ida").with_login(join_as("ida"))
+    second = as_user("ida").with_login(join_as("ida", route: "/login"))
+    expect first.post("/logout", "").status() == 204
+    expect [first, second].map(ida => ida.get("/rounds").status()) == [401, 200]
+
+    kill()
+    start([])
+    expect [first, second].map(ida => ida.get("/rounds").status()) == [401, 200]
+  })
+}
 
 test "nobody is given an account under an email address, which couldn't be seated" {
   with_server(() => {

@@ -3,8 +3,10 @@
 import tasks
 import server/scenarios { power_loss, start }
 import ../state { Role }
-import ./helpers { Entry, Round, column, flat, grants_in, is_refused, set_up, sign_up, with_server }
-import ./samples { bid, spring, town }
+import ./helpers {
+  Entry, Round, column, dropped_in, flat, grants_in, is_refused, set_up, sign_up, with_server,
+}
+import ./samples { bid, pantry_and_clinic, spring, town }
 
 with scenarios
 
@@ -159,6 +161,63 @@ test "late conflicts are listed in order of names, whatever their case" {
     expect round.close().status() == 200
     for name in ["rita", "sam", "ANN"] { expect round.declare(name, "Choir").status() == 204 }
     expect conflicts_at(round, 2) == ["[]", `["ann","rita","Sam"]`]
+  })
+}
+
+test "conflicts are listed with capitals first, and late ones aren't, whatever their people's roles" {
+  with_server(() => {
+    var round = town(1_000_000, pantry_and_clinic())
+    round.add("ann", "donor")
+    round.add("Sam", "committee")
+    for name in ["ann", "Sam", "rita"] { expect round.declare(name, "Pantry").status() == 204 }
+    expect round.close().status() == 200
+    for name in ["ann", "Sam", "rita"] { expect round.declare(name, "Clinic").status() == 204 }
+    expect conflicts_at(round, 0) == [`["Sam","ann","rita"]`, "[]"]
+    expect conflicts_at(round, 1) == ["[]", `["ann","rita","Sam"]`]
+  })
+}
+
+test "a late conflict can be an applicant's 200th, and after that only a repeat is accepted" {
+  with_server(() => {
+    var round = town(1_000_000, pantry_and_clinic())
+    for i in 0..199 {
+      round.add("r{i}", "reviewer")
+      expect round.declare("r{i}", "Pantry").status() == 204
+      expect round.remove("r{i}").status() == 204
+    }
+
+    expect round.close().status() == 200
+    expect ["rita", "dan", "rita"].map(name => round.declare(name, "Pantry").status())
+      == [204, 409, 204]
+    expect conflicts_at(round, 0)[1] == `["rita"]`
+  })
+}
+
+test "a late conflict can leave an applicant short of its minimum, and so marked as dropped" {
+  with_server(() => {
+    round = set_up(
+      applicants: [
+        Entry {
+          name: "Pantry",
+          minimum: 600_000,
+          curves: [("rita", flat(5, 1_000_000)), ("raj", flat(5, 200_000))],
+        },
+        Entry {
+          name: "Clinic",
+          curves: [("rita", flat(9, 1_000_000)), ("raj", flat(9, 1_000_000))],
+        },
+      ],
+      pledges: [("dan", 1_000_000, `{"rita":1,"raj":1}`)],
+    )
+    closed = round.close()
+    expect grants_in(closed) == [0, 1_000_000] and dropped_in(closed) == [false, false]
+
+    has_conflict = each(false, true)
+    if has_conflict { expect round.declare("rita", "Pantry").status() == 204 }
+    awards = round.amend([("Clinic", 0)])
+    expect (grants_in(awards), awards.int_at("unspent_cents"))
+      == if has_conflict { ([0, 0], 1_000_000) } else { ([1_000_000, 0], 0) }
+    expect dropped_in(awards) == [has_conflict, false]
   })
 }
 

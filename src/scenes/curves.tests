@@ -1,6 +1,7 @@
 // Reviewers' curves.
 import server/scenarios
 import ./helpers { Entry, line, set_up, with_server }
+import ./samples { pantry_and_clinic, town }
 
 with scenarios
 
@@ -39,5 +40,19 @@ test "curves go when their reviewer or their applicant does" {
     expect rita.draw("Pantry", line(9, 0, 500)).status() == 204
     expect round.withdraw("Pantry").status() == 204
     expect rita.curves().is_empty()
+  })
+}
+
+// Points of value 9, a cent apart.
+fn points(count: Size) -> Text {
+  "[{List.filled_by(count, cents => "\{\"cents\":{cents},\"value\":9}").join(",")}]"
+}
+
+test "a curve can have 32 points, and no more" {
+  with_server(() => {
+    rita = town(1_000_000, pantry_and_clinic()).by("rita")
+    expect rita.draw("Pantry", points(32)).status() == 204
+    expect rita.draw("Pantry", points(33)).status() == 400
+    expect rita.curves()[0] == points(32)
   })
 }

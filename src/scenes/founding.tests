@@ -1,5 +1,5 @@
-// Founding rounds, and whom FOUNDERS lets do it.
-import server/scenarios { anonymous, as_user, kill, start }
+// Founding and listing rounds, and whom FOUNDERS lets found them.
+import server/scenarios { Reply, anonymous, as_user, kill, start }
 import ./helpers { found, is_refused, join_as, set_up, sign_up, try_founding, with_server }
 
 with scenarios
@@ -20,6 +20,22 @@ test "a round needs a signed-in founder and a title" {
   with_server(() => {
     expect try_founding(anonymous()).status() == 401
     expect try_founding(sign_up("chair"), " ").status() == 400
+  })
+}
+
+fn titles_in(page: Reply) -> List<Text> {
+  List.filled_by(page.int_at("rounds.size"), i => page.text_at("rounds.{i}.title"))
+}
+
+test "a member's rounds are listed newest first, 100 at a time" {
+  with_server(() => {
+    ida = sign_up("ida")
+    for title in 1..=101 { _ = found(ida, "{title}") }
+    first = ida.get("/rounds")
+    expect titles_in(first) == List.filled_by(100, i => "{101 - i}")
+
+    last = ida.get("/rounds?from={first.text_at("next").percent_encode()}")
+    expect titles_in(last) == ["1"] and last.json_at("next") == "null"
   })
 }
 

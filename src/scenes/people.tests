@@ -1,8 +1,8 @@
 // Seating and removing people, and the work that's kept while someone lacks a role.
 import tasks
 import server/scenarios { kill, start }
-import ./helpers { Round, flat, grants_in, line, set_up, with_server }
-import ./samples { split_round }
+import ./helpers { Round, flat, grants_in, line, set_up, sign_up, with_server }
+import ./samples { pantry_and_clinic, split_round, town }
 
 with scenarios
 
@@ -33,6 +33,20 @@ test "someone who was seated can leave, but can't remove anyone else" {
     expect dan.remove("chair").status() == 403
     expect dan.remove("dan").status() == 204
     expect dan.sender.get("/rounds").int_at("rounds.size") == 0
+  })
+}
+
+test "removing someone who has no role changes nothing, before closing or after" {
+  with_server(() => {
+    round = town(1_000_000, pantry_and_clinic())
+    _ = sign_up("zed")
+    if each(false, true) { expect round.close().status() == 200 }
+
+    before = ["", "/progress"].map(route => round.get(route).body)
+    expect round.remove("zed").status() == 204
+    expect ["", "/progress"].map(route => round.get(route).body) == before
+    expect round.by("dan").remove("zed").status() == 403
+    expect round.remove("nobody").status() == 404
   })
 }
 

@@ -2,7 +2,7 @@
 import json
 import server/scenarios { power_loss, start }
 import ./helpers { grants_in, set_up, with_server }
-import ./samples { split_round, spring }
+import ./samples { pantry_and_clinic, split_round, spring }
 
 with scenarios
 
@@ -45,6 +45,20 @@ test "pledging during a slip keeps the weight of someone who is still in the rou
     expect dan.get("/pledge").json_at("weights")
       == if has_left { `{"raj":1,"rita":0}` } else { `{"raj":1,"rita":3}` }
     expect grants_in(round.close()) == if has_left { [0, 800_000] } else { [600_000, 200_000] }
+  })
+}
+
+test "a pledge that was read during a slip, and is sent back after it, sets that weight to 0" {
+  with_server(() => {
+    round = set_up(reviewers: ["raj"], applicants: pantry_and_clinic(), pledges: [
+      ("dan", 1_000_000, `{"rita":3,"raj":1}`),
+    ])
+    dan = round.by("dan")
+    expect round.set_roles("rita", ["committee"]).status() == 204
+    stale = dan.get("/pledge").body
+    expect round.set_roles("rita", ["reviewer"]).status() == 204
+    expect dan.put("/pledge", stale).status() == 204
+    expect dan.get("/pledge").body == `{"cents":1000000,"weights":{"raj":1,"rita":0}}`
   })
 }
 

@@ -40,3 +40,8 @@ pub fn bid(name: Str, minimum: Int = 0, value: Int, reach: Int) -> Entry {
 pub fn town(funds: Int, applicants: [Entry]) -> Round {
   set_up(applicants: applicants, pledges: [("dan", funds, `{"rita":1}`)])
 }
+
+// Rita values the clinic above the pantry, and each up to $10,000.
+pub fn pantry_and_clinic() -> List<Entry> {
+  [bid("Pantry", value: 5, reach: 1_000_000), bid("Clinic", value: 9, reach: 1_000_000)]
+}
