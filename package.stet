@@ -6,5 +6,5 @@ limits src/main.stet
   may read $BACKUP_SENT
   // `including` lets an operator link a subfolder to another disk, which they name in MORE_DATA.
   may edit ($DATA or data) including $MORE_DATA
-  only src/applicants, src/rules may use src/access.gives_way
+  only src/merges, src/rules may use src/access.gives_way
   nobody may use saved_state.Tx.skip_proof

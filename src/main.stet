@@ -14,6 +14,7 @@ import ./accounts
 import ./amendments
 import ./applicants
 import ./founders
+import ./merges
 import ./pledges
 import ./privacy
 import ./results
@@ -34,6 +35,7 @@ fn add_routes(edit router: http.Router<Text>) {
   accounts.add_routes(edit router)
   rounds.add_routes(edit router)
   applicants.add_routes(edit router)
+  merges.add_routes(edit router)
   reviews.add_routes(edit router)
   pledges.add_routes(edit router)
   results.add_routes(edit router)
