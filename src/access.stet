@@ -60,13 +60,13 @@ pub fn Viewer.must_be_able_to_seat(self, member: Str, roles: [Role]) {
 }
 
 // Anyone may declare their own conflicts, and the committee may declare anyone's.
-pub fn Viewer.must_be_able_to_declare_conflict(self, reviewer: Str) {
-  if reviewer != @id { @must_be(:committee) }
+pub fn Viewer.must_be_able_to_declare_conflict(self, member: Str) {
+  if member != @id { @must_be(:committee) }
 }
 
-pub fn Viewer.must_be_able_to_lift_conflict(self, reviewer: Str) {
+pub fn Viewer.must_be_able_to_lift_conflict(self, member: Str) {
   @must_be(:committee)
-  if reviewer == @id {
+  if member == @id {
     fail error.forbidden("someone else has to lift your conflict", code: "own_conflict")
   }
 }

@@ -1,20 +1,16 @@
-// The routes for a round's applicants, and for reviewers' conflicts with them.
-import error
+// The routes that list, enter, revise and withdraw a round's applicants.
 import json { Json }
 import server/http { Created, Reply, Request, Response, SignedIn }
 import server/verbs { Verbs }
 import ./access
-import ./accounts
 import ./money { Cents }
-import ./state { Applicant, Conflict, database, Name, State }
+import ./state { Applicant, database, Name, State }
 
 pub fn add_routes(edit router: http.Router<Text>) {
   router.read("GET /rounds/:round/applicants", list)
   router.write("POST /rounds/:round/applicants", create)
   router.write("PUT /rounds/:round/applicants/:applicant", revise)
   router.write("DELETE /rounds/:round/applicants/:applicant", withdraw)
-  router.write("PUT /rounds/:round/applicants/:applicant/conflicts/:name", declare_conflict)
-  router.write("DELETE /rounds/:round/applicants/:applicant/conflicts/:name", lift_conflict)
 }
 
 data Application is Json { name: Name, minimum_cents: Cents }
@@ -129,54 +125,4 @@ fn erase_curves(edit state: State, round: Str, applicant: Str) {
 
     state.curves.remove((round, member, applicant))
   }
-}
-
-fn declare_conflict(
-  caller: SignedIn<Text>,
-  request: Request,
-  round: Str,
-  applicant: Str,
-  name: Str,
-) -> Response {
-  database.write(request, caller, (state, tx) => {
-    writer = access.writer_for(state, tx, round)
-    reviewer = accounts.named(tx.members, name)
-    writer.must_be_able_to_declare_conflict(reviewer.id)
-    state.must_have_applicant(round, applicant)
-
-    // Any role will do, since someone who isn't a reviewer for now may still have curves.
-    if not state.seats.has((round, reviewer.id)) {
-      fail error.not_found("there's no such reviewer")
-    }
-
-    if state.has_conflict(round, applicant, reviewer.id) { return http.empty(204) }
-
-    conflict = Conflict { reviewer_name: reviewer.name }
-    if state.status(round) is :closed {
-      state.late_conflicts.put((round, applicant, reviewer.id), conflict)
-    } else {
-      state.must_be_open(round)
-      state.conflicts.put((round, applicant, reviewer.id), conflict)
-    }
-
-    http.empty(204)
-  })
-}
-
-fn lift_conflict(
-  caller: SignedIn<Text>,
-  request: Request,
-  round: Str,
-  applicant: Str,
-  name: Str,
-) -> Response {
-  database.write(request, caller, (state, tx) => {
-    writer = access.writer_for(state, tx, round)
-    reviewer = accounts.named(tx.members, name)
-    writer.must_be_able_to_lift_conflict(reviewer.id)
-    if not state.has_conflict(round, applicant, reviewer.id) { fail error.not_found() }
-    state.must_be_open(round)
-    state.conflicts.remove((round, applicant, reviewer.id))
-    http.empty(204)
-  })
 }

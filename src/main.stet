@@ -13,6 +13,7 @@ import ./access
 import ./accounts
 import ./amendments
 import ./applicants
+import ./conflicts
 import ./founders
 import ./merges
 import ./pledges
@@ -36,6 +37,7 @@ fn add_routes(edit router: http.Router<Text>) {
   rounds.add_routes(edit router)
   applicants.add_routes(edit router)
   merges.add_routes(edit router)
+  conflicts.add_routes(edit router)
   reviews.add_routes(edit router)
   pledges.add_routes(edit router)
   results.add_routes(edit router)

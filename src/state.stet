@@ -39,7 +39,8 @@ pub SeatIndexes is store.Indexes<(Text, Text), Seat> {
 // `minimum` is the least that the applicant could work with.
 pub data Applicant { name: Name, minimum: Cents }
 
-// A conflict outlasts its reviewer's seat, so leaving a round and coming back doesn't clear it.
+// Anyone with a role can have a conflict, and not only a reviewer. It outlasts their seat, so
+// leaving a round and coming back doesn't clear it.
 pub data Conflict { reviewer_name: Text }
 
 pub data Drawing { points: Points }
@@ -72,7 +73,7 @@ pub data State {
   // by round and applicant
   applicants: store.Table<(Text, Text), Applicant> = store.Table(),
 
-  // by round, applicant and reviewer
+  // by round, applicant and member
   conflicts: store.Table<(Text, Text, Text), Conflict> = store.Table(),
 
   // the same, for those that were declared after closing. Only amendments count them.
@@ -217,11 +218,12 @@ pub fn State.is_sealed(self, round: Str) -> Bool {
   @rounds.get(round) is some(row) and row.is_sealed
 }
 
-// A route calls this before it changes anything that goes into an allocation. Sending what's
-// already saved is no change, so a client that lost its reply can still repeat a request.
+// A route calls this before it changes anything that goes into an allocation.
 pub fn State.must_be_open(self, round: Str) {
-  if @is_sealed(round) { fail error.conflict("This round is closed.") }
+  if @is_sealed(round) { fail not_open() }
 }
+
+pub fn not_open() -> error.Error { error.conflict("This round is closed.") }
 
 pub type Status = open | closing | closed
 pub Status is Json
