@@ -4,6 +4,9 @@ import ./history { Move }
 import ./hope
 import ./money { Cents }
 
+// How long a request that allocates may run. The largest round takes seconds.
+pub const time_to_allocate = 120s
+
 // `weights` has one for each reviewer.
 pub data Donor { funds: Cents, weights: List<Weight> }
 

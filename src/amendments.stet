@@ -1,15 +1,14 @@
 // The routes that amend a closed round's awards, and show how they stand.
 import error
-import format
 import json { Json }
 import server/http { Request, Response, SignedIn }
 import server/slots
 import server/verbs { Verbs }
 import ./access
+import ./allocation
 import ./awards { Awards, Limit, Limits }
-import ./money { Cents }
-import ./outcome { Account, Grant, Outcome }
-import ./results
+import ./outcome { Outcome }
+import ./reports { Report }
 import ./state { Amendment, Change, database, max_amendments, Name, State }
 
 pub fn add_routes(edit router: http.Router<Text>) {
@@ -18,46 +17,20 @@ pub fn add_routes(edit router: http.Router<Text>) {
 
   // Work in a slot is stopped after 40 times `cpu`, whatever the route's time limit.
   options = http.Options {
-    time_limit: results.time_to_allocate,
-    cpu: results.time_to_allocate / 40,
+    time_limit: allocation.time_to_allocate,
+    cpu: allocation.time_to_allocate / 40,
   }
 
   router.with(options, group => group.write("POST /rounds/:round/amendments", amend))
 }
 
-data Award { grant: format.Flat<Grant>, limit_cents: Cents? }
-Award is Json { writes_null = true }
-
-pub data AwardsReply is Json {
-  supplied_cents: Int,
-  granted_cents: Int,
-  unspent_cents: Int,
-  step_cents: Int,
-  grants: List<Award>,
-  donors: List<Account>,
-}
-
-fn describe(current: Awards) -> AwardsReply {
-  AwardsReply {
-    supplied_cents: current.outcome.supplied(),
-    granted_cents: current.outcome.granted(),
-    unspent_cents: current.outcome.unspent(),
-    step_cents: current.outcome.step_cents,
-    grants: current.outcome.grants.map(grant => Award {
-      grant: format.Flat(grant),
-      limit_cents: current.limits.get(grant.applicant),
-    }),
-    donors: current.outcome.donors,
-  }
-}
-
-fn show_awards(caller: SignedIn<Text>, request: Request, round: Str) -> AwardsReply {
+fn show_awards(caller: SignedIn<Text>, request: Request, round: Str) -> Report {
   database.read(request, state => awards_for(state, caller, round))
 }
 
-pub fn awards_for(state: State, caller: SignedIn<Text>, round: Str) -> AwardsReply {
+pub fn awards_for(state: State, caller: SignedIn<Text>, round: Str) -> Report {
   access.viewer_for(state, caller, round).must_be(:committee)
-  describe(results.current_awards(state, round))
+  reports.of_awards(state.current_awards(round))
 }
 
 data ChangeReply { applicant: Text, name: Text, before_cents: Int, after_cents: Int }
@@ -79,7 +52,7 @@ fn list(caller: SignedIn<Text>, request: Request, round: Str) -> Response {
 
 pub fn amendments_for(state: State, caller: SignedIn<Text>, round: Str) -> AmendmentsReply {
   access.viewer_for(state, caller, round).must_be(:committee)
-  grants = results.saved_outcome(state, round).grants
+  grants = state.saved_outcome(round).grants
   names = Map.of(grants, grant => (grant.applicant, grant.name))
   rows = state.amendments.all().under(round).to_list()
   AmendmentsReply {
@@ -106,7 +79,7 @@ fn amend(caller: SignedIn<Text>, request: Request, round: Str, new: NewAmendment
   // This comes first so that nobody else can queue for a turn, or be sent a stored reply.
   access.viewer_for(database.state(), caller, round).must_be(:committee)
 
-  slots.run_when_free("amending {round}", () => 1, results.time_to_allocate, () => {
+  slots.run_when_free("amending {round}", () => 1, allocation.time_to_allocate, () => {
     plan = database.read(request, state => plan_for(state, caller, round, new)) catch refusal {
       // If this repeats the idempotency key of one that succeeded, `write` sends that one's reply.
       return database.write(request, caller, (_, _) => fail refusal)
@@ -129,7 +102,7 @@ fn amend(caller: SignedIn<Text>, request: Request, round: Str, new: NewAmendment
         state.awards.put(round, plan.awards)
       }
 
-      http.json_of(200, describe(plan.awards))
+      http.json_of(200, reports.of_awards(plan.awards))
     })
   }) else fail busy()
 }
@@ -146,7 +119,7 @@ fn plan_for(state: State, caller: SignedIn<Text>, round: Str, new: NewAmendment)
   viewer = access.viewer_for(state, caller, round)
   viewer.must_be(:committee)
   for limit in new.limits { state.must_have_applicant(round, limit.applicant) }
-  before = results.current_awards(state, round)
+  before = state.current_awards(round)
   must_be_allowed(before, new.limits)
 
   number = state.amendments.count_under(round) + 1

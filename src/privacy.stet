@@ -10,6 +10,7 @@ import ./amendments
 import ./applicants
 import ./money { Cents }
 import ./pledges
+import ./reports { Report }
 import ./results
 import ./reviews
 import ./rounds
@@ -51,9 +52,9 @@ data Replies {
   applicants: Answer<applicants.ApplicantsReply>,
   curves: Answer<reviews.CurvesReply>,
   pledge: Answer<pledges.Offer>,
-  results: Answer<results.ResultsReply>,
+  results: Answer<Report>,
   statement: Answer<results.StatementReply>,
-  awards: Answer<amendments.AwardsReply>,
+  awards: Answer<Report>,
   amendments: Answer<amendments.AmendmentsReply>,
 }
 

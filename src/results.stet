@@ -1,5 +1,4 @@
 // The routes that close a round, and show what came of it.
-import error
 import format
 import json { Json }
 import server/http { Request, Response, SignedIn }
@@ -7,58 +6,18 @@ import server/members
 import server/verbs { Verbs }
 import ./access
 import ./accounts
-import ./awards { Awards }
-import ./outcome { Account, Grant, Outcome }
+import ./allocation
+import ./outcome { Outcome }
+import ./reports { Report }
 import ./state { database, Person, State }
-
-// The largest round can take seconds to allocate.
-pub const time_to_allocate = 120s
 
 pub fn add_routes(edit router: http.Router<Text>) {
   router.read("GET /rounds/:round/results", show)
   router.read("GET /rounds/:round/statement", show_statement)
-  router.with(http.Options { time_limit: time_to_allocate }, group => {
+  router.with(http.Options { time_limit: allocation.time_to_allocate }, group => {
     group.write("POST /rounds/:round/close", close)
     group.read("GET /rounds/:round/results/without/:name", try_without)
   })
-}
-
-pub data ResultsReply is Json {
-  supplied_cents: Int,
-  granted_cents: Int,
-  unspent_cents: Int,
-  step_cents: Int,
-  grants: List<Grant>,
-  donors: List<Account>,
-}
-
-fn describe(outcome: Outcome) -> ResultsReply {
-  claim result.grants == outcome.grants and result.donors == outcome.donors
-  claim result.supplied_cents == outcome.donors.sum(account => account.supplied_cents)
-  claim result.granted_cents == outcome.grants.sum(grant => grant.cents)
-  claim result.unspent_cents == outcome.donors.sum(account => account.unspent_cents)
-
-  ResultsReply {
-    supplied_cents: outcome.supplied(),
-    granted_cents: outcome.granted(),
-    unspent_cents: outcome.unspent(),
-    step_cents: outcome.step_cents,
-    grants: outcome.grants,
-    donors: outcome.donors,
-  }
-}
-
-fn not_closed() -> error.Error {
-  error.conflict("this round isn't closed yet", code: "not_closed")
-}
-
-// What closing gave, whatever has been amended since.
-pub fn saved_outcome(state: State, round: Str) -> Outcome {
-  state.outcomes.get(round) else fail not_closed()
-}
-
-pub fn current_awards(state: State, round: Str) -> Awards {
-  state.awards_in(round) else fail not_closed()
 }
 
 // An allocation is too long for a change, which holds up every other writer. So one change seals
@@ -85,16 +44,16 @@ fn close(caller: SignedIn<Text>, request: Request, round: Str) -> Response {
     if not state.outcomes.has(round) { state.outcomes.insert(round, outcome) }
   })
 
-  http.json_of(200, describe(outcome))
+  http.json_of(200, reports.of_results(outcome))
 }
 
-fn show(caller: SignedIn<Text>, request: Request, round: Str) -> ResultsReply {
+fn show(caller: SignedIn<Text>, request: Request, round: Str) -> Report {
   database.read(request, state => results_for(state, caller, round))
 }
 
-pub fn results_for(state: State, caller: SignedIn<Text>, round: Str) -> ResultsReply {
+pub fn results_for(state: State, caller: SignedIn<Text>, round: Str) -> Report {
   access.viewer_for(state, caller, round).must_be(:committee)
-  describe(saved_outcome(state, round))
+  reports.of_results(state.saved_outcome(round))
 }
 
 data StatementLine { applicant: Text, name: Text, cents: Int }
@@ -113,7 +72,7 @@ fn show_statement(caller: SignedIn<Text>, request: Request, round: Str) -> State
 pub fn statement_for(state: State, caller: SignedIn<Text>, round: Str) -> StatementReply {
   viewer = access.viewer_for(state, caller, round)
   viewer.must_be(:donor)
-  itemize(current_awards(state, round).outcome, viewer.name)
+  itemize(state.current_awards(round).outcome, viewer.name)
 }
 
 fn itemize(saved: Outcome, donor: Str) -> StatementReply {
@@ -175,7 +134,7 @@ pub fn trial_for(
   viewer.must_be(:committee)
   reviewer = accounts.named(everyone, name)
   state.must_have_reviewer(round, reviewer.id)
-  compare_without(state, viewer, reviewer, saved_outcome(state, round))
+  compare_without(state, viewer, reviewer, state.saved_outcome(round))
 }
 
 fn compare_without(

@@ -243,6 +243,18 @@ pub fn State.awards_in(self, round: Str) -> Awards? {
   @awards.get(round) else @outcomes.get(round).map(outcome => Awards { outcome })
 }
 
+// The same, for a route that refuses a round that isn't closed.
+pub fn State.current_awards(self, round: Str) -> Awards { @awards_in(round) else fail not_closed() }
+
+// What closing gave, whatever has been amended since.
+pub fn State.saved_outcome(self, round: Str) -> Outcome {
+  @outcomes.get(round) else fail not_closed()
+}
+
+fn not_closed() -> error.Error {
+  error.conflict("this round isn't closed yet", code: "not_closed")
+}
+
 pub fn State.has_role(self, round: Str, member: Str, role: Role) -> Bool {
   // The rules and the routes both call this, so only this claim would notice a mistake in it.
   claim result == (@seats.row((round, member)) is some(seat) and seat.roles.has(role))
