@@ -80,31 +80,50 @@ fn amend(caller: SignedIn<Text>, request: Request, round: Str, new: NewAmendment
   access.viewer_for(database.state(), caller, round).must_be(:committee)
 
   slots.run_when_free("amending {round}", () => 1, allocation.time_to_allocate, () => {
-    plan = database.read(request, state => plan_for(state, caller, round, new)) catch refusal {
-      // If this repeats the idempotency key of one that succeeded, `write` sends that one's reply.
-      return database.write(request, caller, (_, _) => fail refusal)
-    }
-
-    database.write(request, caller, (state, tx) => {
-      access.writer_for(state, tx, round).must_be(:committee)
-      if plan.amendment is some(amendment) {
-        if not state.outcomes.has(round) { panic("a closed round stays closed") }
-
-        // A request that was stopped while it saved may have given up its turn too soon.
-        if state.amendments.count_under(round) + 1 != plan.number { fail busy() }
-
-        // Late conflicts don't wait for a turn. None is ever lifted, so counting finds a new one.
-        if state.late_conflicts.count_under(round) != plan.late_conflicts {
-          fail error.new(503, "a conflict was declared while this amendment was worked out")
-        }
-
-        state.amendments.insert((round, plan.number), amendment)
-        state.awards.put(round, plan.awards)
-      }
-
-      http.json_of(200, reports.of_awards(plan.awards))
-    })
+    plan_and_save(caller, request, round, new)
   }) else fail busy()
+}
+
+fn plan_and_save(
+  caller: SignedIn<Text>,
+  request: Request,
+  round: Str,
+  new: NewAmendment,
+) -> Response {
+  plan = database.read(request, state => plan_for(state, caller, round, new)) catch refusal {
+    return replay_or_refuse(caller, request, refusal)
+  }
+
+  database.write(request, caller, (state, tx) => {
+    access.writer_for(state, tx, round).must_be(:committee)
+    save(edit state, round, plan)
+    http.json_of(200, reports.of_awards(plan.awards))
+  })
+}
+
+// An amendment that once succeeded may be refused by now, if its limits have since been lowered. So
+// the refusal goes through `write`, which sends the first reply if the idempotency key is a repeat.
+fn replay_or_refuse(caller: SignedIn<Text>, request: Request, refusal: error.Error) -> Response {
+  database.write(request, caller, (_, _) => fail refusal)
+}
+
+fn save(edit state: State, round: Str, plan: Plan) {
+  amendment = plan.amendment else return
+  if not state.outcomes.has(round) { panic("a closed round stays closed") }
+  must_be_current(state, round, plan)
+  state.amendments.insert((round, plan.number), amendment)
+  state.awards.put(round, plan.awards)
+}
+
+// Refuses a plan if the round has changed since it was worked out.
+fn must_be_current(state: State, round: Str, plan: Plan) {
+  // A request that was stopped while it saved may have given up its turn too soon.
+  if state.amendments.count_under(round) + 1 != plan.number { fail busy() }
+
+  // Late conflicts don't wait for a turn. None is ever lifted, so counting finds a new one.
+  if state.late_conflicts.count_under(round) != plan.late_conflicts {
+    fail error.new(503, "a conflict was declared while this amendment was worked out")
+  }
 }
 
 fn busy() -> error.Error {
