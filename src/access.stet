@@ -55,8 +55,8 @@ pub fn Viewer.must_be(self, role: Role) {
 }
 
 // People are seated without being asked, so anyone may leave.
-pub fn Viewer.must_be_able_to_seat(self, member: Str, roles: [Role]) {
-  if not (member == @id and roles.is_empty()) { @must_be(:committee) }
+pub fn Viewer.must_be_able_to_remove(self, member: Str) {
+  if member != @id { @must_be(:committee) }
 }
 
 // Anyone may declare their own conflicts, and the committee may declare anyone's.

@@ -1,6 +1,7 @@
 // The routes for funding rounds, and for who takes part in them.
 import json { Json }
 import server/http { Created, Reply, Request, Response, SignedIn }
+import server/members
 import server/verbs { Verbs }
 import ./access
 import ./accounts
@@ -107,47 +108,49 @@ fn lost_reviewers(pledge: Pledge?, now: [Person]) -> List<Text> {
 type Roles = List<Role> where not it.is_empty(), "must have a role"
 data NewSeat is Json { roles: Roles }
 
+// Seats someone, or changes their roles. It erases nothing, since work outlasts its owner's role.
 fn seat(caller: SignedIn<Text>, request: Request, round: Str, name: Str, new: NewSeat) -> Response {
-  set_roles(caller, request, round, name, Role.all.filter(role => new.roles.has(role)))
-}
-
-fn unseat(caller: SignedIn<Text>, request: Request, round: Str, name: Str) -> Response {
-  set_roles(caller, request, round, name, [])
-}
-
-fn set_roles(
-  caller: SignedIn<Text>,
-  request: Request,
-  round: Str,
-  name: Str,
-  roles: List<Role>,
-) -> Response {
+  roles = Role.all.filter(role => new.roles.has(role))
   database.write(request, caller, (state, tx) => {
     writer = access.writer_for(state, tx, round)
-
-    // Earlier releases let people join under an email address, which `named` doesn't find. One who
-    // founded a round still has to be removable.
-    leaver = state.people(round, :committee).first_where(it => roles.is_empty() and it.name == name)
-    person = leaver else accounts.named(tx.members, name)
-    writer.must_be_able_to_seat(person.id, roles)
-    was_reviewer = state.has_role(round, person.id, :reviewer)
-    was_donor = state.has_role(round, person.id, :donor)
-    if roles.has(:reviewer) != was_reviewer or roles.has(:donor) != was_donor {
+    person = accounts.named(tx.members, name)
+    writer.must_be(:committee)
+    if roles.has(:reviewer) != state.has_role(round, person.id, :reviewer)
+        or roles.has(:donor) != state.has_role(round, person.id, :donor) {
       state.must_be_open(round)
     }
 
-    if roles.is_empty() {
-      state.seats.remove((round, person.id))
-    } else if not state.seats.update((round, person.id), place => { place.roles = roles }) {
+    if not state.seats.update((round, person.id), place => { place.roles = roles }) {
       state.seats.insert((round, person.id), Seat { name: person.name, roles })
     }
 
-    // Work outlasts its owner's role, but not their seat. A sealed round's stays as it is.
-    if roles.is_empty() and not state.is_sealed(round) {
+    http.empty(204)
+  })
+}
+
+// Removes someone, and erases their work if the round is open.
+fn unseat(caller: SignedIn<Text>, request: Request, round: Str, name: Str) -> Response {
+  database.write(request, caller, (state, tx) => {
+    writer = access.writer_for(state, tx, round)
+    person = removable_named(state, tx.members, round, name)
+    writer.must_be_able_to_remove(person.id)
+    if state.has_role(round, person.id, :reviewer) or state.has_role(round, person.id, :donor) {
+      state.must_be_open(round)
+    }
+
+    state.seats.remove((round, person.id))
+    if not state.is_sealed(round) {
       _ = state.curves.remove_range(:under((round, person.id)))
       state.pledges.remove((round, person.id))
     }
 
     http.empty(204)
   })
+}
+
+// Earlier releases let people join under an email address, which `accounts.named` doesn't find. One
+// who founded a round still has to be removable, so this looks on the committee first.
+fn removable_named(state: State, everyone: members.Members, round: Str, name: Str) -> Person {
+  on_committee = state.people(round, :committee).first_where(it => it.name == name)
+  on_committee else accounts.named(everyone, name)
 }
