@@ -93,10 +93,10 @@ fn is_worthless(sealed: Private<Drawing>) -> Bool {
   drawing.points[0].value == 0
 }
 
-// Allocates a sealed round's money, as if the reviewer `without` had never taken part. This opens
+// Allocates a frozen round's money, as if the reviewer `without` had never taken part. This opens
 // everyone's curves and weights, and only the outcome leaves it.
 pub fn allocate(state: State, viewer: Viewer, without: Str? = none) -> Outcome {
-  require viewer.roles.has(:committee) and state.is_sealed(viewer.round)
+  require viewer.roles.has(:committee) and state.is_frozen(viewer.round)
 
   // The outcome reports the allocation of what's stored.
   spec gathered = gather(state, viewer.round, :closing, without)
@@ -131,7 +131,7 @@ pub fn allocate(state: State, viewer: Viewer, without: Str? = none) -> Outcome {
 // Amends a closed round's awards. This opens everyone's curves and weights too, and only the awards
 // leave it.
 pub fn amend(state: State, viewer: Viewer, before: Awards, listed: Limits) -> Awards {
-  require viewer.roles.has(:committee) and state.is_sealed(viewer.round)
+  require viewer.roles.has(:committee) and state.is_frozen(viewer.round)
   proved require every limit in listed {
     not before.is_below_minimum(limit) and not before.is_raised_by(limit)
   }

@@ -42,7 +42,7 @@ fn pledge(caller: SignedIn<Text>, request: Request, round: Str, offer: Offer) ->
     donor = access.writer_for(state, tx, round)
     donor.must_be(:donor)
     trust = trust_in(state, tx.members, donor, offer.weights)
-    if not (state.is_sealed(round) and is_repeat(state, donor, offer.cents, trust)) {
+    if not (state.is_frozen(round) and is_repeat(state, donor, offer.cents, trust)) {
       state.must_be_open(round)
       pledged = Pledge {
         cents: offer.cents,

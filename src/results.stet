@@ -20,17 +20,17 @@ pub fn add_routes(edit router: http.Router<Text>) {
   })
 }
 
-// An allocation is too long for a change, which holds up every other writer. So one change seals
-// the round, and a second saves what was worked out in between. If the server stops between the
-// two, the round is left "closing", and sending this again finishes the job.
+// An allocation is too long for a change, which holds up every other writer. So one change
+// freezes the round, and a second saves what was worked out in between. If the server stops between
+// the two, the round is left "closing", and sending this again finishes the job.
 fn close(caller: SignedIn<Text>, request: Request, round: Str) -> Response {
-  sealed = database.write(request, caller, (state, tx) => {
+  freezing = database.write(request, caller, (state, tx) => {
     access.writer_for(state, tx, round).must_be(:committee)
-    _ = state.rounds.update(round, row => { row.is_sealed = true })
+    _ = state.rounds.update(round, row => { row.is_frozen = true })
     http.empty(204)
   })
 
-  if sealed.status != 204 { return sealed }
+  if freezing.status != 204 { return freezing }
 
   outcome = database.read(request, state => {
     viewer = access.viewer_for(state, caller, round)
@@ -40,7 +40,7 @@ fn close(caller: SignedIn<Text>, request: Request, round: Str) -> Response {
 
   // Anyone who closed it at the same time has worked out the same outcome.
   database.change(caller, (state, _) => {
-    if not state.is_sealed(round) { panic("a sealed round stays sealed") }
+    if not state.is_frozen(round) { panic("a frozen round stays frozen") }
     if not state.outcomes.has(round) { state.outcomes.insert(round, outcome) }
   })
 

@@ -139,7 +139,7 @@ fn unseat(caller: SignedIn<Text>, request: Request, round: Str, name: Str) -> Re
     }
 
     state.seats.remove((round, person.id))
-    if not state.is_sealed(round) {
+    if not state.is_frozen(round) {
       _ = state.curves.remove_range(:under((round, person.id)))
       state.pledges.remove((round, person.id))
     }

@@ -31,9 +31,9 @@ pub fn may_change_seats(before: State, after: State, author: Str) -> Bool {
   })
 }
 
-pub fn may_seal(before: State, after: State, author: Str) -> Bool {
+pub fn may_freeze(before: State, after: State, author: Str) -> Bool {
   after.rounds.all_changes(before.rounds, (round, _, _) => {
-    not after.is_sealed(round) or before.has_role(round, author, :committee)
+    not after.is_frozen(round) or before.has_role(round, author, :committee)
   })
 }
 
@@ -144,7 +144,7 @@ pub spec fn records_every_reviewer(before: State, after: State) -> Bool {
 pub fn erases_leavers_work(before: State, after: State) -> Bool {
   after.seats.all_changes(before.seats, ((round, member), _, seat) => {
     seat is not none
-      or before.is_sealed(round)
+      or before.is_frozen(round)
       or (after.curves.count_under((round, member)) == 0 and not after.pledges.has((round, member)))
   })
 }
@@ -157,11 +157,11 @@ pub fn erases_withdrawn_curves(before: State, after: State) -> Bool {
   })
 }
 
-pub fn leaves_sealed_rounds_alone(before: State, after: State) -> Bool {
+pub fn leaves_frozen_rounds_alone(before: State, after: State) -> Bool {
   // The committee can still change, since it has no part in the allocation. Names do, since they
   // set the order of turns, and say whose money is whose.
   same_people = after.seats.all_changes(before.seats, ((round, member), earlier, seat) => {
-    not before.is_sealed(round) or [Role.reviewer, Role.donor].all(role => {
+    not before.is_frozen(round) or [Role.reviewer, Role.donor].all(role => {
       had_role = before.has_role(round, member, role)
       after.has_role(round, member, role) == had_role
         and (not had_role or seat?.name == earlier?.name)
@@ -169,20 +169,20 @@ pub fn leaves_sealed_rounds_alone(before: State, after: State) -> Bool {
   })
 
   same_people
-    and after.applicants.all_changes(before.applicants, (key, _, _) => not before.is_sealed(key.0))
-    and after.conflicts.all_changes(before.conflicts, (key, _, _) => not before.is_sealed(key.0))
-    and after.curves.all_changes(before.curves, (key, _, _) => not before.is_sealed(key.0))
-    and after.pledges.all_changes(before.pledges, (key, _, _) => not before.is_sealed(key.0))
+    and after.applicants.all_changes(before.applicants, (key, _, _) => not before.is_frozen(key.0))
+    and after.conflicts.all_changes(before.conflicts, (key, _, _) => not before.is_frozen(key.0))
+    and after.curves.all_changes(before.curves, (key, _, _) => not before.is_frozen(key.0))
+    and after.pledges.all_changes(before.pledges, (key, _, _) => not before.is_frozen(key.0))
 }
 
-pub fn unseals_nothing(before: State, after: State) -> Bool {
-  after.rounds.all_old_rows(before.rounds, round => not round.is_sealed)
+pub fn unfreezes_nothing(before: State, after: State) -> Bool {
+  after.rounds.all_old_rows(before.rounds, round => not round.is_frozen)
 }
 
 pub fn saves_outcomes_once(before: State, after: State) -> Bool {
   after.outcomes.all_changes(
     before.outcomes,
-    (round, earlier, _) => earlier is none and before.is_sealed(round),
+    (round, earlier, _) => earlier is none and before.is_frozen(round),
   )
 }
 

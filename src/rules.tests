@@ -75,7 +75,7 @@ test "only those whom the operator lists found rounds" {
   expect open_round().allows("chair", state => state.rounds.put("fall", round))
   with settings.Given = settings.give(Founders { names: ["ann"] }) {
     expect not open_round().allows("chair", state => state.rounds.put("fall", round))
-    expect open_round().allows("chair", state => state.seal())
+    expect open_round().allows("chair", state => state.freeze())
   }
 }
 
@@ -243,22 +243,22 @@ test "a curve that moves can't leave its reviewer's conflict behind" {
   expect is_allowed == carries
 }
 
-fn State.seal(edit self, is_sealed: Bool = true) {
-  expect @rounds.update("spring", round => { round.is_sealed = is_sealed })
+fn State.freeze(edit self, is_frozen: Bool = true) {
+  expect @rounds.update("spring", round => { round.is_frozen = is_frozen })
 }
 
-test "only the committee seals a round" {
-  expect open_round().allows("chair", state => state.seal())
-  expect not open_round().allows(each("rita", "dan", "stranger"), state => state.seal())
+test "only the committee freezes a round" {
+  expect open_round().allows("chair", state => state.freeze())
+  expect not open_round().allows(each("rita", "dan", "stranger"), state => state.freeze())
 }
 
-test "nothing that went into a sealed round changes" {
+test "nothing that went into a frozen round changes" {
   var before = open_round()
   before.declare("pantry", "raj")
   before.draw("rita", owner: "rita")
-  if each(false, true) { before.seal() }
+  if each(false, true) { before.freeze() }
 
-  is_open = not before.is_sealed("spring")
+  is_open = not before.is_frozen("spring")
   renamed = Seat { name: "daniel", roles: [:donor] }
   for is_allowed in [
     before.allows("chair", state => state.seat("raj", :reviewer)),
@@ -276,7 +276,7 @@ test "nothing that went into a sealed round changes" {
   expect before.allows("chair", state => state.seat("vice", :committee))
 }
 
-test "a sealed round stays sealed, and gets one outcome" {
+test "a frozen round stays frozen, and gets one outcome" {
   var before = open_round()
   before.applicants.clear()
   nothing = Outcome {
@@ -287,8 +287,8 @@ test "a sealed round stays sealed, and gets one outcome" {
 
   expect not before.allows("chair", state => state.outcomes.put("spring", nothing))
 
-  before.seal()
-  expect not before.allows("chair", state => state.seal(false))
+  before.freeze()
+  expect not before.allows("chair", state => state.freeze(false))
   expect before.allows("chair", state => state.outcomes.put("spring", nothing))
 
   before.outcomes.put("spring", nothing)
@@ -300,11 +300,11 @@ test "a sealed round stays sealed, and gets one outcome" {
 }
 
 // Dan and Dee have each pledged 900, and the pantry needs 500.
-fn sealed_round() -> State {
+fn frozen_round() -> State {
   var state = open_round()
   state.seat("dee", :donor)
   for donor in ["dan", "dee"] { state.pledge(donor, 900) }
-  state.seal()
+  state.freeze()
   state
 }
 
@@ -333,7 +333,7 @@ fn awards_of(dans: Cents, dees: Cents, limit: Cents? = none) -> Awards {
 }
 
 fn closed_round(dans: Cents = 0, dees: Cents = 0) -> State {
-  var state = sealed_round()
+  var state = frozen_round()
   state.outcomes.put("spring", awards_of(dans, dees).outcome)
   state
 }
@@ -351,7 +351,7 @@ fn State.amend(edit self, take amended: Awards) {
 // Whether closing can save this outcome. An amendment has to be given the same answer.
 fn can_save(granted: Cents, shares: (Int, Int), unspent: (Cents, Cents)) -> Bool {
   outcome = outcome_of(granted, shares, unspent)
-  can_close = sealed_round().allows("chair", state => state.outcomes.put("spring", outcome))
+  can_close = frozen_round().allows("chair", state => state.outcomes.put("spring", outcome))
   expect closed_round().allows("chair", state => state.amend(Awards { outcome })) == can_close
   can_close
 }
@@ -372,7 +372,7 @@ test "only the committee amends a round, once it's closed, and at most 200 times
   expect closed_round().allows("chair", state => for i in 1..=200 { state.record(i) })
   expect not closed_round().allows("chair", state => for i in 1..=201 { state.record(i) })
   expect not closed_round().allows(each("rita", "dan", "stranger"), state => state.record(1))
-  expect not sealed_round().allows("chair", state => state.record(1))
+  expect not frozen_round().allows("chair", state => state.record(1))
 }
 
 test "past amendments never change, and the awards change only along with a new one" {
@@ -410,7 +410,7 @@ test "a late conflict is declared like any other, but once its round is closed, 
   var before = closed_round()
   expect before.allows(each("rita", "chair"), state => state.declare_late("rita"))
   expect not before.allows("dan", state => state.declare_late("rita"))
-  for unclosed in [open_round(), sealed_round()] {
+  for unclosed in [open_round(), frozen_round()] {
     expect not unclosed.allows("chair", state => state.declare_late("rita"))
   }
 

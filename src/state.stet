@@ -15,8 +15,10 @@ pub type Name = Text
   where 1 <= it.char_count() <= 200 and not it.is_blank(),
     "must be 1 to 200 characters, and not blank"
 
-// Once a round is sealed, nothing that goes into its allocation can change.
-pub data Round { title: Name, founder: Text, is_sealed: Bool = false }
+// A round is frozen once closing has begun, and then nothing that goes into its allocation can
+// change. The field is still saved under its first name.
+pub data Round { title: Name, founder: Text, is_frozen: Bool = false }
+pub Round is store.Row { is_frozen as "is_sealed" }
 
 pub data RoundIndexes { founder: store.Index<Text> }
 
@@ -121,9 +123,11 @@ pub State is saved_state.Stored {
     )
     proved require kept_seats
 
-    kept_sealing =
-      tx.keeps_rule("only the committee seals a round", rules.may_seal(before, after, tx.user_id))
-    proved require kept_sealing
+    kept_freezing = tx.keeps_rule(
+      "only the committee freezes a round",
+      rules.may_freeze(before, after, tx.user_id),
+    )
+    proved require kept_freezing
 
     kept_applicants = tx.keeps_rule(
       "only the committee enters applicants",
@@ -176,16 +180,17 @@ pub State is saved_state.Stored {
     proved require kept_withdrawing
 
     kept_inputs = tx.keeps_rule(
-      "nothing that went into a sealed round changes",
-      rules.leaves_sealed_rounds_alone(before, after),
+      "nothing that went into a frozen round changes",
+      rules.leaves_frozen_rounds_alone(before, after),
     )
     proved require kept_inputs
 
-    kept_sealed = tx.keeps_rule("a sealed round stays sealed", rules.unseals_nothing(before, after))
-    proved require kept_sealed
+    kept_frozen =
+      tx.keeps_rule("a frozen round stays frozen", rules.unfreezes_nothing(before, after))
+    proved require kept_frozen
 
     kept_outcomes = tx.keeps_rule(
-      "an outcome is saved once, after its round is sealed",
+      "an outcome is saved once, after its round is frozen",
       rules.saves_outcomes_once(before, after),
     )
     proved require kept_outcomes
@@ -211,16 +216,16 @@ pub const database = saved_state.Database<State>.new()
 // Rounds are never removed, so any id that a seat has led to is here.
 pub fn State.round(self, id: Str) -> Round { @rounds.get(id) else panic("a seat's round exists") }
 
-pub fn State.is_sealed(self, round: Str) -> Bool {
+pub fn State.is_frozen(self, round: Str) -> Bool {
   // The rules and the routes both call this, so only this claim would notice a mistake in it.
-  claim result == (@rounds.row(round)?.is_sealed == true)
+  claim result == (@rounds.row(round)?.is_frozen == true)
 
-  @rounds.get(round) is some(row) and row.is_sealed
+  @rounds.get(round) is some(row) and row.is_frozen
 }
 
 // A route calls this before it changes anything that goes into an allocation.
 pub fn State.must_be_open(self, round: Str) {
-  if @is_sealed(round) { fail not_open() }
+  if @is_frozen(round) { fail not_open() }
 }
 
 pub fn not_open() -> error.Error { error.conflict("This round is closed.") }
@@ -229,7 +234,7 @@ pub type Status = open | closing | closed
 pub Status is Json
 
 pub fn State.status(self, round: Str) -> Status {
-  if @outcomes.has(round) { :closed } else if @is_sealed(round) { :closing } else { :open }
+  if @outcomes.has(round) { :closed } else if @is_frozen(round) { :closing } else { :open }
 }
 
 // How a round's grants stand now, or none if it isn't closed.
