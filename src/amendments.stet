@@ -148,7 +148,7 @@ fn plan_for(state: State, caller: SignedIn<Text>, round: Str, new: NewAmendment)
   }
 
   if number > max_amendments {
-    fail error.conflict("A round can have at most 200 amendments.")
+    fail error.conflict("A round can have at most {max_amendments} amendments.")
   }
 
   after = access.amend(state, viewer, before, new.limits)

@@ -64,10 +64,11 @@ pub spec fn is_undiminished(before: Grant, after: Grant, donors: [Text]) -> Bool
   }
 }
 
-// `closing` is the round's contest, whose applicants and donors are in the outcome's order.
-pub fn Awards.amended(self, listed: Limits, closing: Contest) -> Awards {
-  require closing.minimums.size == @outcome.grants.size
-  require closing.donors.size == @outcome.donors.size
+// `stored` is the contest of all that the round has stored, including any late conflicts that
+// closing never saw. Its applicants and donors are in the outcome's order.
+pub fn Awards.amended(self, listed: Limits, stored: Contest) -> Awards {
+  require stored.minimums.size == @outcome.grants.size
+  require stored.donors.size == @outcome.donors.size
   proved require every limit in listed { not @is_below_minimum(limit) and not @is_raised_by(limit) }
   claim is_same_round(@outcome, result.outcome)
 
@@ -111,7 +112,7 @@ pub fn Awards.amended(self, listed: Limits, closing: Contest) -> Awards {
     every d, name in @outcome.names() {
       outcome.credited(result.outcome.grants[i].shares, name)
           <= outcome.credited(grant.shares, name)
-        or outcome.may_fund(closing, d, i)
+        or outcome.may_fund(stored, d, i)
     }
   }
 
@@ -121,7 +122,7 @@ pub fn Awards.amended(self, listed: Limits, closing: Contest) -> Awards {
   }
 
   // The grants are cut, and then the money is handed on.
-  claim result.outcome == hand_on(cuts.cut_to(@outcome, result.limits), result.limits, closing)
+  claim result.outcome == hand_on(cuts.cut_to(@outcome, result.limits), result.limits, stored)
 
   limits = @limits_after(listed)
   kept = cuts.cut_to(@outcome, limits)
@@ -129,7 +130,7 @@ pub fn Awards.amended(self, listed: Limits, closing: Contest) -> Awards {
 
   // A limit is 0 or at least the minimum, so a cut leaves nobody short.
   prove if @outcome.is_sound() and @keeps_limits() { kept.is_sound() }
-  handed = hand_on(kept, limits, closing)
+  handed = hand_on(kept, limits, stored)
   prove if handed.is_sound() {
     handed.grants.sum(grant => grant.cents) + handed.donors.sum(account => account.unspent_cents)
       == handed.donors.sum(account => account.supplied_cents)
@@ -153,9 +154,9 @@ fn Awards.limits_after(self, listed: Limits) -> Map<Text, Cents> {
   limits
 }
 
-// Closing's contest again, for the money that's unspent, and from where the grants stand.
-fn contest_for(kept: Outcome, limits: Map<Text, Cents>, closing: Contest) -> Contest {
-  claim identical(result.opinions, closing.opinions)
+// The stored contest, but for the money that's unspent, and from where the grants stand.
+fn contest_for(kept: Outcome, limits: Map<Text, Cents>, stored: Contest) -> Contest {
+  claim identical(result.opinions, stored.opinions)
   claim result.minimums.size == kept.grants.size and every i, grant in kept.grants {
     result.openings[i].held == grant.cents
       and result.openings[i].limit == limits.get(grant.applicant)
@@ -163,7 +164,7 @@ fn contest_for(kept: Outcome, limits: Map<Text, Cents>, closing: Contest) -> Con
   }
 
   claim result.donors.size == kept.donors.size and every d, donor in result.donors {
-    donor.funds == kept.donors[d].unspent_cents and donor.weights == closing.donors[d].weights
+    donor.funds == kept.donors[d].unspent_cents and donor.weights == stored.donors[d].weights
   }
 
   Contest {
@@ -172,21 +173,21 @@ fn contest_for(kept: Outcome, limits: Map<Text, Cents>, closing: Contest) -> Con
       held: grant.cents,
       limit: limits.get(grant.applicant),
     }),
-    opinions: closing.opinions,
+    opinions: stored.opinions,
     donors: List.filled_by(kept.donors.size, d => Donor {
       funds: kept.donors[d].unspent_cents,
-      weights: closing.donors[d].weights,
+      weights: stored.donors[d].weights,
     }),
   }
 }
 
-fn hand_on(kept: Outcome, limits: Map<Text, Cents>, closing: Contest) -> Outcome {
-  require closing.minimums.size == kept.grants.size and closing.donors.size == kept.donors.size
+fn hand_on(kept: Outcome, limits: Map<Text, Cents>, stored: Contest) -> Outcome {
+  require stored.minimums.size == kept.grants.size and stored.donors.size == kept.donors.size
   claim is_same_round(kept, result) and outcome.are_distinct(result.names())
   claim if kept.is_sound() { result.is_sound() }
 
   // All that changes is what one allocation of the unspent money adds, so its claims carry over.
-  spec allocated = allocation.allocate(contest_for(kept, limits, closing))
+  spec allocated = allocation.allocate(contest_for(kept, limits, stored))
   claim every d, account in result.donors { account.unspent_cents == allocated.unspent[d] }
   claim every i, grant in result.grants {
     grant.cents == kept.grants[i].cents + allocated.standings[i].received
@@ -213,13 +214,13 @@ fn hand_on(kept: Outcome, limits: Map<Text, Cents>, closing: Contest) -> Outcome
   claim every i, grant in result.grants {
     every d, name in kept.names() {
       outcome.credited(grant.shares, name) == outcome.credited(kept.grants[i].shares, name)
-        or outcome.may_fund(closing, d, i)
+        or outcome.may_fund(stored, d, i)
     }
   }
 
   entrants = kept.grants.map(grant => Entrant { id: grant.applicant, name: grant.name })
   donors = kept.donors.map(account => account.donor)
-  added = outcome.decide(contest_for(kept, limits, closing), entrants, donors)
+  added = outcome.decide(contest_for(kept, limits, stored), entrants, donors)
   handed = Outcome {
     step_cents: kept.step_cents,
     grants: List.filled_by(kept.grants.size, i => {

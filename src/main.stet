@@ -14,12 +14,12 @@ import ./accounts
 import ./amendments
 import ./applicants
 import ./conflicts
+import ./curve_routes
 import ./founders
 import ./merges
 import ./pledges
 import ./privacy
 import ./results
-import ./reviews
 import ./rounds
 import ./state { database }
 
@@ -38,7 +38,7 @@ fn add_routes(edit router: http.Router<Text>) {
   applicants.add_routes(edit router)
   merges.add_routes(edit router)
   conflicts.add_routes(edit router)
-  reviews.add_routes(edit router)
+  curve_routes.add_routes(edit router)
   pledges.add_routes(edit router)
   results.add_routes(edit router)
   amendments.add_routes(edit router)

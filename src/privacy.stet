@@ -8,11 +8,11 @@ import server/private_rows { Private }
 import ./access
 import ./amendments
 import ./applicants
+import ./curve_routes
 import ./money { Cents }
 import ./pledges
 import ./reports { Report }
 import ./results
-import ./reviews
 import ./rounds
 import ./state { Drawing, Pledge, State, Trust }
 
@@ -50,7 +50,7 @@ data Replies {
   round: Answer<rounds.RoundReply>,
   progress: Answer<rounds.ProgressReply>,
   applicants: Answer<applicants.ApplicantsReply>,
-  curves: Answer<reviews.CurvesReply>,
+  curves: Answer<curve_routes.CurvesReply>,
   pledge: Answer<pledges.Offer>,
   results: Answer<Report>,
   statement: Answer<results.StatementReply>,
@@ -64,7 +64,7 @@ fn replies(state: State, caller: SignedIn<Text>, round: Str, cursor: Str) -> Rep
     round: answer(() => rounds.round_for(state, caller, round)),
     progress: answer(() => rounds.progress_for(state, caller, round)),
     applicants: answer(() => applicants.applicants_for(state, caller, round)),
-    curves: answer(() => reviews.curves_for(state, caller, round)),
+    curves: answer(() => curve_routes.curves_for(state, caller, round)),
     pledge: answer(() => pledges.pledge_for(state, caller, round)),
     results: answer(() => results.results_for(state, caller, round)),
     statement: answer(() => results.statement_for(state, caller, round)),

@@ -2,27 +2,15 @@
 // broken, nothing is saved. A rule with a message is the refusal that the client gets, as a 409.
 // The others are for the day that a route forgets its own check, and give a 500.
 //
-// Those that return a Bool are also proved of every route, by `State.rules` in state.stet.
+// The rules above `check` are proved of every route, by `State.rules` in state.stet. Those from
+// `check` on are only checked as the server runs.
 import server/private_rows
 import server/saved_state { Tx }
 import ./access
 import ./awards { Awards }
 import ./founders
 import ./outcome { Outcome }
-import ./state { max_amendments, Role, State }
-
-pub fn check(before: State, after: State, edit tx: Tx) {
-  tx.guard_rule(
-    "only those whom the operator lists found rounds",
-    after.rounds.all_changes(before.rounds, (_, earlier, _) => {
-      earlier is not none or founders.may_found(tx.members, tx.user_id)
-    }),
-  )
-
-  check_outcomes(before, after, edit tx)
-  check_awards(before, after, edit tx)
-  check_sizes(before, after, edit tx)
-}
+import ./state { max_amendments, max_applicants, max_conflicts, Role, State }
 
 pub fn may_change_seats(before: State, after: State, author: Str) -> Bool {
   after.seats.all_changes(before.seats, ((round, member), _, seat) => {
@@ -199,6 +187,20 @@ pub fn records_changes_to_awards(before: State, after: State) -> Bool {
   })
 }
 
+// The rules that aren't proved of every route.
+pub fn check(before: State, after: State, edit tx: Tx) {
+  tx.guard_rule(
+    "only those whom the operator lists found rounds",
+    after.rounds.all_changes(before.rounds, (_, earlier, _) => {
+      earlier is not none or founders.may_found(tx.members, tx.user_id)
+    }),
+  )
+
+  check_outcomes(before, after, edit tx)
+  check_awards(before, after, edit tx)
+  check_sizes(before, after, edit tx)
+}
+
 // Whether each outcome that this change saves, by closing or by amending, passes the test.
 fn all_new_outcomes(before: State, after: State, passes: fn(Str, Outcome) -> Bool) -> Bool {
   after.outcomes.all_changes(before.outcomes, (round, _, saved) => {
@@ -276,7 +278,8 @@ fn keeps_grants(was: Awards, now: Awards) -> Bool {
   })
 }
 
-// These limits bound what one member can store, and how long an allocation takes.
+// These limits bound what one member can store, and how long an allocation takes. A rule's name and
+// message have to be literals, so change their numbers along with the constants.
 fn check_sizes(before: State, after: State, edit tx: Tx) {
   tx.guard_rule(
     "a member founds at most 1,000 rounds",
@@ -303,7 +306,7 @@ fn check_sizes(before: State, after: State, edit tx: Tx) {
   tx.guard_rule(
     "a round has at most 200 applicants",
     after.applicants.all_changes(before.applicants, ((round, _), _, _) => {
-      after.applicants.count_under(round) <= 200
+      after.applicants.count_under(round) <= max_applicants
     }),
     message: "A round can have at most 200 applicants.",
   )
@@ -328,5 +331,5 @@ fn check_sizes(before: State, after: State, edit tx: Tx) {
 fn conflicts_fit(state: State, round: Str, applicant: Str) -> Bool {
   state.conflicts.count_under((round, applicant))
       + state.late_conflicts.count_under((round, applicant))
-    <= 200
+    <= max_conflicts
 }

@@ -62,7 +62,9 @@ pub data Change { applicant: Text, before_cents: Cents, after_cents: Cents }
 // `by` is the sender's name.
 pub data Amendment { by: Text, reason: Name, limits: Limits, changes: List<Change> }
 
-pub const max_amendments = 200
+pub const max_applicants = 200  // in a round
+pub const max_amendments = 200  // of a round
+pub const max_conflicts = 200   // with an applicant, late ones included
 
 // Any module can find, count and save a `Private` row, but only access.stet can look inside one.
 // Curves and pledges are kept while their owners lack the role, so reach them through `people`.

@@ -280,7 +280,9 @@ test "a round takes 200 amendments, and after that only repeats" {
       expect grants_in(round.amend([("Pantry", 1_000 - number)])) == [1_000 - number]
     }
 
-    expect round.amend([("Pantry", 799)]).status() == 409
+    refused = round.amend([("Pantry", 799)])
+    expect refused.status() == 409
+    expect refused.text_at("message") == "A round can have at most 200 amendments."
     expect grants_in(round.amend([("Pantry", 800)])) == [800]
 
     listed = round.get("/amendments")

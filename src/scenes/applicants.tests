@@ -1,5 +1,6 @@
 // Entering, revising and withdrawing applicants.
 import server/scenarios
+import ../state { max_applicants }
 import ./helpers { Entry, set_up, with_server }
 
 with scenarios
@@ -24,5 +25,14 @@ test "the committee enters, revises and withdraws applicants" {
     expect round.withdraw("Clinic").status() == 204
     expect round.put(clinic, revised).status() == 404
     expect rita.get("/applicants").int_at("applicants.size") == 1
+  })
+}
+
+test "the refusal of one applicant too many says what the limit is" {
+  with_server(() => {
+    round = set_up(applicants: List.filled_by(max_applicants, i => Entry { name: "{i}" }))
+    refused = round.post("/applicants", `{"name":"Late","minimum_cents":0}`)
+    expect refused.status() == 409
+    expect refused.text_at("message") == "A round can have at most {max_applicants} applicants."
   })
 }

@@ -1,6 +1,7 @@
 // Merging an applicant that was entered twice.
 import tasks
 import server/scenarios { power_loss, start }
+import ../state { max_conflicts }
 import ./helpers { Entry, Round, flat, grants_in, is_refused, line, set_up, sign_up, with_server }
 import ./samples { bid, town }
 
@@ -229,7 +230,9 @@ test "a merge that would make over 200 conflicts is refused whole" {
     }
 
     (listed, drawn) = (round.get("/applicants").body, round.by("raj").curves())
-    expect round.merge("Food Pantry", into: "Pantry").status() == 409
+    refused = round.merge("Food Pantry", into: "Pantry")
+    expect refused.status() == 409
+    expect refused.text_at("message") == "An applicant can have at most {max_conflicts} conflicts."
     expect round.get("/applicants").body == listed and round.by("raj").curves() == drawn
 
     expect round.lift("r0", "Pantry").status() == 204
