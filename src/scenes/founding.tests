@@ -52,7 +52,7 @@ test "the operator says who may found rounds, and nothing else is affected" {
     expect zeds.set_roles("chair", ["donor"]).status() == 204 and zeds.close().status() == 200
     chairs.add("newcomer", "reviewer")
 
-    // In a scene, "FOUNDERS=" would unset it. So test/run.stet tries one that's really empty.
+    // In a scene, "FOUNDERS=" would unset it. So test/largest_round.stet tries an empty one.
     start(["FOUNDERS=,"])
     expect is_refused(try_founding(chair), 403, "not_a_founder")
     expect try_founding(anonymous()).status() == 401
